@@ -19,24 +19,54 @@ pub type Book {
   // Where each section last changed. A removed section stays here, since a reader who finds it
   // gone depends on its removal.
   last_touch: Map<Text, Position> = Map(),
+  // For each entry, where its section had last changed before it.
+  earlier_touch: List<Position> = [],
 }
 
 pub fn Book.new() -> Book { Book {} }
 
 pub fn Book.add(edit self, take entry: Edit?) {
-  if entry is some(change) and change.text != @text_of(change.section) {
-    @last_touch[change.section] = @edits.size + 1
+  var earlier: Position = 0
+  if entry is some(change) {
+    earlier = @touch_of(change.section)
+    if change.text != @text_at(earlier) { @last_touch[change.section] = @edits.size + 1 }
   }
 
+  @earlier_touch.push(earlier)
   @edits.push(entry)
 }
 
 pub fn Book.answer(self, query: Query) -> Answer {
   match query {
-    :section(name) => :text(@text_of(name))
+    :section(name) => :text(@text_at(@touch_of(name)))
     :contents => :names(@names_with(""))
     :search(phrase) => :names(@names_with(phrase))
   }
+}
+
+// Returns the last edit after `durable` that changed this query's answer. Once the log is durable
+// up to there, no failover can take the answer back.
+pub fn Book.dependency(self, query: Query, durable: Position) -> Position? {
+  match query {
+    :section(name) => {
+      touch = @touch_of(name)
+      if touch > durable { touch } else { none }
+    }
+    :contents => @last_change_of_matches("", durable)
+    :search(phrase) => @last_change_of_matches(phrase, durable)
+  }
+}
+
+// A list of names changes only when a section starts or stops matching. Most autosaves do neither.
+fn Book.last_change_of_matches(self, phrase: Str, durable: Position) -> Position? {
+  for index in reverse durable..@edits.size {
+    if @edits[index] is some(change) {
+      matched = is_match(@text_at(@earlier_touch[index]), phrase)
+      if matched != is_match(change.text, phrase) { return index + 1 }
+    }
+  }
+
+  none
 }
 
 // The text that the edit at this position left in its section.
@@ -44,7 +74,7 @@ fn Book.text_at(self, position: Position) -> Text? {
   if position == 0 { none } else { @edits[position - 1]?.text }
 }
 
-fn Book.text_of(self, name: Str) -> Text? { @text_at(@last_touch.get(name) else 0) }
+fn Book.touch_of(self, name: Str) -> Position { @last_touch.get(name) else 0 }
 
 fn Book.names_with(self, phrase: Str) -> List<Text> {
   var names = List<Text>()

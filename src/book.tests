@@ -26,3 +26,73 @@ test "a search looks for a phrase in the current texts, in any case" {
   expect book.answer(:search("Caf")) == :names(["pay"])
   expect book.answer(:search("food")) == :names([])
 }
+
+test "a section depends on its own last change, until that's durable" {
+  book = book_of([put("leave", "20 days"), put("leave", "25 days"), put("pay", "monthly")])
+  expect book.dependency(:section("leave"), 1) == 2
+  expect book.dependency(:section("leave"), 2) is none
+  expect book.dependency(:section("travel"), 0) is none
+}
+
+test "an autosave that changes nothing isn't a dependency, but an undo is" {
+  same = book_of([put("leave", "20 days"), put("leave", "20 days")])
+  expect same.dependency(:section("leave"), 1) is none
+  undone = book_of([put("leave", "20 days"), put("leave", "2 days"), put("leave", "20 days")])
+  expect undone.dependency(:section("leave"), 1) == 3
+}
+
+test "the contents depend on sections that come and go, and not on their wording" {
+  book = book_of([put("leave", "20 days"), put("pay", "weekly"), remove("pay"), put("leave", "25")])
+  expect book.dependency(:contents, 1) == 3
+  expect book.dependency(:contents, 3) is none
+}
+
+test "a search that finds nothing depends on the edit that took the match away" {
+  book = book_of([put("pay", "a bonus"), put("pay", "no extras"), put("pay", "no extras at all")])
+  expect book.answer(:search("bonus")) == :names([])
+  expect book.dependency(:search("bonus"), 1) == 2
+  expect book.dependency(:search("pension"), 0) is none
+}
+
+// With so few names and texts, generated edits often meet.
+type Name = a | b | c
+type Wording = tea | cake | tea_and_cake
+
+type Draft = written(Name, Wording) | removed(Name) | placeholder
+
+// Works out an answer by replaying the edits from the start.
+fn replayed(edits: [Edit?], query: Query) -> Answer {
+  var texts = Map<Text, Text?>()
+  for entry in edits {
+    if entry is some(change) { texts[change.section] = change.text }
+  }
+
+  phrase = match query {
+    :section(name) => return :text(if texts.has(name) { texts[name] } else { none })
+    :contents => ""
+    :search(words) => words
+  }
+
+  :names(texts.keys().sorted().filter(name => texts[name] is some(text) and text.contains(phrase)))
+}
+
+test "answers and dependencies agree with replaying every prefix" (drafts: List<Draft>) {
+  edits = drafts.map(draft => match draft {
+    :written(name, wording) => put(name.name, wording.name)
+    :removed(name) => remove(name.name)
+    :placeholder => none
+  })
+
+  book = book_of(edits)
+  queries: List<Query> = [:section("a"), :section("b"), :contents, :search("tea"), :search("and")]
+  for query in queries {
+    answer = replayed(edits, query)
+    expect book.answer(query) == answer
+
+    var needed = edits.size
+    while needed > 0 and replayed(edits[..needed - 1], query) == answer { needed -= 1 }
+    for durable in 0..=edits.size {
+      expect book.dependency(query, durable) == if needed > durable { needed } else { none }
+    }
+  }
+}
