@@ -1,0 +1,172 @@
+// The rules by which nodes choose a leader and copy its log. They follow Raft, with a lease that
+// lets the leader answer reads without asking anyone.
+import ./book { Position }
+import ./messages { Body, Entry, Message, NodeId, Prefix, Term, Time }
+
+// How often a node repeats its requests.
+const heartbeat_ms = 25
+
+// A node that has voted, or has heard from its leader, promises not to vote for this long.
+pub const lease_ms = 200
+
+// How long a node goes without a leader before it stands itself. It has to outlast the node's own
+// promise, and it differs for each node so that elections seldom tie.
+fn patience_ms(id: NodeId) -> Int { lease_ms + 50 + 40 * id }
+
+pub type ClusterSize = Size where it >= 1
+
+// A node polls the others before it stands, so that one that's cut off doesn't keep raising its
+// term, and then depose a healthy leader when it comes back.
+pub type Role = follower | polling | candidate | leader
+
+// What a node has heard from another since it began to poll or to stand.
+data Peer { backs_until: Time = 0 }
+
+pub type Replica {
+  pub readonly id: NodeId,
+
+  // These are on the disk. A change to them is synced before any message is sent.
+  pub readonly term: Term = 0,
+  pub readonly log: List<Entry> = [],
+
+  // These are lost in a crash.
+  pub readonly role: Role = :follower,
+  peers: List<Peer>,
+  promised_until: Time = 0,
+  stand_at: Time,
+  send_at: Time = 0,
+}
+
+pub fn Replica.new(id: NodeId, size: ClusterSize) -> Replica {
+  require id < size
+
+  Replica { id, peers: List.filled(size, Peer {}), stand_at: patience_ms(id) }
+}
+
+// Forgets all that isn't on the disk. The node may have made a promise just before it crashed, so
+// it keeps one from now.
+pub fn Replica.restart(edit self, now: Time) { @follow(now) }
+
+// Whether this node is the leader, and can be sure that no other has been elected since.
+pub fn Replica.leads(self, now: Time) -> Bool { @role == :leader and @is_backed(now) }
+
+pub fn Replica.tick(edit self, now: Time) {
+  if @role == :leader {
+    if not @is_backed(now) { @follow(now) }
+  } else if now >= @stand_at {
+    @begin_round(:polling, now)
+    @count_backers(now)
+  }
+}
+
+// Returns the requests that are due to be sent.
+pub fn Replica.requests(edit self, now: Time) -> List<Message> {
+  if now < @send_at { return [] }
+  @send_at = now + heartbeat_ms
+
+  var requests = List<Message>()
+  for to in 0..@peers.size {
+    if to != @id and @request() is some(body) {
+      requests.push(Message { from: @id, to, term: @term, asked_at: now, body })
+    }
+  }
+
+  requests
+}
+
+// Acts on a message, and returns the reply if there is one.
+pub fn Replica.receive(edit self, now: Time, message: Message) -> Message? {
+  body = try @respond(now, message)
+  Message { from: @id, to: message.from, term: @term, asked_at: message.asked_at, body }
+}
+
+fn Replica.respond(edit self, now: Time, message: Message) -> Body? {
+  if message.term < @term {
+    return if message.body is :outdated { none } else { :outdated }
+  }
+
+  is_promised = @role == :leader or now < @promised_until
+  if is_promised and message.body is :poll(_) | :ask_vote(_) { return none }
+
+  is_new_term = message.term > @term
+  if is_new_term {
+    @term = message.term
+    @role = :follower
+  }
+
+  match message.body {
+    :poll(theirs) => if is_up_to_date(theirs, @prefix(@log.size)) { return :willing }
+    // A node votes only as it enters a term, so it can't vote twice in one.
+    :ask_vote(theirs) => if is_new_term and is_up_to_date(theirs, @prefix(@log.size)) {
+      @follow(now)
+      return :vote
+    }
+    :append => {
+      @follow(now)
+      return :stored
+    }
+    :willing => if @role == :polling { @note_backing(message, now) }
+    :vote => if @role == :candidate { @note_backing(message, now) }
+    :stored => if @role == :leader { @note_backing(message, now) }
+    :outdated => {}
+  }
+
+  none
+}
+
+fn Replica.request(self) -> Body? {
+  match @role {
+    :follower => none
+    :polling => :poll(@prefix(@log.size))
+    :candidate => :ask_vote(@prefix(@log.size))
+    :leader => :append
+  }
+}
+
+fn Replica.follow(edit self, now: Time) {
+  @role = :follower
+  @promised_until = now + lease_ms
+  @stand_at = now + patience_ms(@id)
+}
+
+fn Replica.begin_round(edit self, role: Role, now: Time) {
+  @role = role
+  @peers = List.filled(@peers.size, Peer {})
+  @peers[@id].backs_until = Size.largest()
+  @stand_at = now + patience_ms(@id)
+  @send_at = now
+}
+
+// The lease runs from when we asked, which is no later than when the other node promised.
+fn Replica.note_backing(edit self, reply: Message, now: Time) {
+  edit peer = @peers[reply.from]
+  peer.backs_until = max(peer.backs_until, reply.asked_at + lease_ms)
+  @count_backers(now)
+}
+
+fn Replica.count_backers(edit self, now: Time) {
+  if @role == :polling and @is_backed(now) {
+    @term += 1
+    @begin_round(:candidate, now)
+  }
+
+  if @role == :candidate and @is_backed(now) {
+    @role = :leader
+    @log.push(Entry { term: @term, change: none })
+    @send_at = now
+  }
+}
+
+fn Replica.is_backed(self, now: Time) -> Bool {
+  is_majority(@peers.count(peer => peer.backs_until > now), @peers.size)
+}
+
+fn Replica.prefix(self, size: Position) -> Prefix {
+  Prefix { size, term: if size == 0 { 0 } else { @log[size - 1].term } }
+}
+
+fn is_majority(count: Size, total: Size) -> Bool { 2 * count > total }
+
+fn is_up_to_date(theirs: Prefix, ours: Prefix) -> Bool {
+  theirs.term > ours.term or (theirs.term == ours.term and theirs.size >= ours.size)
+}

@@ -1,0 +1,90 @@
+// Replicas on a network with no delay, in which some can be cut off.
+data Group { replicas: List<Replica>, now: Time = 0, cut_off: List<NodeId> = [] }
+
+fn Group.new(size: ClusterSize) -> Group {
+  Group { replicas: List.filled_by(size, id => Replica.new(id, size)) }
+}
+
+fn Group.run(edit self, ms: Size) {
+  for _ in 0..ms {
+    @now += 1
+    var queue = List<Message>()
+    for edit replica in @replicas {
+      replica.tick(@now)
+      queue.append(replica.requests(@now))
+    }
+
+    while queue.pop() is some(message) {
+      if @cut_off.has(message.from) != @cut_off.has(message.to) { continue }
+      if @replicas[message.to].receive(@now, message) is some(reply) { queue.push(reply) }
+    }
+
+    expect @leaders().size <= 1
+  }
+}
+
+fn Group.leaders(self) -> List<NodeId> {
+  @replicas.filter_map(replica => if replica.leads(@now) { replica.id } else { none })
+}
+
+fn ask_vote(from: NodeId, term: Term, log: Prefix = Prefix { size: 0, term: 0 }) -> Message {
+  Message { from, to: 0, term, asked_at: 0, body: :ask_vote(log) }
+}
+
+test "a cluster of any size elects one leader, and keeps it" {
+  var group = Group.new(each(1, 2, 3, 4, 5))
+  group.run(2000)
+  expect group.leaders() == [0]
+  expect group.replicas.all(replica => replica.term == 1)
+}
+
+test "a leader that's cut off gives way before another is elected" {
+  var group = Group.new(3)
+  group.run(300)
+  group.cut_off = [0]
+  group.run(lease_ms)
+  expect group.leaders().is_empty()
+  group.run(200)
+  expect group.leaders() == [1]
+}
+
+test "half of a cluster can't elect a leader" {
+  var group = Group.new(4)
+  group.cut_off = [0, 1]
+  group.run(2000)
+  expect group.leaders().is_empty()
+}
+
+test "a node that comes back doesn't depose the leader" {
+  var group = Group.new(3)
+  group.run(300)
+  group.cut_off = [2]
+  group.run(2000)
+  group.cut_off = []
+  group.run(500)
+  expect group.leaders() == [0] and group.replicas[2].term == 1
+}
+
+test "a node votes once in a term, even if it restarts" {
+  var voter = Replica.new(0, 3)
+  expect voter.receive(0, ask_vote(1, 1))?.body == :vote
+  voter.restart(10)
+  expect voter.receive(1000, ask_vote(2, 1)) is none
+  expect voter.receive(1000, ask_vote(2, 2))?.body == :vote
+}
+
+test "a node that has just restarted keeps the promise that it may have made" {
+  var voter = Replica.new(0, 3)
+  voter.restart(1000)
+  expect voter.receive(1000 + lease_ms - 1, ask_vote(1, 1)) is none
+  expect voter.receive(1000 + lease_ms, ask_vote(1, 1))?.body == :vote
+}
+
+test "a node doesn't vote for one whose log is behind its own" {
+  var voter = Replica.new(0, 3)
+  voter.term = 2
+  voter.log = [Entry { term: 2, change: none }, Entry { term: 2, change: none }]
+  expect voter.receive(0, ask_vote(1, 3, Prefix { size: 9, term: 1 })) is none
+  expect voter.receive(0, ask_vote(1, 4, Prefix { size: 1, term: 2 })) is none
+  expect voter.receive(0, ask_vote(1, 5, Prefix { size: 2, term: 2 }))?.body == :vote
+}
