@@ -25,12 +25,16 @@ pub data Message {
 }
 
 pub type Body =
-  | poll(Prefix)      // Would you vote for a node with this log?
-  | willing           // I would.
-  | ask_vote(Prefix)  // Vote for me, a node with this log.
-  | vote              // I've voted for you.
-  | append            // I lead this term.
-  | stored            // I follow you.
-  | outdated          // Your term is over.
+  | poll(Prefix)       // Would you vote for a node with this log?
+  | willing            // I would.
+  | ask_vote(Prefix)   // Vote for me, a node with this log.
+  | vote               // I've voted for you.
+  | append(Batch)      // I lead this term. Store these entries, if there are any.
+  | stored(Position)   // My disk has your log up to here.
+  | missing(Position)  // I lack what comes before that batch. Start again after this position.
+  | outdated           // Your term is over.
+
+// A part of the leader's log, and how much of the log the leader knows to be durable.
+pub data Batch { after: Prefix, entries: List<Entry>, durable: Position }
 
 pub fn node_name(id: NodeId) -> Text { "n{id + 1}" }

@@ -1,7 +1,7 @@
 // The rules by which nodes choose a leader and copy its log. They follow Raft, with a lease that
 // lets the leader answer reads without asking anyone.
-import ./book { Position }
-import ./messages { Body, Entry, Message, NodeId, Prefix, Term, Time }
+import ./book { Edit, Position }
+import ./messages { Batch, Body, Entry, Message, NodeId, Prefix, Term, Time }
 
 // How often a node repeats its requests.
 const heartbeat_ms = 25
@@ -20,7 +20,11 @@ pub type ClusterSize = Size where it >= 1
 pub type Role = follower | polling | candidate | leader
 
 // What a node has heard from another since it began to poll or to stand.
-data Peer { backs_until: Time = 0 }
+data Peer {
+  backs_until: Time = 0,
+  sent: Position = 0,    // How much of our log is there or on its way.
+  stored: Position = 0,  // How much of our log it has confirmed.
+}
 
 pub type Replica {
   pub readonly id: NodeId,
@@ -28,6 +32,7 @@ pub type Replica {
   // These are on the disk. A change to them is synced before any message is sent.
   pub readonly term: Term = 0,
   pub readonly log: List<Entry> = [],
+  pub readonly durable: Position = 0,  // How much of the log is known to be safe on a majority.
 
   // These are lost in a crash.
   pub readonly role: Role = :follower,
@@ -59,6 +64,15 @@ pub fn Replica.tick(edit self, now: Time) {
   }
 }
 
+// Writes entries to the leader's own disk, and has the next requests take them to the others.
+pub fn Replica.propose(edit self, now: Time, changes: [Edit?]) {
+  require @role == :leader
+
+  for change in changes { @log.push(Entry { term: @term, change }) }
+  @send_at = now
+  @note_stored(@id, @log.size)
+}
+
 // Returns the requests that are due to be sent.
 pub fn Replica.requests(edit self, now: Time) -> List<Message> {
   if now < @send_at { return [] }
@@ -66,8 +80,9 @@ pub fn Replica.requests(edit self, now: Time) -> List<Message> {
 
   var requests = List<Message>()
   for to in 0..@peers.size {
-    if to != @id and @request() is some(body) {
+    if to != @id and @request(to) is some(body) {
       requests.push(Message { from: @id, to, term: @term, asked_at: now, body })
+      @peers[to].sent = @log.size
     }
   }
 
@@ -101,26 +116,66 @@ fn Replica.respond(edit self, now: Time, message: Message) -> Body? {
       @follow(now)
       return :vote
     }
-    :append => {
+    :append(batch) => {
       @follow(now)
-      return :stored
+      return @store(batch)
     }
     :willing => if @role == :polling { @note_backing(message, now) }
     :vote => if @role == :candidate { @note_backing(message, now) }
-    :stored => if @role == :leader { @note_backing(message, now) }
+    :stored(size) => if @role == :leader {
+      @note_backing(message, now)
+      @note_stored(message.from, size)
+    }
+    :missing(size) => if @role == :leader {
+      @note_backing(message, now)
+      @peers[message.from].sent = max(size, @peers[message.from].stored)
+      @send_at = now
+    }
     :outdated => {}
   }
 
   none
 }
 
-fn Replica.request(self) -> Body? {
+fn Replica.request(self, to: NodeId) -> Body? {
   match @role {
     :follower => none
     :polling => :poll(@prefix(@log.size))
     :candidate => :ask_vote(@prefix(@log.size))
-    :leader => :append
+    :leader => {
+      sent = @peers[to].sent
+      :append(Batch { after: @prefix(sent), entries: @log[sent..], durable: @durable })
+    }
   }
+}
+
+fn Replica.store(edit self, batch: Batch) -> Body {
+  // Every leader has what's durable, so that's always a safe place to start again.
+  if not @holds(batch.after) { return :missing(@durable) }
+
+  // A batch that's late or repeated mustn't cut off the entries that have come since.
+  size = batch.after.size + batch.entries.size
+  if batch.entries.last() is some(last) and not @holds(Prefix { size, term: last.term }) {
+    @log.truncate(batch.after.size)
+    @log.extend(batch.entries)
+  }
+
+  @durable = max(@durable, min(batch.durable, size))
+  :stored(size)
+}
+
+fn Replica.note_stored(edit self, id: NodeId, size: Position) {
+  @peers[id].stored = max(@peers[id].stored, size)
+  for peer in @peers {
+    if peer.stored > @durable and @is_safe(peer.stored) { @durable = peer.stored }
+  }
+}
+
+// An entry of an earlier term can still be replaced even though a majority has it. It's safe only
+// once an entry of this term is, which is why a leader opens its term with one.
+fn Replica.is_safe(self, size: Position) -> Bool {
+  @prefix(size).term == @term
+    and is_majority(@peers.count(peer => peer.stored >= size), @peers.size)
 }
 
 fn Replica.follow(edit self, now: Time) {
@@ -131,7 +186,7 @@ fn Replica.follow(edit self, now: Time) {
 
 fn Replica.begin_round(edit self, role: Role, now: Time) {
   @role = role
-  @peers = List.filled(@peers.size, Peer {})
+  @peers = List.filled(@peers.size, Peer { sent: @log.size })
   @peers[@id].backs_until = Size.largest()
   @stand_at = now + patience_ms(@id)
   @send_at = now
@@ -152,8 +207,7 @@ fn Replica.count_backers(edit self, now: Time) {
 
   if @role == :candidate and @is_backed(now) {
     @role = :leader
-    @log.push(Entry { term: @term, change: none })
-    @send_at = now
+    @propose(now, [none])
   }
 }
 
@@ -163,6 +217,11 @@ fn Replica.is_backed(self, now: Time) -> Bool {
 
 fn Replica.prefix(self, size: Position) -> Prefix {
   Prefix { size, term: if size == 0 { 0 } else { @log[size - 1].term } }
+}
+
+// Two logs that have the same term at one position are the same up to there.
+fn Replica.holds(self, prefix: Prefix) -> Bool {
+  prefix.size <= @log.size and @prefix(prefix.size) == prefix
 }
 
 fn is_majority(count: Size, total: Size) -> Bool { 2 * count > total }

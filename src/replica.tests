@@ -88,3 +88,61 @@ test "a node doesn't vote for one whose log is behind its own" {
   expect voter.receive(0, ask_vote(1, 4, Prefix { size: 1, term: 2 })) is none
   expect voter.receive(0, ask_vote(1, 5, Prefix { size: 2, term: 2 }))?.body == :vote
 }
+
+fn put(text: Str) -> Edit? { Edit { section: "leave", text } }
+
+fn Replica.texts(self) -> List<Text> { @log.filter_map(entry => entry.change?.text) }
+
+test "an entry is durable once a majority has it, and the others catch up later" {
+  var group = Group.new(5)
+  group.run(300)
+  group.cut_off = [2, 3, 4]
+  group.replicas[0].propose(group.now, [put("a"), put("b")])
+  group.run(50)
+  expect group.replicas[1].texts() == ["a", "b"] and group.replicas[0].durable == 1
+
+  group.cut_off = [3, 4]
+  group.run(50)
+  expect group.replicas[0].durable == 3
+
+  group.cut_off = []
+  group.run(50)
+  expect group.replicas.all(replica => replica.texts() == ["a", "b"] and replica.durable == 3)
+}
+
+test "a new leader's log replaces what the old one couldn't copy" {
+  var group = Group.new(3)
+  group.run(300)
+  group.replicas[0].propose(group.now, [put("kept")])
+  group.run(1)
+  group.cut_off = [0]
+  group.replicas[0].propose(group.now, [put("lost"), put("lost too")])
+  group.run(500)
+  group.replicas[1].propose(group.now, [put("new")])
+  group.cut_off = []
+  group.run(100)
+  expect group.replicas.all(replica => replica.texts() == ["kept", "new"] and replica.durable == 4)
+}
+
+test "a batch that comes late doesn't shorten the log" {
+  entries = [put("a"), put("b")].map(change => Entry { term: 1, change })
+  var follower = Replica.new(0, 3)
+  for size in [2, 1] {
+    batch = Batch { after: Prefix { size: 0, term: 0 }, entries: entries[..size], durable: 0 }
+    expect follower.store(batch) == :stored(size)
+  }
+
+  expect follower.log == entries
+}
+
+test "a majority alone doesn't make an earlier term's entry durable" {
+  var leader = Replica.new(0, 3)
+  leader.term = 3
+  leader.role = :leader
+  leader.log = [Entry { term: 1, change: put("a") }]
+  leader.propose(0, [none])
+  leader.note_stored(1, 1)
+  expect leader.durable == 0
+  leader.note_stored(1, 2)
+  expect leader.durable == 2
+}
