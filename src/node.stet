@@ -1,0 +1,108 @@
+// One node of the handbook. While it leads, it accepts edits into memory, copies them later, and
+// holds back each answer until the edits that it depends on are durable.
+import ./book { Answer, Book, Edit, Position, Query }
+import ./messages { Message, NodeId, Time }
+import ./replica { ClusterSize, Replica }
+
+// The number by which a reader knows its read.
+pub type Ticket = Size
+
+// An answer, which is right for the first `as_of` entries of the log.
+pub data Reply { ticket: Ticket, query: Query, answer: Answer, as_of: Position }
+
+pub type Reading = answered(Reply) | held(dependency: Position)
+
+pub data NotLeader {}
+
+// What a leader keeps in memory. It's all lost when the node crashes or stops leading.
+data Desk {
+  book: Book,  // The replica's log, followed by the provisional edits.
+  held: List<Reply> = [],
+  provisional_since: Time? = none,
+}
+
+pub type Node {
+  pub readonly replica: Replica,
+  copy_delay_ms: Size,  // How long an edit that nobody reads may stay provisional.
+  desk: Desk? = none,
+}
+
+pub fn Node.new(id: NodeId, size: ClusterSize, copy_delay_ms: Size) -> Node {
+  Node { replica: Replica.new(id, size), copy_delay_ms }
+}
+
+// Takes an edit provisionally, and returns its position. Nothing is written or sent.
+pub fn Node.accept(edit self, now: Time, take change: Edit) -> Position {
+  if not @replica.leads(now) { fail NotLeader {} }
+  edit desk = @desk else panic("a leader has a desk")
+  desk.book.add(change)
+  if desk.provisional_since is none { desk.provisional_since = now }
+  desk.book.edits.size
+}
+
+// A held answer is worked out now, so that later autosaves can't keep its reader waiting.
+pub fn Node.read(edit self, now: Time, ticket: Ticket, take query: Query) -> Reading {
+  if not @replica.leads(now) { fail NotLeader {} }
+  edit desk = @desk else panic("a leader has a desk")
+  answer = desk.book.answer(query)
+  dependency = desk.book.dependency(query, @replica.durable)
+    else return :answered(Reply { ticket, query, answer, as_of: @replica.durable })
+
+  desk.held.push(Reply { ticket, query, answer, as_of: dependency })
+  desk.copy_through(dependency, edit @replica, now)
+  :held(dependency)
+}
+
+// Returns the held answers whose edits have become durable.
+pub fn Node.release(edit self) -> List<Reply> {
+  edit desk = @desk else return []
+  released = desk.held.filter(reply => reply.as_of <= @replica.durable)
+  desk.held.retain(reply => reply.as_of > @replica.durable)
+  released
+}
+
+// Starts to copy every provisional edit.
+pub fn Node.copy_all(edit self, now: Time) {
+  edit desk = @desk else return
+  desk.copy_through(desk.book.edits.size, edit @replica, now)
+}
+
+pub fn Node.tick(edit self, now: Time) {
+  @replica.tick(now)
+  match_role(edit @desk, @replica)
+  if @desk?.provisional_since is some(since) and now - since >= @copy_delay_ms { @copy_all(now) }
+}
+
+pub fn Node.receive(edit self, now: Time, message: Message) -> Message? {
+  reply = @replica.receive(now, message)
+  match_role(edit @desk, @replica)
+  reply
+}
+
+pub fn Node.requests(edit self, now: Time) -> List<Message> { @replica.requests(now) }
+
+// Forgets all that isn't on the disk.
+pub fn Node.restart(edit self, now: Time) {
+  @replica.restart(now)
+  @desk = none
+}
+
+// Edits are only ever copied in order, so those that survive are a prefix of the book.
+fn Desk.copy_through(edit self, position: Position, edit replica: Replica, now: Time) {
+  if position > replica.log.size {
+    replica.propose(now, @book.edits[replica.log.size..position])
+  }
+
+  if replica.log.size == @book.edits.size { @provisional_since = none }
+}
+
+// Opens a desk if the node has just been elected, and drops it if the node no longer leads.
+fn match_role(edit desk: Desk?, replica: Replica) {
+  if replica.role != :leader {
+    desk = none
+  } else if desk is none {
+    var book = Book.new()
+    for entry in replica.log { book.add(entry.change) }
+    desk = Desk { book }
+  }
+}

@@ -1,0 +1,76 @@
+import ./messages { Body }
+
+const elected_at = 250
+
+// The first of three nodes, as leader, with its opening entry durable. The tests play its peers.
+fn leader() -> Node {
+  var node = Node.new(0, 3, copy_delay_ms: 100)
+  node.tick(elected_at)
+  node.hear(:willing)
+  node.hear(:vote)
+  node.hear(:stored(1))
+  node
+}
+
+fn Node.hear(edit self, body: Body) {
+  message = Message { from: 1, to: 0, term: @replica.term, asked_at: elected_at, body }
+  expect @receive(elected_at, message) is none
+}
+
+fn Node.put(edit self, section: Str, text: Str) { _ = @accept(elected_at, Edit { section, text }) }
+
+fn Node.ask(edit self, query: Query) -> Reading { @read(elected_at, 7, query) }
+
+test "an edit is accepted at once, and copied only after the delay" {
+  var node = leader()
+  expect node.accept(elected_at, Edit { section: "leave", text: "25 days" }) == 2
+  node.tick(elected_at + 99)
+  expect node.replica.log.size == 1
+  node.tick(elected_at + 100)
+  expect node.replica.log.size == 2
+}
+
+test "a read copies as far as it has to, and is answered once a majority has that" {
+  var node = leader()
+  node.put("pay", "monthly")
+  node.put("leave", "25 days")
+  node.put("dress", "smart")
+  expect node.ask(:section("leave")) == :held(3)
+  expect node.replica.log.size == 3
+
+  node.put("leave", "30 days")
+  node.hear(:stored(2))
+  expect node.release().is_empty()
+  node.hear(:stored(3))
+  expect node.release()
+    == [Reply { ticket: 7, query: :section("leave"), answer: :text("25 days"), as_of: 3 }]
+  expect node.release().is_empty()
+}
+
+test "a read that depends on no provisional edit neither waits nor starts a copy" {
+  var node = leader()
+  node.put("leave", "25 days")
+  node.copy_all(elected_at)
+  node.hear(:stored(2))
+  node.put("leave", "30 days")
+  query: Query = each(Query.contents, Query.search("days"))
+  expect node.ask(query) is :answered(reply) and reply.answer == :names(["leave"])
+  expect node.replica.log.size == 2
+}
+
+test "a crash loses the provisional edits and the held reads" {
+  var node = leader()
+  node.put("leave", "25 days")
+  expect node.ask(:contents) == :held(2)
+  node.put("pay", "monthly")
+  node.restart(elected_at)
+  expect node.replica.log.size == 2 and node.desk is none
+  expect node.ask(:contents) fails NotLeader {}
+}
+
+test "a leader whose lease has run out refuses, even before its next tick" {
+  var node = leader()
+  expect node.read(elected_at + 199, 1, :contents) succeeds
+  expect node.read(elected_at + 200, 1, :contents) fails NotLeader {}
+  expect node.accept(elected_at + 200, Edit { section: "pay", text: none }) fails NotLeader {}
+}
