@@ -1,3 +1,5 @@
+import ./model { needed_prefix, replayed }
+
 fn put(section: Str, text: Str) -> Edit? { Edit { section, text } }
 
 fn remove(section: Str) -> Edit? { Edit { section, text: none } }
@@ -60,22 +62,6 @@ type Wording = tea | cake | tea_and_cake
 
 type Draft = written(Name, Wording) | removed(Name) | placeholder
 
-// Works out an answer by replaying the edits from the start.
-fn replayed(edits: [Edit?], query: Query) -> Answer {
-  var texts = Map<Text, Text?>()
-  for entry in edits {
-    if entry is some(change) { texts[change.section] = change.text }
-  }
-
-  phrase = match query {
-    :section(name) => return :text(if texts.has(name) { texts[name] } else { none })
-    :contents => ""
-    :search(words) => words
-  }
-
-  :names(texts.keys().sorted().filter(name => texts[name] is some(text) and text.contains(phrase)))
-}
-
 test "answers and dependencies agree with replaying every prefix" (drafts: List<Draft>) {
   edits = drafts.map(draft => match draft {
     :written(name, wording) => put(name.name, wording.name)
@@ -86,11 +72,9 @@ test "answers and dependencies agree with replaying every prefix" (drafts: List<
   book = book_of(edits)
   queries: List<Query> = [:section("a"), :section("b"), :contents, :search("tea"), :search("and")]
   for query in queries {
-    answer = replayed(edits, query)
-    expect book.answer(query) == answer
+    expect book.answer(query) == replayed(edits, query)
 
-    var needed = edits.size
-    while needed > 0 and replayed(edits[..needed - 1], query) == answer { needed -= 1 }
+    needed = needed_prefix(edits, query)
     for durable in 0..=edits.size {
       expect book.dependency(query, durable) == if needed > durable { needed } else { none }
     }

@@ -1,0 +1,26 @@
+// A slow and obvious handbook, for tests to compare with. Its searches mind the case.
+import ./book { Answer, Edit, Query }
+
+// Works out an answer by replaying the edits from the start.
+pub fn replayed(edits: [Edit?], query: Query) -> Answer {
+  var texts = Map<Text, Text?>()
+  for entry in edits {
+    if entry is some(change) { texts[change.section] = change.text }
+  }
+
+  phrase = match query {
+    :section(name) => return :text(if texts.has(name) { texts[name] } else { none })
+    :contents => ""
+    :search(words) => words
+  }
+
+  :names(texts.keys().sorted().filter(name => texts[name] is some(text) and text.contains(phrase)))
+}
+
+// How many of these edits have to survive for the answer to stay as it is.
+pub fn needed_prefix(edits: [Edit?], query: Query) -> Int {
+  answer = replayed(edits, query)
+  var needed = edits.size
+  while needed > 0 and replayed(edits[..needed - 1], query) == answer { needed -= 1 }
+  needed
+}
