@@ -1,0 +1,53 @@
+fn parsed(line: Str) -> Step? { parse_line(line, 3) }
+
+test parsed {
+  "edit leave Staff get  25 days." => :write(Edit { section: "leave", text: "Staff get  25 days." })
+  "  edit\tcongé  #1 "             => :write(Edit { section: "congé", text: "#1" })
+  "edit leave"                     => :write(Edit { section: "leave", text: "" })
+  "remove leave"                   => :write(Edit { section: "leave", text: none })
+  "read leave"                     => :ask(:section("leave"))
+  "contents"                       => :ask(:contents)
+  "search 25 days"                 => :ask(:search("25 days"))
+  "wait 1.5s"                      => :wait(1500)
+  "crash leader n3"                => :crash([:leader, :node(2)])
+  "restart all"                    => :restart([:all])
+  "isolate n1"                     => :isolate([:node(0)])
+  "heal"                           => :heal
+  "loss 100%"                      => :loss(100)
+  "# a comment"                    => none
+  " "                              => none
+}
+
+test "a line that's wrong says why" {
+  expect parse_line([0xff], 3) fails :not_utf8
+  expect parsed("publish leave") fails :unknown_step
+  expect parsed(each("edit", "read", "remove")) fails :no_section
+  expect parsed("search") fails :no_phrase
+  expect parsed("read sick leave") fails :extra_words
+  expect parsed("contents now") fails :extra_words
+  expect parsed("heal n1") fails :extra_words
+  expect parsed("wait {each("", "5", "-1s", "500us", "99999999999999999999s")}") fails :bad_time
+  expect parsed("crash") fails :bad_target
+  expect parsed("crash 1") fails :bad_target
+  expect parsed("crash n0") fails :no_such_node
+  expect parsed("crash n4") fails :no_such_node
+  expect parsed("loss 101%") fails :bad_percent
+  expect parsed("loss 5") fails :bad_percent
+}
+
+test "a step is written as it's read" {
+  line = each(
+    "edit a b c",
+    "remove a",
+    "read a",
+    "contents",
+    "search a b",
+    "wait 5ms",
+    "crash leader n2",
+    "restart all",
+    "isolate n1 n3",
+    "heal",
+    "loss 5%",
+  )
+  expect parsed(line)?.line() == line
+}
