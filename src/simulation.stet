@@ -1,0 +1,190 @@
+// Plays a script's steps on a cluster. Its editors and readers always find the leader at once, and
+// if there's none, they wait their turn until there is.
+import ./book { Answer, Edit, Query }
+import ./cluster { Cluster }
+import ./events { Cause, Event, Read, Timed, Wait }
+import ./ledger { Accepted, Ledger }
+import ./messages { NodeId, Term }
+import ./network { Network }
+import ./node { Ticket }
+import ./replica { ClusterSize }
+import ./script { Step, Target }
+
+type Request = write(Edit) | ask(Read)
+
+data Reign { id: NodeId, term: Term }
+
+pub type Simulation {
+  cluster: Cluster,
+  network: Network,
+  ledger: Ledger = Ledger.new(),
+  reign: Reign? = none,
+  queue: List<Request> = [],        // These are waiting for a leader.
+  held: Map<Ticket, Read> = Map(),  // The leader is holding these.
+  read_count: Size = 0,
+  events: List<Timed> = [],
+}
+
+// The script starts once the first leader has settled in.
+pub fn Simulation.new(size: ClusterSize, copy_delay_ms: Size, seed: Int) -> Simulation {
+  cluster = Cluster.new(size, copy_delay_ms)
+  var simulation = Simulation { cluster, network: Network.new(seed) }
+  while not simulation.is_at_rest() { simulation.tick() }
+  simulation
+}
+
+// Takes one step, and returns what has happened since the last. Only a wait takes any time.
+pub fn Simulation.play(edit self, take step: Step) -> List<Timed> {
+  match take step {
+    :write(change) => @submit(:write(change))
+    :ask(query) => {
+      @read_count += 1
+      @submit(:ask(Read { number: @read_count, query }))
+    }
+    :wait(ms) => for _ in 0..ms { @tick() }
+    :crash(targets) => {
+      ids = @chosen(targets).filter(id => @cluster.is_up[id])
+      for id in ids { @cluster.crash(id) }
+      @tell(:crashed(ids))
+    }
+    :restart(targets) => @tell(:restarted(@restart(targets)))
+    :isolate(targets) => {
+      @network.isolated = @chosen(targets)
+      @tell(:isolated(@network.isolated))
+    }
+    :heal => {
+      @network.isolated = []
+      @tell(:healed)
+    }
+    :loss(percent) => {
+      @network.loss = percent
+      @tell(:loss(percent))
+    }
+  }
+
+  @observe()
+  replace(edit @events, [])
+}
+
+// Mends every fault, and runs on until each read is answered and each edit is durable or lost.
+pub fn Simulation.finish(take self) -> List<Timed> {
+  @tell(:script_ended)
+  _ = @restart([:all])
+  @network.isolated = []
+  @network.loss = 0
+  while not @is_at_rest() {
+    if @reign is some(reign) { @cluster.copy_all(reign.id) }
+    @tick()
+  }
+
+  @events
+}
+
+fn Simulation.is_at_rest(self) -> Bool {
+  reign = @reign else return false
+  replica = @cluster.nodes[reign.id].replica
+  replica.durable == replica.log.size and @ledger.is_settled() and @held.is_empty()
+}
+
+fn Simulation.tick(edit self) {
+  @cluster.tick()
+  @network.carry(edit @cluster)
+  @observe()
+}
+
+// Notices a change of leader, edits that have met their fate, and answers that are ready.
+fn Simulation.observe(edit self) {
+  reign = @cluster.leader().map(id => Reign { id, term: @cluster.nodes[id].replica.term })
+  if reign != @reign { @hand_over(reign) }
+  id = reign?.id else return
+
+  replica = @cluster.nodes[id].replica
+  for (accepted, fate) in @ledger.settle(replica.log[..replica.durable]) {
+    @tell(:settled(accepted, fate))
+  }
+
+  for reply in @cluster.release(id) {
+    asked = @held.swap_remove(reply.ticket) else panic("the leader answers each read once")
+    @tell(:answered(asked, reply.answer))
+  }
+}
+
+// Readers whom the old leader left waiting have seen nothing, and ask the next one again.
+fn Simulation.hand_over(edit self, next: Reign?) {
+  if @reign is some(ended) { @tell(:stopped_leading(ended.id)) }
+  @reign = none
+  for asked in replace(edit @held, Map()).values().sorted_by(each => each.number) {
+    @submit(:ask(asked))
+  }
+
+  begun = next else return
+  @reign = begun
+  @tell(:elected(begun.id, begun.term))
+  for request in replace(edit @queue, []) { @submit(request) }
+}
+
+fn Simulation.submit(edit self, take request: Request) {
+  match (@reign, request) {
+    (some(reign), :write(change)) => @write(reign, change)
+    (some(reign), :ask(asked)) => @ask(reign, asked)
+    (none, :write(change)) => @queue.push(:write(change))
+    (none, :ask(asked)) => @queue.push(:ask(@kept_waiting(asked, :no_leader)))
+  }
+}
+
+fn Simulation.write(edit self, reign: Reign, change: Edit) {
+  position = @cluster.accept(reign.id, change) catch _ { panic("the reigning node leads") }
+  accepted = Accepted {
+    number: @ledger.next_number(),
+    change,
+    by: reign.id,
+    at: @cluster.now,
+    term: reign.term,
+    position,
+  }
+
+  @ledger.record(accepted)
+  @tell(:accepted(accepted))
+}
+
+fn Simulation.ask(edit self, reign: Reign, take asked: Read) {
+  reading = @cluster.read(reign.id, asked.number, asked.query) catch _ {
+    panic("the reigning node leads")
+  }
+
+  match reading {
+    :answered(reply) => @tell(:answered(asked, reply.answer))
+    :held(dependency) => {
+      needed = @ledger.number_at(@cluster.nodes[reign.id].replica.log, dependency)
+      waiting = @kept_waiting(asked, :copying(needed))
+      @held[waiting.number] = waiting
+    }
+  }
+}
+
+fn Simulation.kept_waiting(edit self, take asked: Read, cause: Cause) -> Read {
+  @tell(:waiting(asked.number, asked.query, cause))
+  asked.waits.push(Wait { cause, since: @cluster.now })
+  asked
+}
+
+// Starts those of the targets that are down, and returns them.
+fn Simulation.restart(edit self, targets: [Target]) -> List<NodeId> {
+  ids = @chosen(targets).filter(id => not @cluster.is_up[id])
+  for id in ids { @cluster.restart(id) }
+  ids
+}
+
+fn Simulation.chosen(self, targets: [Target]) -> List<NodeId> {
+  var ids = List<NodeId>()
+  for id in 0..@cluster.nodes.size {
+    is_leader = @reign?.id == id
+    if targets.has(:all) or targets.has(:node(id)) or (is_leader and targets.has(:leader)) {
+      ids.push(id)
+    }
+  }
+
+  ids
+}
+
+fn Simulation.tell(edit self, take event: Event) { @events.push(Timed { at: @cluster.now, event }) }
