@@ -13,7 +13,7 @@ pub const lease_ms = 200
 // promise, and it differs for each node so that elections seldom tie.
 fn patience_ms(id: NodeId) -> Int { lease_ms + 50 + 40 * id }
 
-pub type ClusterSize = Size where it >= 1
+pub type ClusterSize = Int where it >= 1
 
 // A node polls the others before it stands, so that one that's cut off doesn't keep raising its
 // term, and then depose a healthy leader when it comes back.

@@ -67,7 +67,7 @@ pub fn Simulation.play(edit self, take step: Step) -> List<Timed> {
 }
 
 // Mends every fault, and runs on until each read is answered and each edit is durable or lost.
-pub fn Simulation.finish(take self) -> List<Timed> {
+pub fn Simulation.finish(edit self) -> List<Timed> {
   @tell(:script_ended)
   _ = @restart([:all])
   @network.isolated = []
@@ -77,7 +77,7 @@ pub fn Simulation.finish(take self) -> List<Timed> {
     @tick()
   }
 
-  @events
+  replace(edit @events, [])
 }
 
 fn Simulation.is_at_rest(self) -> Bool {

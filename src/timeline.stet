@@ -1,0 +1,62 @@
+// Words each event as a line of the timeline.
+import printf
+import ./book { Answer, Edit, Query }
+import ./events { Cause, Event, Timed }
+import ./messages { NodeId, Time, node_name }
+import ./script { Step }
+
+pub fn line(timed: Timed) -> Text {
+  "{clock(timed.at).pad_start(8)}  {describe(timed.event, timed.at)}\n"
+}
+
+pub fn clock(at: Time) -> Text { "{at / 1000}.{(at % 1000).zero_pad(3)}s" }
+
+// An edit or a query is shown as the script gave it.
+pub fn edit_words(change: Edit) -> Text { printf.replace_control_chars(Step.write(change).line()) }
+
+pub fn query_words(query: Query) -> Text { printf.replace_control_chars(Step.ask(query).line()) }
+
+pub fn cause_words(cause: Cause) -> Text {
+  match cause {
+    :copying(number) => "for e{number} to be copied"
+    :no_leader => "for a leader"
+  }
+}
+
+fn describe(event: Event, now: Time) -> Text {
+  match event {
+    :elected(id, term) => "{node_name(id)} leads term {term}"
+    :stopped_leading(id) => "{node_name(id)} no longer leads"
+    :accepted(each) => "e{each.number} accepted by {node_name(each.by)}: {edit_words(each.change)}"
+    :settled(each, :durable) => "e{each.number} is durable"
+    :settled(each, :lost) => "e{each.number} is LOST"
+    :waiting(number, query, cause) => "r{number} waits {cause_words(cause)}: {query_words(query)}"
+    :answered(asked, answer) => {
+      delay = if asked.waits.first() is some(wait) {
+        "after {now - wait.since}ms"
+      } else {
+        "at once"
+      }
+
+      "r{asked.number} answered {delay}: {query_words(asked.query)} => {answer_words(answer)}"
+    }
+    :crashed(ids) => "crashed {node_names(ids)}"
+    :restarted(ids) => "restarted {node_names(ids)}"
+    :isolated(ids) => "isolated {node_names(ids)}"
+    :healed => "the network is whole"
+    :loss(percent) => "the network loses {percent}% of messages"
+    :script_ended => "the script ends: any faults are mended, and what's left is copied"
+  }
+}
+
+fn answer_words(answer: Answer) -> Text {
+  printf.replace_control_chars(match answer {
+    :text(some(text)) => "\"{text}\""
+    :text(none) => "no such section"
+    :names(names) => "[{names.join(" ")}]"
+  })
+}
+
+fn node_names(ids: [NodeId]) -> Text {
+  if ids.is_empty() { "no node" } else { ids.map(node_name).join(" ") }
+}
