@@ -17,3 +17,9 @@
   2.333s  r4 answered at once: read leave => "Staff get 25 days of leave."
   2.333s  r5 answered at once: read pay => "Salaries are paid monthly."
   2.333s  the script ends: any faults are mended, and what's left is copied
+
+Failovers: 1
+Unread edits that were lost: 1 of 4
+  e4  accepted by n1 at 1.283s  edit pay Salaries are paid weekly.
+Reads that had to wait: 1 of 5 (1 for copying, 0 only for a leader)
+  r3  read leave  6ms for e3 to be copied

@@ -4,6 +4,7 @@ import io
 import system
 import ./events { Timed }
 import ./replica { ClusterSize }
+import ./report { Report }
 import ./script { Step }
 import ./simulation { Simulation }
 import ./timeline
@@ -17,13 +18,14 @@ data RunOptions {
   nodes: ClusterSize = 3,     // how many nodes there are
   copy_after: Delay = 500ms,  // how long an edit that nobody reads may stay provisional
   seed: Int = 1,              // chooses the network's delays and losses
+  quiet: Bool,                // print only the report, without the timeline
 }
 
 type Delay = Duration
   where it >= 0s and it.micros() % 1000 == 0, "must be whole milliseconds, from 0ms"
 
 Command is cli.Cli
-RunOptions is cli.Cli { script as "SCRIPT" }
+RunOptions is cli.Cli { script as "SCRIPT", quiet as "-q --quiet" }
 
 data BadScript { message: Text }
 
@@ -42,16 +44,29 @@ fn read_script(options: RunOptions) -> List<Step> {
   steps
 }
 
-fn print_events(events: [Timed], add: fn([u8]) fails io.Error) {
-  for timed in events { add(timeline.line(timed)) }
+// Adds events to the report, and returns their lines of the timeline if that's wanted.
+fn record(events: [Timed], edit report: Report, quiet: Bool) -> Text {
+  var lines = ""
+  for timed in events {
+    report.note(timed)
+    if not quiet { lines.add(timeline.line(timed)) }
+  }
+
+  lines
 }
 
 fn run(options: RunOptions) {
   steps = read_script(options)
   var simulation = Simulation.new(options.nodes, options.copy_after.ms(), options.seed)
+  var report = Report.new()
   io.with_stdout(add => {
-    for step in steps { print_events(simulation.play(step), add) }
-    print_events(simulation.finish(), add)
+    for step in steps {
+      add(record(simulation.play(step), edit report, options.quiet))
+    }
+
+    add(record(simulation.finish(), edit report, options.quiet))
+    if not options.quiet { add("\n") }
+    add(report.text())
   })
 }
 

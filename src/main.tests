@@ -39,3 +39,17 @@ test "a script's control characters don't reach the terminal" with scenarios {
     expect printed.contains("[2J") and not printed.contains("\u{1b}")
   })
 }
+
+test "--quiet prints only the report, and --copy-after decides what a crash loses" with scenarios {
+  with_tool(() => {
+    expect run_command("run -q failover.txt").stdout == """
+      Failovers: 1
+      Unread edits that were lost: 1 of 4
+        e4  accepted by n1 at 1.283s  edit pay Salaries are paid weekly.
+      Reads that had to wait: 1 of 5 (1 for copying, 0 only for a leader)
+        r3  read leave  6ms for e3 to be copied
+
+      """
+    expect run_command("run -q --copy-after 0ms failover.txt").stdout.contains("lost: 0 of 4")
+  })
+}

@@ -1,0 +1,62 @@
+// The report that ends a run: which edits were lost, and which reads had to wait.
+import unicode
+import ./events { Read, Timed }
+import ./ledger { Accepted }
+import ./messages { Time, node_name }
+import ./timeline { cause_words, clock, edit_words, query_words }
+
+data Delayed { asked: Read, answered_at: Time }
+
+pub type Report {
+  edit_count: Size = 0,
+  read_count: Size = 0,
+  election_count: Size = 0,
+  lost: List<Accepted> = [],
+  delayed: List<Delayed> = [],
+}
+
+pub fn Report.new() -> Report { Report {} }
+
+pub fn Report.note(edit self, timed: Timed) {
+  match timed.event {
+    :elected(_, _) => @election_count += 1
+    :accepted(_) => @edit_count += 1
+    :settled(accepted, :lost) => @lost.push(accepted)
+    :answered(asked, _) => {
+      @read_count += 1
+      if not asked.waits.is_empty() { @delayed.push(Delayed { asked, answered_at: timed.at }) }
+    }
+    else => {}
+  }
+}
+
+pub fn Report.text(self) -> Text {
+  lost_rows: List<List<Text>> = @lost.map(each => [
+    "  e{each.number}",
+    "accepted by {node_name(each.by)} at {clock(each.at)}",
+    edit_words(each.change),
+  ])
+
+  read_rows: List<List<Text>> = @delayed
+    .sorted_by(each => each.asked.number)
+    .map(each => ["  r{each.asked.number}", query_words(each.asked.query), each.wait_words()])
+
+  for_copying = @delayed.count(each => each.asked.waits.any(wait => wait.cause is :copying(_)))
+  var text = "Failovers: {@election_count - 1}\n"
+  text.add("Unread edits that were lost: {@lost.size} of {@edit_count}\n")
+  text.add(unicode.format_table(lost_rows, []))
+  text.add("Reads that had to wait: {@delayed.size} of {@read_count}")
+  text.add(" ({for_copying} for copying, {@delayed.size - for_copying} only for a leader)\n")
+  text.add(unicode.format_table(read_rows, []))
+  text
+}
+
+fn Delayed.wait_words(self) -> Text {
+  var parts = List<Text>()
+  for index, wait in @asked.waits {
+    end = @asked.waits.get(index + 1)?.since else @answered_at
+    parts.push("{end - wait.since}ms {cause_words(wait.cause)}")
+  }
+
+  parts.join(", then ")
+}

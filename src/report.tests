@@ -1,0 +1,30 @@
+import ./events { Wait }
+
+test "reads are listed in the order they were asked, with the length of each wait" {
+  retried = Read {
+    number: 1,
+    query: :contents,
+    waits: [Wait { cause: :copying(4), since: 100 }, Wait { cause: :no_leader, since: 130 }],
+  }
+
+  queued = Read {
+    number: 2,
+    query: :section("pay"),
+    waits: [Wait { cause: :no_leader, since: 200 }],
+  }
+
+  var report = Report.new()
+  report.note(Timed { at: 0, event: :elected(0, 1) })
+  report.note(Timed { at: 400, event: :elected(1, 2) })
+  report.note(Timed { at: 400, event: :answered(queued, :text(none)) })
+  report.note(Timed { at: 401, event: :answered(retried, :names([])) })
+  report.note(Timed { at: 500, event: :answered(Read { number: 3, query: :contents }, :names([])) })
+  expect report.text() == """
+    Failovers: 1
+    Unread edits that were lost: 0 of 0
+    Reads that had to wait: 2 of 3 (1 for copying, 1 only for a leader)
+      r1  contents  30ms for e4 to be copied, then 271ms for a leader
+      r2  read pay  200ms for a leader
+
+    """
+}
