@@ -1,4 +1,4 @@
-// The command, which runs a script on a simulated cluster and prints what happens.
+// The command, which plays a script on a simulated cluster, or makes one up.
 import cli
 import io
 import system
@@ -8,24 +8,32 @@ import ./report { Report }
 import ./script { Step }
 import ./simulation { Simulation }
 import ./timeline
+import ./workload { Workload }
 
 // Simulates a replicated handbook that makes an edit durable before anyone reads it.
 type Command =
-  | run(RunOptions)  // play a script of edits, reads and faults
+  | run(RunOptions)            // play a script of edits, reads and faults
+  | generate(GenerateOptions)  // print a random script
 
 data RunOptions {
-  script: cli.FileOrDash?,    // the script, which is otherwise read from standard input
-  nodes: ClusterSize = 3,     // how many nodes there are
-  copy_after: Delay = 500ms,  // how long an edit that nobody reads may stay provisional
-  seed: Int = 1,              // chooses the network's delays and losses
-  quiet: Bool,                // print only the report, without the timeline
+  script: cli.FileOrDash?,           // the script, which is otherwise read from standard input
+  nodes: ClusterSize = 3,            // how many nodes there are
+  copy_after: Milliseconds = 500ms,  // how long an edit that nobody reads may stay provisional
+  seed: Int = 1,                     // chooses the network's delays and losses
+  quiet: Bool,                       // print only the report, without the timeline
 }
 
-type Delay = Duration
+data GenerateOptions {
+  length: Milliseconds = 10s,  // how much simulated time the script takes
+  seed: Int = 1,               // chooses the script
+}
+
+type Milliseconds = Duration
   where it >= 0s and it.micros() % 1000 == 0, "must be whole milliseconds, from 0ms"
 
 Command is cli.Cli
 RunOptions is cli.Cli { script as "SCRIPT", quiet as "-q --quiet" }
+GenerateOptions is cli.Cli
 
 data BadScript { message: Text }
 
@@ -70,10 +78,16 @@ fn run(options: RunOptions) {
   })
 }
 
+fn generate(options: GenerateOptions) {
+  var workload = Workload.new(options.seed)
+  io.with_stdout(add => workload.generate(options.length.ms(), step => add("{step.line()}\n")))
+}
+
 fn main() -> u8 {
   command = cli.read<Command>("handbook") catch e { return cli.report(e) }
   match command {
     :run(options) => run(options)
+    :generate(options) => generate(options)
   } catch e {
     return match e {
       BadScript(bad) => io.report(1, "handbook: {system.unquoted_line(bad.message)}")

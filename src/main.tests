@@ -53,3 +53,12 @@ test "--quiet prints only the report, and --copy-after decides what a crash lose
     expect run_command("run -q --copy-after 0ms failover.txt").stdout.contains("lost: 0 of 4")
   })
 }
+
+test "a generated script depends only on its seed, and can be played" with scenarios {
+  with_tool(() => {
+    generated = run_command("generate --seed 5").stdout
+    expect generated == run_command("generate --seed 5").stdout
+    expect generated != run_command("generate --seed 6").stdout
+    expect run_command("run -q", input: generated).stdout.starts_with("Failovers: ")
+  })
+}
