@@ -1,4 +1,4 @@
-  0.270s  n1 leads term 1
+  0.283s  n1 leads term 1
   0.283s  e1 accepted by n1: edit leave Staff get 20 days of leave.
   0.283s  e2 accepted by n1: edit pay Salaries are paid monthly.
   0.787s  e1 is durable
@@ -12,7 +12,7 @@
   1.289s  r3 answered after 6ms: read leave => "Staff get 25 days of leave."
   1.333s  crashed n1
   1.333s  n1 no longer leads
-  1.613s  n2 leads term 2
+  1.619s  n2 leads term 2
   1.619s  e4 is LOST
   2.333s  r4 answered at once: read leave => "Staff get 25 days of leave."
   2.333s  r5 answered at once: read pay => "Salaries are paid monthly."

@@ -21,7 +21,7 @@ pub fn Cluster.new(size: ClusterSize, copy_delay_ms: Size) -> Cluster {
   }
 }
 
-pub fn Cluster.leader(self) -> NodeId? { @nodes.find_where(each => each.replica.leads(@now)) }
+pub fn Cluster.leader(self) -> NodeId? { @nodes.find_where(each => each.serves(@now)) }
 
 // Lets a millisecond pass, and posts whatever the nodes have to send.
 pub fn Cluster.tick(edit self) {

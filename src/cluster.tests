@@ -14,6 +14,7 @@ data Trial {
   cut_off: NodeId? = none,
   books: Map<Term, List<Entry>> = Map(),  // All that each leader inherited or accepted.
   reads: List<Expected> = [],
+  durable: Position = 0,   // The most that any node has ever known to be durable.
   seen: List<Entry> = [],  // The longest prefix that any answer has depended on.
 }
 
@@ -73,9 +74,12 @@ fn Trial.read(edit self) {
   book = @books[@cluster.nodes[id].replica.term]
   edits = book.map(entry => entry.change)
   needed = needed_prefix(edits, query)
-  @reads.push(Expected { answer: replayed(edits, query), prefix: book[..needed] })
 
-  must_wait = needed > @cluster.nodes[id].replica.durable
+  // The answer also rests on this leader's opening entry, which shuts out the edits that it lacks.
+  opening = book.find_last_where(entry => entry.change is none) else panic("a book has an opening")
+  @reads.push(Expected { answer: replayed(edits, query), prefix: book[..max(needed, opening + 1)] })
+
+  must_wait = needed > @durable
   reading = @cluster.read(id, @reads.size - 1, query)
   expect (reading is :held(_)) == must_wait
   if reading is :answered(reply) { @see(reply) }
@@ -97,7 +101,8 @@ fn Trial.check_seen(self) {
 // There's one leader at most, and it has all that anyone has seen, so no read goes back in time.
 fn Trial.check_leader(edit self) {
   expect @cluster.nodes.count(each => each.replica.leads(@cluster.now)) <= 1
-  id = @cluster.leader() else return
+  for each in @cluster.nodes { @durable = max(@durable, each.replica.durable) }
+  id = @cluster.nodes.find_where(each => each.replica.leads(@cluster.now)) else return
   replica = @cluster.nodes[id].replica
   if not @books.has(replica.term) { @books[replica.term] = replica.log }
   expect starts_with(replica.log, @seen)

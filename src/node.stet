@@ -31,9 +31,12 @@ pub fn Node.new(id: NodeId, size: ClusterSize, copy_delay_ms: Size) -> Node {
   Node { replica: Replica.new(id, size), copy_delay_ms }
 }
 
+// Whether this node takes edits and reads.
+pub fn Node.serves(self, now: Time) -> Bool { @replica.has_taken_over() and @replica.leads(now) }
+
 // Takes an edit provisionally, and returns its position. Nothing is written or sent.
 pub fn Node.accept(edit self, now: Time, take change: Edit) -> Position {
-  if not @replica.leads(now) { fail NotLeader {} }
+  if not @serves(now) { fail NotLeader {} }
   edit desk = @desk else panic("a leader has a desk")
   desk.book.add(change)
   if desk.provisional_since is none { desk.provisional_since = now }
@@ -42,7 +45,7 @@ pub fn Node.accept(edit self, now: Time, take change: Edit) -> Position {
 
 // A held answer is worked out now, so that later autosaves can't keep its reader waiting.
 pub fn Node.read(edit self, now: Time, ticket: Ticket, take query: Query) -> Reading {
-  if not @replica.leads(now) { fail NotLeader {} }
+  if not @serves(now) { fail NotLeader {} }
   edit desk = @desk else panic("a leader has a desk")
   answer = desk.book.answer(query)
   dependency = desk.book.dependency(query, @replica.durable)
@@ -96,9 +99,9 @@ fn Desk.copy_through(edit self, position: Position, edit replica: Replica, now: 
   if replica.log.size == @book.edits.size { @provisional_since = none }
 }
 
-// Opens a desk if the node has just been elected, and drops it if the node no longer leads.
+// Opens a desk if the node has just taken over, and drops it if the node no longer leads.
 fn match_role(edit desk: Desk?, replica: Replica) {
-  if replica.role != :leader {
+  if not replica.has_taken_over() {
     desk = none
   } else if desk is none {
     var book = Book.new()

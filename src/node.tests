@@ -4,11 +4,16 @@ const elected_at = 250
 
 // The first of three nodes, as leader, with its opening entry durable. The tests play its peers.
 fn leader() -> Node {
+  var node = just_elected()
+  node.hear(:stored(1))
+  node
+}
+
+fn just_elected() -> Node {
   var node = Node.new(0, 3, copy_delay_ms: 100)
   node.tick(elected_at)
   node.hear(:willing)
   node.hear(:vote)
-  node.hear(:stored(1))
   node
 }
 
@@ -20,6 +25,14 @@ fn Node.hear(edit self, body: Body) {
 fn Node.put(edit self, section: Str, text: Str) { _ = @accept(elected_at, Edit { section, text }) }
 
 fn Node.ask(edit self, query: Query) -> Reading { @read(elected_at, 7, query) }
+
+test "a new leader serves nobody until its opening entry is durable" {
+  var node = just_elected()
+  expect node.replica.leads(elected_at)
+  expect node.ask(:contents) fails NotLeader {}
+  node.hear(:stored(1))
+  expect node.ask(:contents) is :answered(_)
+}
 
 test "an edit is accepted at once, and copied only after the delay" {
   var node = leader()

@@ -55,6 +55,10 @@ pub fn Replica.restart(edit self, now: Time) { @follow(now) }
 // Whether this node is the leader, and can be sure that no other has been elected since.
 pub fn Replica.leads(self, now: Time) -> Bool { @role == :leader and @is_backed(now) }
 
+// Whether this node is a leader whose opening entry is durable. Until then, it can't tell which of
+// the edits that it inherited are durable, and edits that it lacks may still come back.
+pub fn Replica.has_taken_over(self) -> Bool { @role == :leader and @prefix(@durable).term == @term }
+
 pub fn Replica.tick(edit self, now: Time) {
   if @role == :leader {
     if not @is_backed(now) { @follow(now) }

@@ -25,7 +25,7 @@ pub type Simulation {
   events: List<Timed> = [],
 }
 
-// The script starts once the first leader has settled in.
+// The script starts once there's a leader.
 pub fn Simulation.new(size: ClusterSize, copy_delay_ms: Size, seed: Int) -> Simulation {
   cluster = Cluster.new(size, copy_delay_ms)
   var simulation = Simulation { cluster, network: Network.new(seed) }
@@ -81,9 +81,7 @@ pub fn Simulation.finish(edit self) -> List<Timed> {
 }
 
 fn Simulation.is_at_rest(self) -> Bool {
-  reign = @reign else return false
-  replica = @cluster.nodes[reign.id].replica
-  replica.durable == replica.log.size and @ledger.is_settled() and @held.is_empty()
+  @reign is not none and @ledger.is_settled() and @held.is_empty()
 }
 
 fn Simulation.tick(edit self) {
@@ -95,32 +93,32 @@ fn Simulation.tick(edit self) {
 // Notices a change of leader, edits that have met their fate, and answers that are ready.
 fn Simulation.observe(edit self) {
   reign = @cluster.leader().map(id => Reign { id, term: @cluster.nodes[id].replica.term })
-  if reign != @reign { @hand_over(reign) }
-  id = reign?.id else return
+  if reign != @reign { @end_reign() }
+  current = reign else return
+  if @reign is none {
+    @reign = current
+    @tell(:elected(current.id, current.term))
+  }
 
-  replica = @cluster.nodes[id].replica
+  replica = @cluster.nodes[current.id].replica
   for (accepted, fate) in @ledger.settle(replica.log[..replica.durable]) {
     @tell(:settled(accepted, fate))
   }
 
-  for reply in @cluster.release(id) {
+  for request in replace(edit @queue, []) { @submit(request) }
+  for reply in @cluster.release(current.id) {
     asked = @held.swap_remove(reply.ticket) else panic("the leader answers each read once")
     @tell(:answered(asked, reply.answer))
   }
 }
 
 // Readers whom the old leader left waiting have seen nothing, and ask the next one again.
-fn Simulation.hand_over(edit self, next: Reign?) {
-  if @reign is some(ended) { @tell(:stopped_leading(ended.id)) }
-  @reign = none
+fn Simulation.end_reign(edit self) {
+  ended = @reign.take() else return
+  @tell(:stopped_leading(ended.id))
   for asked in replace(edit @held, Map()).values().sorted_by(each => each.number) {
     @submit(:ask(asked))
   }
-
-  begun = next else return
-  @reign = begun
-  @tell(:elected(begun.id, begun.term))
-  for request in replace(edit @queue, []) { @submit(request) }
 }
 
 fn Simulation.submit(edit self, take request: Request) {

@@ -33,6 +33,11 @@ test "what was read survives the loss of every node's memory" {
     == Outcome { lost: [2], reads: [(:text("1"), [:copying(1)]), (:text("1"), [])] }
 }
 
+test "what was durable under one leader isn't waited for again under the next" {
+  expect outcome_of("edit a 1; read a; wait {each(7..30)}ms; crash leader; read a")
+    == Outcome { reads: [(:text("1"), [:copying(1)]), (:text("1"), [:no_leader])] }
+}
+
 test "an edit that nobody reads is copied in time" {
   expect outcome_of("edit a 1; wait 600ms; read a; crash leader")
     == Outcome { reads: [(:text("1"), [])] }
