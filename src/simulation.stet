@@ -95,20 +95,28 @@ fn Simulation.observe(edit self) {
   reign = @cluster.leader().map(id => Reign { id, term: @cluster.nodes[id].replica.term })
   if reign != @reign { @end_reign() }
   current = reign else return
-  if @reign is none {
-    @reign = current
-    @tell(:elected(current.id, current.term))
-  }
+  if @reign is none { @begin_reign(current) } else { @settle_edits(current.id) }
 
-  replica = @cluster.nodes[current.id].replica
-  for (accepted, fate) in @ledger.settle(replica.log[..replica.durable]) {
-    @tell(:settled(accepted, fate))
-  }
-
-  for request in replace(edit @queue, []) { @submit(request) }
   for reply in @cluster.release(current.id) {
     asked = @held.swap_remove(reply.ticket) else panic("the leader answers each read once")
     @tell(:answered(asked, reply.answer))
+  }
+}
+
+fn Simulation.settle_edits(edit self, id: NodeId) {
+  replica = @cluster.nodes[id].replica
+  decided = @ledger.settle(replica.log[..replica.durable])
+  for (accepted, fate) in decided { @tell(:settled(accepted, fate)) }
+}
+
+// A takeover decides the fate of all that earlier leaders accepted.
+fn Simulation.begin_reign(edit self, reign: Reign) {
+  @reign = reign
+  @tell(:elected(reign.id, reign.term))
+  @settle_edits(reign.id)
+  for request in replace(edit @queue, []) {
+    @submit(request)
+    @settle_edits(reign.id)  // A lone node is its own majority, so a read can settle edits at once.
   }
 }
 

@@ -1,5 +1,7 @@
 import ./ledger { EditNumber }
+import ./model { needed_prefix, replayed }
 import ./script { parse_line }
+import ./workload { Workload }
 
 data Outcome { lost: List<EditNumber> = [], reads: List<(Answer, List<Cause>)> = [] }
 
@@ -34,7 +36,7 @@ test "what was read survives the loss of every node's memory" {
 }
 
 test "what was durable under one leader isn't waited for again under the next" {
-  expect outcome_of("edit a 1; read a; wait {each(7..30)}ms; crash leader; read a")
+  expect outcome_of("edit a 1; read a; wait {each(7..30)}ms; crash leader; read a; wait 1s")
     == Outcome { reads: [(:text("1"), [:copying(1)]), (:text("1"), [:no_leader])] }
 }
 
@@ -54,6 +56,94 @@ test "requests wait in order while there's no leader" {
     == Outcome { reads: [(:text(none), [:no_leader]), (:text("1"), [:no_leader, :copying(1)])] }
 }
 
+test "a lone node's edit is told of as durable before any read of it is answered" {
+  var simulation = Simulation.new(1, copy_delay_ms: 500, seed: 1)
+  steps: List<Step> = [:crash([:all]), :write(Edit { section: "a", text: "1" }), :ask(:contents)]
+  for step in steps { _ = simulation.play(step) }
+  _ = simulation.play(:ask(:contents))
+  told = simulation.finish().map(timed => timed.event)
+  expect told.last_items(3) is [:settled(_, :durable), :answered(_, _), :answered(_, _)]
+}
+
 test "a script may end with faults unmended and edits uncopied" {
   expect outcome_of("crash n2; isolate n3; loss 100%; edit a 1") == Outcome {}
+}
+
+// Checks a run's events against each other, as someone who only had the timeline could.
+data Audit {
+  survivors: List<Edit?> = [],
+  pending: List<Accepted> = [],                     // These have no fate yet.
+  broken_term: Term? = none,                        // The last term to have lost an edit.
+  held: Map<Ticket, (EditNumber, Answer)> = Map(),  // What each waits for, and has to return.
+  waits: Map<Ticket, Int> = Map(),
+  answered: List<Ticket> = [],
+  durable: Set<EditNumber> = Set(),
+}
+
+// The handbook as it would be if no more edits were lost.
+fn Audit.book(self) -> List<Edit?> {
+  var book = copy @survivors
+  for each in @pending { book.push(each.change) }
+  book
+}
+
+// The edit with no fate that this query's answer depends on.
+fn Audit.dependency(self, query: Query) -> EditNumber? {
+  needed = needed_prefix(@book(), query)
+  if needed > @survivors.size { @pending[needed - @survivors.size - 1].number } else { none }
+}
+
+fn Audit.check(edit self, event: Event) {
+  match event {
+    :accepted(each) => @pending.push(each)
+    :settled(each, fate) => {
+      expect @pending.remove(0) == each
+      if fate == :lost {
+        @broken_term = each.term
+        return
+      }
+
+      expect @broken_term != each.term
+      @survivors.push(each.change)
+      @durable.add(each.number)
+    }
+    :waiting(number, query, cause) => {
+      @waits.increment(number)
+      _ = @held.swap_remove(number)
+      :copying(needed) = cause else return
+      expect @dependency(query) == needed
+      @held[number] = (needed, replayed(@book(), query))
+    }
+    :answered(asked, answer) => {
+      expect asked.waits.size == (@waits.get(asked.number) else 0)
+      @answered.push(asked.number)
+      if @held.swap_remove(asked.number) is some((needed, expected)) {
+        expect @durable.has(needed) and answer == expected
+      } else {
+        expect @dependency(asked.query) is none and answer == replayed(@survivors, asked.query)
+      }
+    }
+    else => {}
+  }
+}
+
+type AuditSize = Int where 1 <= it <= 5
+
+test "the timeline of a made-up script keeps every rule" (seed: Int, size: AuditSize, delay: u16) {
+  set_time_limit(120s)
+  var simulation = Simulation.new(size, delay, seed), workload = Workload.new(seed)
+  var audit = Audit {}, read_count = 0
+  workload.generate(10_000, step => {
+    if step is :ask(_) { read_count += 1 }
+    for timed in simulation.play(step) { audit.check(timed.event) }
+  })
+
+  for timed in simulation.finish() { audit.check(timed.event) }
+  expect audit.pending.is_empty()
+  expect audit.answered.sorted() == List.filled_by(read_count, index => index + 1)
+
+  // The last leader's log has just the edits that weren't reported lost.
+  id = simulation.cluster.leader() else panic("a run ends with a leader")
+  log = simulation.cluster.nodes[id].replica.log
+  expect log.map(entry => entry.change).filter(change => change is not none) == audit.survivors
 }

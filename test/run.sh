@@ -1,0 +1,32 @@
+#!/bin/sh
+# Runs the built program on long and large scripts.
+set -eu
+
+count() { grep -c -- "$1" out; }
+
+# Ten minutes with faults, on five nodes. The report's totals have to match the timeline.
+"$PROGRAM" generate --length 10m --seed 3 > script
+"$PROGRAM" run --nodes 5 script > out
+edits=$(grep -cE '^(edit|remove) ' script)
+reads=$(grep -cE '^(read|contents|search)' script)
+lost=$(count ' is LOST$')
+waited=$(count ' answered after ')
+[ "$(count ' is durable$')" -eq $((edits - lost)) ]
+[ "$(count ' answered at once')" -eq $((reads - waited)) ]
+grep -qx "Unread edits that were lost: $lost of $edits" out
+grep -q "^Reads that had to wait: $waited of $reads " out
+
+# A burst of 100,000 sections. The read in the middle saves the first half of them from the crash.
+{
+  seq 100000 | sed 's/.*/edit s& text &/'
+  printf 'read s50000\nwait 50ms\ncrash leader\nread s50000\nread s50001\n'
+} | "$PROGRAM" run > out
+grep -qx 'Unread edits that were lost: 50000 of 100000' out
+[ "$(count 'read s50000 => "text 50000"')" -eq 2 ]
+grep -q 'read s50001 => no such section' out
+
+# A mistake in a script has its own exit code.
+code=0
+echo 'wait a while' | "$PROGRAM" run 2> err || code=$?
+[ "$code" -eq 1 ]
+grep -q 'line 1: expected a time' err
