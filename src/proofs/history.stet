@@ -1,6 +1,6 @@
 // The argument that a failover loses nothing durable, made on a record of all that the nodes have
-// ever done. None of this is built. proofs/replica.stet shows that the real code only makes the
-// moves that are allowed here.
+// ever done. None of this is built. moves.stet says how a history may grow, and
+// agreement.stet shows that the real nodes only make those moves.
 //
 // It's Raft's argument, made shorter by one fact: a batch always runs to the end of the leader's
 // log, so the end of a node's log never goes back, ordering ends by term and then by position.
@@ -19,16 +19,6 @@ pub spec data Trace {
 pub data Reign { leader: NodeId, voters: List<Bool>, inherited: List<Entry>, log: List<Entry> }
 
 pub spec data History { traces: List<Trace>, reigns: SpecMap<Term, Reign> }
-
-// What one node has after a step. If it leads, `voters` are those that it has heard from.
-pub data Move {
-  node: NodeId,
-  term: Term,
-  log: List<Entry>,
-  vote: NodeId?,
-  is_leader: Bool,
-  voters: List<Bool>,
-}
 
 pub spec fn last_term(log: [Entry]) -> Term {
   if log.size == 0 { 0 } else { log[log.size - 1].term }
@@ -116,7 +106,7 @@ pub spec fn History.has_commit(self, commit: Commit) -> Bool {
     }
 }
 
-proof fn quorums_meet(a: [Bool], b: [Bool]) {
+pub proof fn quorums_meet(a: [Bool], b: [Bool]) {
   require a.size == b.size
   claim if a.count(is_member => is_member) + b.count(is_member => is_member) > a.size {
     any id in 0..a.size { a[id] and b[id] }
