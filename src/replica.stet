@@ -2,6 +2,7 @@
 // lets the leader answer reads without asking anyone.
 import ./book { Edit, Position }
 import ./messages { Batch, Body, Entry, Message, NodeId, Prefix, Term, Time }
+import ./proofs/steps { is_reply, is_request, is_step }
 
 // How often a node repeats its requests.
 const heartbeat_ms = 25
@@ -20,7 +21,7 @@ pub type ClusterSize = Int where it >= 1
 pub type Role = follower | polling | candidate | leader
 
 // What a node has heard from another since it began to poll or to stand.
-data Peer {
+pub data Peer {
   backs_until: Time = 0,
   sent: Position = 0,    // How much of our log is there or on its way.
   stored: Position = 0,  // How much of our log it has confirmed.
@@ -36,7 +37,7 @@ pub type Replica {
 
   // These are lost in a crash.
   pub readonly role: Role = :follower,
-  peers: List<Peer>,
+  pub readonly peers: List<Peer>,
   promised_until: Time = 0,
   stand_at: Time,
   send_at: Time = 0,
@@ -50,7 +51,11 @@ pub fn Replica.new(id: NodeId, size: ClusterSize) -> Replica {
 
 // Forgets all that isn't on the disk. The node may have made a promise just before it crashed, so
 // it keeps one from now.
-pub fn Replica.restart(edit self, now: Time) { @follow(now) }
+pub fn Replica.restart(edit self, now: Time) {
+  claim is_step(old self, self, none), @role == :follower
+
+  @follow(now)
+}
 
 // Whether this node is the leader, and can be sure that no other has been elected since.
 pub fn Replica.leads(self, now: Time) -> Bool { @role == :leader and @is_backed(now) }
@@ -60,6 +65,8 @@ pub fn Replica.leads(self, now: Time) -> Bool { @role == :leader and @is_backed(
 pub fn Replica.has_taken_over(self) -> Bool { @role == :leader and @prefix(@durable).term == @term }
 
 pub fn Replica.tick(edit self, now: Time) {
+  claim is_step(old self, self, none)
+
   if @role == :leader {
     if not @is_backed(now) { @follow(now) }
   } else if now >= @stand_at {
@@ -71,6 +78,7 @@ pub fn Replica.tick(edit self, now: Time) {
 // Writes entries to the leader's own disk, and has the next requests take them to the others.
 pub fn Replica.propose(edit self, now: Time, changes: [Edit?]) {
   require @role == :leader
+  claim is_step(old self, self, none)
 
   for change in changes { @log.push(Entry { term: @term, change }) }
   @send_at = now
@@ -79,6 +87,9 @@ pub fn Replica.propose(edit self, now: Time, changes: [Edit?]) {
 
 // Returns the requests that are due to be sent.
 pub fn Replica.requests(edit self, now: Time) -> List<Message> {
+  claim is_step(old self, self, none)
+  claim every request in result { is_request(self, request) }
+
   if now < @send_at { return [] }
   @send_at = now + heartbeat_ms
 
@@ -95,6 +106,9 @@ pub fn Replica.requests(edit self, now: Time) -> List<Message> {
 
 // Acts on a message, and returns the reply if there is one.
 pub fn Replica.receive(edit self, now: Time, message: Message) -> Message? {
+  claim is_step(old self, self, message)
+  claim if result is some(reply) { is_reply(old self, self, message, reply) }
+
   body = try @respond(now, message)
   Message { from: @id, to: message.from, term: @term, asked_at: message.asked_at, body }
 }

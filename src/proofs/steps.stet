@@ -1,0 +1,121 @@
+// What one step of a replica may do to it, and what it may send, with the timers left out.
+import /src/messages { Batch, Entry, Message, NodeId, Prefix, Term }
+import /src/replica { Replica }
+import ./history { begins, last_term }
+
+pub spec fn has_prefix(log: [Entry], size: Int, term: Term) -> Bool {
+  0 <= size <= log.size and term == if size == 0 { 0 } else { log[size - 1].term }
+}
+
+// `heard` is the message that caused the step, if one did.
+pub spec fn is_step(before: Replica, later: Replica, heard: Message?) -> Bool {
+  is_unchanged = later.log == before.log and later.durable == before.durable
+  later.id == before.id
+    and later.peers.size == before.peers.size
+    and later.term >= before.term
+    and match later.role {
+      :follower | :polling => is_unchanged or stores(before, later, heard)
+      :candidate =>
+        is_unchanged and stands(before, later, heard) and counts_confirmations(before, later, heard)
+      :leader => leads(before, later, heard)
+    }
+}
+
+pub spec fn stores(before: Replica, later: Replica, heard: Message?) -> Bool {
+  message = heard else return false
+  :append(batch) = message.body else return false
+  size = batch.after.size + batch.entries.size
+  message.term == later.term
+    and has_prefix(before.log, batch.after.size, batch.after.term)
+    and later.durable == max(before.durable, min(batch.durable, size))
+    and if batch.entries.size == 0 or has_prefix(before.log, size, last_term(batch.entries)) {
+      later.log == before.log
+    } else {
+      later.log == before.log[..batch.after.size] + batch.entries
+    }
+}
+
+// A candidate starts a term with only its own vote, and adds those that it's sent.
+pub spec fn stands(before: Replica, later: Replica, heard: Message?) -> Bool {
+  later.peers.size == before.peers.size
+    and (later.term > before.term or before.role == :candidate)
+    and every id in 0..later.peers.size {
+      if later.peers[id].backs_until > 0 {
+        if later.term > before.term {
+          id == later.id
+        } else {
+          before.peers[id].backs_until > 0
+            or (heard is some(message)
+              and message.from == id
+              and message.term == later.term
+              and message.body is :vote)
+        }
+      }
+    }
+}
+
+pub spec fn leads(before: Replica, later: Replica, heard: Message?) -> Bool {
+  led_already = before.role == :leader and later.term == before.term
+  is_elected = stands(before, later, heard)
+    and later.log.size > before.log.size
+    and 2 * later.peers.count(peer => peer.backs_until > 0) > later.peers.size
+  (led_already or is_elected)
+    and begins(before.log, before.log.size, later.log)
+    and (every i in before.log.size..later.log.size { later.log[i].term == later.term })
+    and counts_confirmations(before, later, heard)
+    and (later.durable == before.durable
+      or (later.durable > before.durable and is_confirmed(later)))
+}
+
+// A leader credits a node only with what that node has said that it stored.
+pub spec fn counts_confirmations(before: Replica, later: Replica, heard: Message?) -> Bool {
+  later.peers.size == before.peers.size and every id in 0..later.peers.size {
+    stored = later.peers[id].stored
+    stored == 0
+      or (id == later.id and later.role == :leader and stored <= later.log.size)
+      or (later.term == before.term and stored == before.peers[id].stored)
+      or (heard is some(message)
+        and message.from == id
+        and message.term == later.term
+        and message.body == :stored(stored))
+  }
+}
+
+pub spec fn is_confirmed(leader: Replica) -> Bool {
+  has_prefix(leader.log, leader.durable, leader.term)
+    and 2 * leader.peers.count(peer => peer.stored >= leader.durable) > leader.peers.size
+}
+
+pub spec fn is_reply(before: Replica, later: Replica, heard: Message, reply: Message) -> Bool {
+  reply.from == later.id
+    and reply.to == heard.from
+    and reply.term == later.term
+    and match reply.body {
+      :vote => heard.body is :ask_vote(theirs)
+        and later.term > before.term
+        and later.role == :follower
+        and (theirs.term > last_term(before.log)
+          or (theirs.term == last_term(before.log) and theirs.size >= before.log.size))
+      :stored(size) => later.role == :follower
+        and stores(before, later, heard)
+        and heard.body is :append(batch)
+        and size == batch.after.size + batch.entries.size
+      :willing | :missing(_) | :outdated => true
+      :poll(_) | :ask_vote(_) | :append(_) => false
+    }
+}
+
+pub spec fn is_request(sender: Replica, request: Message) -> Bool {
+  request.from == sender.id
+    and request.to < sender.peers.size
+    and request.term == sender.term
+    and match request.body {
+      :poll(_) => true
+      :ask_vote(ours) => ours.size == sender.log.size and ours.term == last_term(sender.log)
+      :append(batch) => sender.role == :leader
+        and has_prefix(sender.log, batch.after.size, batch.after.term)
+        and batch.entries == sender.log[batch.after.size..]
+        and batch.durable == sender.durable
+      :willing | :vote | :stored(_) | :missing(_) | :outdated => false
+    }
+}
