@@ -34,6 +34,8 @@ pub type Book {
 
 // The text that these edits leave in a section.
 pub spec fn text_after(edits: [Edit?], name: Text) -> Text? {
+  claim if result is some(text) { text.size <= Size.max_items() }
+
   if edits.size == 0 { return none }
   if edits[edits.size - 1] is some(change) and change.section == name { return change.text }
   text_after(edits[..edits.size - 1], name)

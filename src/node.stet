@@ -1,7 +1,8 @@
 // One node of the handbook. While it leads, it accepts edits into memory, copies them later, and
 // holds back each answer until the edits that it depends on are durable.
-import ./book { Answer, Book, Edit, Position, Query }
+import ./book { Answer, Book, Edit, Position, Query, is_answer, look_alike }
 import ./messages { Message, NodeId, Time }
+import ./proofs/steps { is_reply, is_request, is_step }
 import ./replica { ClusterSize, Replica }
 
 // The number by which a reader knows its read.
@@ -26,6 +27,32 @@ pub type Node {
   copy_delay_ms: Size,  // How long an edit that nobody reads may stay provisional.
   desk: Desk? = none,
 }
+  claim if @desk is some(desk) { @replica.has_taken_over() and desk.matches(@replica) }
+
+// A leader's log is an unbroken prefix of its book, and has all that its held answers rest on.
+spec fn Desk.matches(self, replica: Replica) -> Bool {
+  replica.log.size <= @book.edits.size
+    and (every i in 0..replica.log.size { replica.log[i].change == @book.edits[i] })
+    and every reply in @held {
+      reply.as_of <= replica.log.size
+        and is_answer(reply.answer, @book.edits[..reply.as_of], reply.query)
+    }
+}
+
+// All that this node has inherited or accepted as leader.
+pub spec fn Node.edits(self) -> [Edit?] {
+  if @desk is some(desk) { desk.book.edits } else { [] }
+}
+
+spec fn Node.held(self) -> [Reply] {
+  if @desk is some(desk) { desk.held } else { [] }
+}
+
+// Whether an answer is what the durable part of a replica's log gave at some point.
+pub spec fn is_durable_answer(reply: Reply, replica: Replica) -> Bool {
+  reply.as_of <= replica.durable <= replica.log.size
+    and is_answer(reply.answer, replica.log[..reply.as_of].map(entry => entry.change), reply.query)
+}
 
 pub fn Node.new(id: NodeId, size: ClusterSize, copy_delay_ms: Size) -> Node {
   Node { replica: Replica.new(id, size), copy_delay_ms }
@@ -36,6 +63,10 @@ pub fn Node.serves(self, now: Time) -> Bool { @replica.has_taken_over() and @rep
 
 // Takes an edit provisionally, and returns its position. Nothing is written or sent.
 pub fn Node.accept(edit self, now: Time, take change: Edit) -> Position {
+  claim fails == not (old self).serves(now)
+  claim if succeeds { @edits() == (old self).edits() + [old change] }
+  claim identical(@replica, old @replica)
+
   if not @serves(now) { fail NotLeader {} }
   edit desk = @desk else panic("a leader has a desk")
   desk.book.add(change)
@@ -45,6 +76,28 @@ pub fn Node.accept(edit self, now: Time, take change: Edit) -> Position {
 
 // A held answer is worked out now, so that later autosaves can't keep its reader waiting.
 pub fn Node.read(edit self, now: Time, ticket: Ticket, take query: Query) -> Reading {
+  claim fails == not (old self).serves(now)
+  claim is_step(old @replica, @replica, none), @edits() == (old self).edits()
+
+  // An answer that's given at once is both up to date and durable, and starts no copy.
+  claim if succeeds and result is :answered(reply) {
+    reply.query == old query
+      and is_answer(reply.answer, @edits(), reply.query)
+      and is_durable_answer(reply, @replica)
+      and identical(@replica, old @replica)
+  }
+
+  // A read is held only for an edit that isn't durable, and without which its answer would differ.
+  claim if succeeds and result is :held(needed) {
+    (old @replica).durable < needed <= @edits().size
+      and not look_alike(@edits()[..needed - 1], @edits(), old query)
+      and @held().last() is some(reply)
+      and reply.ticket == ticket
+      and reply.query == old query
+      and reply.as_of == needed
+      and is_answer(reply.answer, @edits(), reply.query)
+  }
+
   if not @serves(now) { fail NotLeader {} }
   edit desk = @desk else panic("a leader has a desk")
   answer = desk.book.answer(query)
@@ -58,6 +111,10 @@ pub fn Node.read(edit self, now: Time, ticket: Ticket, take query: Query) -> Rea
 
 // Returns the held answers whose edits have become durable.
 pub fn Node.release(edit self) -> List<Reply> {
+  claim result == (old self).held().filter(reply => reply.as_of <= @replica.durable)
+  claim every reply in result { is_durable_answer(reply, @replica) }
+  claim identical(@replica, old @replica)
+
   edit desk = @desk else return []
   released = desk.held.filter(reply => reply.as_of <= @replica.durable)
   desk.held.retain(reply => reply.as_of > @replica.durable)
@@ -66,26 +123,40 @@ pub fn Node.release(edit self) -> List<Reply> {
 
 // Starts to copy every provisional edit.
 pub fn Node.copy_all(edit self, now: Time) {
+  claim is_step(old @replica, @replica, none)
+
   edit desk = @desk else return
   desk.copy_through(desk.book.edits.size, edit @replica, now)
 }
 
 pub fn Node.tick(edit self, now: Time) {
+  claim is_step(old @replica, @replica, none)
+
   @replica.tick(now)
   match_role(edit @desk, @replica)
   if @desk?.provisional_since is some(since) and now - since >= @copy_delay_ms { @copy_all(now) }
 }
 
 pub fn Node.receive(edit self, now: Time, message: Message) -> Message? {
+  claim is_step(old @replica, @replica, message)
+  claim if result is some(sent) { is_reply(old @replica, @replica, message, sent) }
+
   reply = @replica.receive(now, message)
   match_role(edit @desk, @replica)
   reply
 }
 
-pub fn Node.requests(edit self, now: Time) -> List<Message> { @replica.requests(now) }
+pub fn Node.requests(edit self, now: Time) -> List<Message> {
+  claim is_step(old @replica, @replica, none)
+  claim every request in result { is_request(@replica, request) }
+
+  @replica.requests(now)
+}
 
 // Forgets all that isn't on the disk.
 pub fn Node.restart(edit self, now: Time) {
+  claim is_step(old @replica, @replica, none)
+
   @replica.restart(now)
   @desk = none
 }
@@ -101,6 +172,11 @@ fn Desk.copy_through(edit self, position: Position, edit replica: Replica, now: 
 
 // Opens a desk if the node has just taken over, and drops it if the node no longer leads.
 fn match_role(edit desk: Desk?, replica: Replica) {
+  claim (desk is not none) == replica.has_taken_over()
+  claim if desk is some(open) {
+    if old desk is some(kept) { identical(open, kept) } else { open.matches(replica) }
+  }
+
   if not replica.has_taken_over() {
     desk = none
   } else if desk is none {

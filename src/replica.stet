@@ -62,7 +62,9 @@ pub fn Replica.leads(self, now: Time) -> Bool { @role == :leader and @is_backed(
 
 // Whether this node is a leader whose opening entry is durable. Until then, it can't tell which of
 // the edits that it inherited are durable, and edits that it lacks may still come back.
-pub fn Replica.has_taken_over(self) -> Bool { @role == :leader and @prefix(@durable).term == @term }
+pub fn Replica.has_taken_over(self) -> Bool {
+  @role == :leader and @holds(Prefix { size: @durable, term: @term })
+}
 
 pub fn Replica.tick(edit self, now: Time) {
   claim is_step(old self, self, none)
@@ -78,7 +80,9 @@ pub fn Replica.tick(edit self, now: Time) {
 // Writes entries to the leader's own disk, and has the next requests take them to the others.
 pub fn Replica.propose(edit self, now: Time, changes: [Edit?]) {
   require @role == :leader
-  claim is_step(old self, self, none)
+  claim is_step(old self, self, none), @role == :leader, @term == old @term
+  claim @log.size == (old @log).size + changes.size
+  claim every i in 0..changes.size { @log[(old @log).size + i].change == changes[i] }
 
   for change in changes { @log.push(Entry { term: @term, change }) }
   @send_at = now
@@ -107,6 +111,7 @@ pub fn Replica.requests(edit self, now: Time) -> List<Message> {
 // Acts on a message, and returns the reply if there is one.
 pub fn Replica.receive(edit self, now: Time, message: Message) -> Message? {
   claim is_step(old self, self, message)
+  claim if old @role == :leader and @role == :leader { @log == old @log }
   claim if result is some(reply) { is_reply(old self, self, message, reply) }
 
   body = try @respond(now, message)
