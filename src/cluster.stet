@@ -1,9 +1,14 @@
 // The nodes, their clock and the messages between them. Whoever drives a cluster chooses what
 // happens next, so a message may arrive late, out of order, twice or never.
 import ./book { Edit, Position, Query }
-import ./messages { Message, NodeId, Time }
-import ./node { Node, Reading, Reply, Ticket }
+import ./messages { Message, NodeId, Term, Time }
+import ./node { Node, Reading, Reply, Ticket, is_durable_answer }
+import ./proofs/agreement { is_true, request_is_true }
+import ./proofs/history { History, begins }
+import ./proofs/moves { logs_grow }
 import ./replica { ClusterSize }
+
+part guarantees, proofs/cluster
 
 pub data Parcel { message: Message, posted_at: Time }
 
@@ -12,12 +17,26 @@ pub type Cluster {
   pub readonly nodes: List<Node>,
   pub readonly is_up: List<Bool>,
   pub readonly in_flight: List<Parcel> = [],
+  history: ProofOnly<History>,
+}
+  claim is_explained(@history, @nodes, @in_flight)
+  claim every method {
+    keeps_durable(old @nodes, @nodes) and logs_grow(old @history, @history)
+  }
+
+// No node changes or gives up anything that it knew to be durable.
+spec fn keeps_durable(before: [Node], later: [Node]) -> Bool {
+  later.size == before.size and every id in 0..before.size {
+    before[id].replica.durable <= later[id].replica.durable
+      and begins(before[id].replica.log, before[id].replica.durable, later[id].replica.log)
+  }
 }
 
 pub fn Cluster.new(size: ClusterSize, copy_delay_ms: Size) -> Cluster {
   Cluster {
     nodes: List.filled_by(size, id => Node.new(id, size, copy_delay_ms)),
     is_up: List.filled(size, true),
+    history: proof_only(first_history(size)),
   }
 }
 
@@ -27,21 +46,37 @@ pub fn Cluster.leader(self) -> NodeId? { @nodes.find_where(each => each.serves(@
 pub fn Cluster.tick(edit self) {
   @now += 1
   for id in 0..@nodes.size {
-    if @is_up[id] { @wake(id) }
+    invariant keeps_durable(old @nodes, @nodes), logs_grow(old @history, @history)
+
+    if not @is_up[id] { continue }
+    @wake(id)
+    @post_requests(id)
   }
 }
 
 fn Cluster.wake(edit self, id: NodeId) {
   @nodes[id].tick(@now)
-  for message in @nodes[id].requests(@now) { @in_flight.push(Parcel { message, posted_at: @now }) }
+  @history = proof_only(recorded(old @history, old @nodes, @nodes, id, none, none, @in_flight))
+}
+
+fn Cluster.post_requests(edit self, id: NodeId) {
+  requests = @nodes[id].requests(@now)
+  @history = proof_only(recorded(old @history, old @nodes, @nodes, id, none, none, @in_flight))
+  prove every request in requests { is_true(@history, request) } by {
+    request_is_true(@history, @nodes[id].replica, request)
+  }
+
+  for message in requests { @in_flight.push(Parcel { message, posted_at: @now }) }
 }
 
 // Hands a message to its node, if that's up. It stays in flight until it's discarded.
 pub fn Cluster.deliver(edit self, at: Size) {
   message = @in_flight[at].message
   if not @is_up[message.to] { return }
-  reply = @nodes[message.to].receive(@now, message) else return
-  @in_flight.push(Parcel { message: reply, posted_at: @now })
+  reply = @nodes[message.to].receive(@now, message)
+  @history =
+    proof_only(recorded(old @history, old @nodes, @nodes, message.to, message, reply, @in_flight))
+  if reply is some(sent) { @in_flight.push(Parcel { message: sent, posted_at: @now }) }
 }
 
 // Removes a message, and moves the last one into its place.
@@ -49,12 +84,14 @@ pub fn Cluster.discard(edit self, at: Size) { _ = @in_flight.swap_remove(at) }
 
 pub fn Cluster.crash(edit self, id: NodeId) {
   @nodes[id].restart(@now)
+  @history = proof_only(recorded(old @history, old @nodes, @nodes, id, none, none, @in_flight))
   @is_up[id] = false
 }
 
 // Starts a node that's down. One that's up loses its memory first, as in a crash.
 pub fn Cluster.restart(edit self, id: NodeId) {
   @nodes[id].restart(@now)
+  @history = proof_only(recorded(old @history, old @nodes, @nodes, id, none, none, @in_flight))
   @is_up[id] = true
 }
 
@@ -63,9 +100,20 @@ pub fn Cluster.accept(edit self, id: NodeId, take change: Edit) -> Position {
 }
 
 pub fn Cluster.read(edit self, id: NodeId, ticket: Ticket, take query: Query) -> Reading {
-  @nodes[id].read(@now, ticket, query)
+  claim if succeeds and result is :answered(reply) { is_durable_answer(reply, @nodes[id].replica) }
+
+  reading = @nodes[id].read(@now, ticket, query)
+  @history = proof_only(recorded(old @history, old @nodes, @nodes, id, none, none, @in_flight))
+  reading
 }
 
-pub fn Cluster.release(edit self, id: NodeId) -> List<Reply> { @nodes[id].release() }
+pub fn Cluster.release(edit self, id: NodeId) -> List<Reply> {
+  claim every reply in result { is_durable_answer(reply, @nodes[id].replica) }
 
-pub fn Cluster.copy_all(edit self, id: NodeId) { @nodes[id].copy_all(@now) }
+  @nodes[id].release()
+}
+
+pub fn Cluster.copy_all(edit self, id: NodeId) {
+  @nodes[id].copy_all(@now)
+  @history = proof_only(recorded(old @history, old @nodes, @nodes, id, none, none, @in_flight))
+}

@@ -77,6 +77,7 @@ pub fn Node.accept(edit self, now: Time, take change: Edit) -> Position {
 // A held answer is worked out now, so that later autosaves can't keep its reader waiting.
 pub fn Node.read(edit self, now: Time, ticket: Ticket, take query: Query) -> Reading {
   claim fails == not (old self).serves(now)
+  claim if fails { identical(self, old self) }
   claim is_step(old @replica, @replica, none), @edits() == (old self).edits()
 
   // An answer that's given at once is both up to date and durable, and starts no copy.

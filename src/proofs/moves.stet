@@ -117,9 +117,13 @@ pub spec fn trace_grows(before: Trace, later: Trace) -> Bool {
 pub spec fn grows(before: History, later: History) -> Bool {
   before.traces.size == later.traces.size
     and (every id in 0..before.traces.size { trace_grows(before.traces[id], later.traces[id]) })
-    and every term: Term {
-      begins(before.log_of(term), before.log_of(term).size, later.log_of(term))
-    }
+    and logs_grow(before, later)
+}
+
+pub spec fn logs_grow(before: History, later: History) -> Bool {
+  every term: Term {
+    begins(before.log_of(term), before.log_of(term).size, later.log_of(term))
+  }
 }
 
 // A term has one leader, since any two majorities share a node, and that voted only once.

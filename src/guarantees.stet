@@ -1,0 +1,69 @@
+// What holds of a cluster after any run of ticks, deliveries, crashes, edits and reads. Each answer
+// comes from the durable part of a log (`is_durable_answer`), and no node gives that part up
+// (`keeps_durable`). These claims say that no failover does either.
+part of cluster
+
+// What any node knows to be durable is on a majority of disks.
+pub proof fn durable_is_on_a_majority(cluster: Cluster, id: NodeId) {
+  require id < cluster.nodes.size
+
+  spec known = cluster.nodes[id].replica
+  claim 2 * cluster.nodes.count(each => begins(known.log, known.durable, each.replica.log))
+    > cluster.nodes.size
+
+  prove agrees(cluster.history, known)
+  prove every commit: Commit {
+    if covers(cluster.history, commit, known.log, known.durable, known.term) {
+      2 * cluster.nodes.count(each => begins(known.log, known.durable, each.replica.log))
+        > cluster.nodes.size
+    }
+  } by {
+    holders_outnumber(cluster, commit, known.log, known.durable, known.term)
+  }
+}
+
+// Whoever leads that node's term, or any later one, has all of it.
+pub proof fn no_failover_loses_what_is_durable(cluster: Cluster, id: NodeId, leader: NodeId) {
+  require id < cluster.nodes.size, leader < cluster.nodes.size
+
+  spec known = cluster.nodes[id].replica
+  spec leading = cluster.nodes[leader].replica
+  claim if leading.role == :leader and leading.term >= known.term {
+    begins(known.log, known.durable, leading.log)
+  }
+
+  prove agrees(cluster.history, known), agrees(cluster.history, leading)
+  if leading.role == :leader and leading.term >= known.term {
+    leader_has_durable(cluster.history, known.log, known.durable, known.term, leading.term)
+  }
+}
+
+// No two nodes disagree about an entry that both know to be durable.
+pub proof fn there_is_one_durable_log(cluster: Cluster, a: NodeId, b: NodeId) {
+  require a < cluster.nodes.size, b < cluster.nodes.size
+
+  spec first = cluster.nodes[a].replica
+  spec second = cluster.nodes[b].replica
+  claim begins(first.log, min(first.durable, second.durable), second.log)
+
+  durable_is_on_a_majority(cluster, a)
+  durable_is_on_a_majority(cluster, b)
+  counts_overlap(
+    cluster.nodes,
+    each => begins(first.log, first.durable, each.replica.log),
+    each => begins(second.log, second.durable, each.replica.log),
+  )
+}
+
+// A node that has one of a leader's entries has all that came before it in that leader's log, in
+// the same order. `log_of` is that log, which only grows, and is kept after its leader has gone.
+pub proof fn survivors_are_a_prefix(cluster: Cluster, id: NodeId, index: Size) {
+  require id < cluster.nodes.size, index < cluster.nodes[id].replica.log.size
+
+  spec holder = cluster.nodes[id].replica
+  claim begins(holder.log, index + 1, cluster.history.log_of(holder.log[index].term))
+  claim if holder.role == :leader { holder.log == cluster.history.log_of(holder.term) }
+
+  prove agrees(cluster.history, holder)
+  prove cluster.history.is_sound_trace(cluster.history.traces[id])
+}
