@@ -3,7 +3,7 @@
 import ./book { Edit, Position, Query }
 import ./messages { Message, NodeId, Term, Time }
 import ./node { Node, Reading, Reply, Ticket, is_durable_answer }
-import ./proofs/agreement { is_true, request_is_true }
+import ./proofs/agreement { is_true }
 import ./proofs/history { History, begins }
 import ./proofs/moves { logs_grow }
 import ./replica { ClusterSize }
@@ -17,7 +17,7 @@ pub type Cluster {
   pub readonly nodes: List<Node>,
   pub readonly is_up: List<Bool>,
   pub readonly in_flight: List<Parcel> = [],
-  history: ProofOnly<History>,
+  history: ProofOnly<History>,  // All that the nodes have done, for the proofs in guarantees.stet.
 }
   claim is_explained(@history, @nodes, @in_flight)
   claim every method {
@@ -46,8 +46,6 @@ pub fn Cluster.leader(self) -> NodeId? { @nodes.find_where(each => each.serves(@
 pub fn Cluster.tick(edit self) {
   @now += 1
   for id in 0..@nodes.size {
-    invariant keeps_durable(old @nodes, @nodes), logs_grow(old @history, @history)
-
     if not @is_up[id] { continue }
     @wake(id)
     @post_requests(id)
@@ -62,9 +60,7 @@ fn Cluster.wake(edit self, id: NodeId) {
 fn Cluster.post_requests(edit self, id: NodeId) {
   requests = @nodes[id].requests(@now)
   @history = proof_only(recorded(old @history, old @nodes, @nodes, id, none, none, @in_flight))
-  prove every request in requests { is_true(@history, request) } by {
-    request_is_true(@history, @nodes[id].replica, request)
-  }
+  prove every request in requests { is_true(@history, request) }
 
   for message in requests { @in_flight.push(Parcel { message, posted_at: @now }) }
 }

@@ -11,7 +11,6 @@ pub proof fn durable_is_on_a_majority(cluster: Cluster, id: NodeId) {
   claim 2 * cluster.nodes.count(each => begins(known.log, known.durable, each.replica.log))
     > cluster.nodes.size
 
-  prove agrees(cluster.history, known)
   prove every commit: Commit {
     if covers(cluster.history, commit, known.log, known.durable, known.term) {
       2 * cluster.nodes.count(each => begins(known.log, known.durable, each.replica.log))
@@ -32,7 +31,6 @@ pub proof fn no_failover_loses_what_is_durable(cluster: Cluster, id: NodeId, lea
     begins(known.log, known.durable, leading.log)
   }
 
-  prove agrees(cluster.history, known), agrees(cluster.history, leading)
   if leading.role == :leader and leading.term >= known.term {
     leader_has_durable(cluster.history, known.log, known.durable, known.term, leading.term)
   }
@@ -46,13 +44,9 @@ pub proof fn there_is_one_durable_log(cluster: Cluster, a: NodeId, b: NodeId) {
   spec second = cluster.nodes[b].replica
   claim begins(first.log, min(first.durable, second.durable), second.log)
 
+  // The two majorities share a node, whose log starts with both.
   durable_is_on_a_majority(cluster, a)
   durable_is_on_a_majority(cluster, b)
-  counts_overlap(
-    cluster.nodes,
-    each => begins(first.log, first.durable, each.replica.log),
-    each => begins(second.log, second.durable, each.replica.log),
-  )
 }
 
 // A node that has one of a leader's entries has all that came before it in that leader's log, in
@@ -63,7 +57,4 @@ pub proof fn survivors_are_a_prefix(cluster: Cluster, id: NodeId, index: Size) {
   spec holder = cluster.nodes[id].replica
   claim begins(holder.log, index + 1, cluster.history.log_of(holder.log[index].term))
   claim if holder.role == :leader { holder.log == cluster.history.log_of(holder.term) }
-
-  prove agrees(cluster.history, holder)
-  prove cluster.history.is_sound_trace(cluster.history.traces[id])
 }

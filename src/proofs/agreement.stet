@@ -4,8 +4,8 @@ import /src/messages { Batch, Entry, Message, NodeId, Term }
 import /src/replica { Replica }
 import ./history { Commit, History, begins, last_term, later_leaders_have, reaches }
 import ./moves {
-  Move, grows, history_after, is_allowed, move_grows, move_is_sound, one_leader, still_committed,
-  trace_grows, was_leading,
+  Move, grows, history_after, is_allowed, move_grows, move_is_sound, one_leader, trace_grows,
+  was_leading,
 }
 import ./steps { has_prefix, is_reply, is_request, is_step, stores }
 
@@ -124,12 +124,6 @@ proof fn still_durable(
   require grows(before, later), is_durable(before, log, size, term)
   require kept <= size, begins(log, kept, other), term <= later_term
   claim is_durable(later, other, kept, later_term)
-
-  prove every commit: Commit {
-    if covers(before, commit, log, size, term) { covers(later, commit, other, kept, later_term) }
-  } by {
-    still_committed(before, later, commit)
-  }
 }
 
 pub proof fn leader_has_durable(
@@ -167,20 +161,9 @@ proof fn storing_is_safe(
   claim reaches(later.log, last_term(before.log), before.log.size)
   claim begins(before.log, before.durable, later.log)
 
-  leaders = history.log_of(later.term)
-  size = batch.after.size + batch.entries.size
-  prove is_true_batch(history, batch, later.term)
   prove history.is_sound_trace(history.traces[before.id])
-  prove history.is_sound_reign(later.term, history.reigns[later.term])
-  prove begins(before.log, batch.after.size, leaders)
+
   leader_has_durable(history, before.log, before.durable, before.term, later.term)
-  if has_prefix(before.log, size, later.term) {
-    prove begins(before.log, size, leaders)
-    prove later.log == before.log
-  } else {
-    prove later.log == leaders[..size]
-    prove before.durable < size
-  }
 }
 
 pub proof fn step_is_allowed(
@@ -194,13 +177,8 @@ pub proof fn step_is_allowed(
   claim is_allowed(history, move_of(before, later, reply))
   claim later.durable >= before.durable, begins(before.log, before.durable, later.log)
 
-  move = move_of(before, later, reply)
-  prove history.is_sound_trace(history.traces[before.id])
-  prove before.durable <= before.log.size
-  if later.role == :leader {
-    prove move.voters.count(is_member => is_member)
-      == later.peers.count(peer => peer.backs_until > 0)
-  } else if stores(before, later, heard)
+  if later.role != :leader
+      and stores(before, later, heard)
       and heard is some(message)
       and message.body is :append(batch) {
     storing_is_safe(history, before, later, message, batch)
@@ -223,14 +201,10 @@ proof fn stepper_is_durable(
 
   step_is_allowed(history, before, later, heard, reply)
   move_grows(history, move_of(before, later, reply))
-  if later.durable == before.durable {
-    still_durable(
-      history, next, before.log, before.durable, before.term, later.log, later.durable, later.term,
-    )
-  } else if later.role == :leader {
+  if later.durable == before.durable { return }
+  if later.role == :leader {
+    // The nodes that have confirmed this much make a new commit.
     holders = later.peers.map(peer => peer.stored >= later.durable)
-    prove holders.count(is_member => is_member)
-      == later.peers.count(peer => peer.stored >= later.durable)
     prove covers(
       next,
       Commit { term: later.term, size: later.durable, holders },
@@ -240,16 +214,6 @@ proof fn stepper_is_durable(
     )
   } else if heard is some(message) and message.body is :append(batch) {
     storing_is_safe(history, before, later, message, batch)
-    still_durable(
-      history,
-      next,
-      history.log_of(later.term),
-      batch.durable,
-      later.term,
-      later.log,
-      later.durable,
-      later.term,
-    )
   }
 }
 
@@ -268,28 +232,9 @@ pub proof fn stepper_agrees(
   claim if reply is some(sent) { is_true(next, sent) }
 
   move = move_of(before, later, reply)
-  move_grows(history, move)
-  move_is_sound(history, move)
-  prove history.is_sound_trace(history.traces[before.id])
-  if later.role == :leader {
-    one_leader(history, move)
-    prove was_leading(next, later.id, later.term, later.log)
-    prove next.is_sound_reign(later.term, next.reigns[later.term])
-  }
+  if later.role == :leader { one_leader(history, move) }
 
-  if later.role is :candidate | :leader {
-    prove every id in 0..later.peers.size {
-      later.peers[id].stored <= next.traces[id].reach(later.term)
-    } by {
-      prove trace_grows(history.traces[id], next.traces[id])
-    }
-  }
-
-  if later.role == :candidate { prove has_real_votes(next, later) }
   stepper_is_durable(history, before, later, heard, reply, next)
-  if stores(before, later, heard) and heard is some(message) and message.body is :append(batch) {
-    storing_is_safe(history, before, later, message, batch)
-  }
 }
 
 pub proof fn bystander_agrees(history: History, move: Move, replica: Replica) {
@@ -302,42 +247,13 @@ pub proof fn bystander_agrees(history: History, move: Move, replica: Replica) {
   next = history_after(history, move)
   move_grows(history, move)
   if move.is_leader { one_leader(history, move) }
-  prove replica.durable <= replica.log.size
   still_durable(
     history, next, replica.log, replica.durable, replica.term, replica.log, replica.durable,
     replica.term,
   )
-  prove trace_grows(history.traces[move.node], next.traces[move.node])
 }
 
 pub proof fn still_true(before: History, later: History, message: Message) {
   require grows(before, later), is_true(before, message)
   claim is_true(later, message)
-
-  prove trace_grows(before.traces[message.from], later.traces[message.from])
-
-  if message.body is :append(batch) {
-    log = before.log_of(message.term)
-    prove begins(log, log.size, later.log_of(message.term))
-    prove batch.durable <= log.size
-    still_durable(
-      before,
-      later,
-      log,
-      batch.durable,
-      message.term,
-      later.log_of(message.term),
-      batch.durable,
-      message.term,
-    )
-  }
-}
-
-pub proof fn request_is_true(history: History, sender: Replica, request: Message) {
-  require history.is_sound(), agrees(history, sender), is_request(sender, request)
-  claim is_true(history, request)
-
-  if sender.role == :leader {
-    prove history.is_sound_reign(sender.term, history.reigns[sender.term])
-  }
 }

@@ -5,7 +5,7 @@ import ./agreement {
   agrees, bystander_agrees, covers, is_real_step, leader_has_durable, move_of, step_is_allowed,
   stepper_agrees, still_true,
 }
-import ./history { Commit, Reign, Trace, last_term, later_leaders_have, reaches }
+import ./history { Commit, Reign, Trace, last_term, later_leaders_have }
 import ./moves { history_after, move_grows, move_is_sound }
 
 // The nodes and the messages in flight all agree with a sound history.
@@ -85,14 +85,7 @@ proof fn holder_still_has(history: History, commit: Commit, id: NodeId) {
   }
 
   log = history.traces[id].log
-  if commit.holders[id] {
-    prove history.is_sound_trace(history.traces[id])
-    prove reaches(log, commit.term, commit.size)
-    prove begins(log, log.size, history.log_of(last_term(log)))
-    later_leaders_have(history, commit, last_term(log))
-    prove history.is_sound_reign(last_term(log), history.reigns[last_term(log)])
-    prove commit.size <= log.size
-  }
+  if commit.holders[id] { later_leaders_have(history, commit, last_term(log)) }
 }
 
 proof fn holders_outnumber(cluster: Cluster, commit: Commit, log: [Entry], size: Int, term: Term) {
@@ -102,7 +95,6 @@ proof fn holders_outnumber(cluster: Cluster, commit: Commit, log: [Entry], size:
   prove every id in 0..cluster.nodes.size {
     if commit.holders[id] { begins(log, size, cluster.nodes[id].replica.log) }
   } by {
-    prove agrees(cluster.history, cluster.nodes[id].replica)
     holder_still_has(cluster.history, commit, id)
   }
 

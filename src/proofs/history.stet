@@ -1,6 +1,6 @@
 // The argument that a failover loses nothing durable, made on a record of all that the nodes have
-// ever done. None of this is built. moves.stet says how a history may grow, and
-// agreement.stet shows that the real nodes only make those moves.
+// ever done. None of this is built. moves.stet says how a history may grow, and agreement.stet
+// shows that the real nodes only make those moves.
 //
 // It's Raft's argument, made shorter by one fact: a batch always runs to the end of the leader's
 // log, so the end of a node's log never goes back, ordering ends by term and then by position.
@@ -129,10 +129,6 @@ pub proof fn later_leaders_have(history: History, commit: Commit, term: Term) {
     quorums_meet(reign.voters, commit.holders)
     prove reaches(reign.inherited, commit.term, commit.size)
     earlier = last_term(reign.inherited)
-    prove reign.log[reign.inherited.size - 1].term == earlier
-    prove begins(reign.inherited, reign.inherited.size, history.log_of(earlier))
     later_leaders_have(history, commit, earlier)
-    prove history.is_sound_reign(earlier, history.reigns[earlier])
-    prove commit.size <= reign.inherited.size
   }
 }

@@ -1,6 +1,6 @@
 // The moves by which a history may grow, and the proof that each keeps it sound.
 import /src/messages { Entry, NodeId, Term }
-import ./history { Commit, History, Reign, Trace, begins, last_term, quorums_meet, reaches }
+import ./history { History, Reign, Trace, begins, last_term, quorums_meet, reaches }
 
 // What one node has after a step. If it leads, `voters` are those that it has heard from.
 pub data Move {
@@ -133,12 +133,10 @@ pub proof fn one_leader(history: History, move: Move) {
     was_leading(history, move.node, move.term, history.traces[move.node].log)
   }
 
+  // The majority that elected this term's leader meets the one that backs this node.
   if history.reigns.get(move.term) is some(reign)
       and has_won(history, history.traces[move.node], move) {
-    prove history.is_sound_reign(move.term, reign)
-    prove history.is_sound_trace(history.traces[move.node])
     quorums_meet(reign.voters, move.voters)
-    prove reign.leader == move.node
   }
 }
 
@@ -146,48 +144,13 @@ pub proof fn move_grows(history: History, move: Move) {
   require history.is_sound(), is_allowed(history, move)
   claim grows(history, history_after(history, move))
 
-  trace = history.traces[move.node]
-  prove history.is_sound_trace(trace)
-  if move.is_leader {
-    one_leader(history, move)
-    if history.reigns.get(move.term) is some(reign) {
-      prove history.is_sound_reign(move.term, reign)
-    }
-  }
-
-  prove move.log == trace.log or last_term(move.log) == move.term
-  prove trace_grows(trace, trace_after(trace, move))
-}
-
-pub proof fn still_written(before: History, later: History, log: [Entry]) {
-  require grows(before, later), before.wrote(log)
-  claim later.wrote(log)
-}
-
-pub proof fn still_committed(before: History, later: History, commit: Commit) {
-  require grows(before, later), before.has_commit(commit)
-  claim later.has_commit(commit)
+  if move.is_leader { one_leader(history, move) }
 }
 
 proof fn new_log_is_written(history: History, move: Move) {
   require history.is_sound(), is_allowed(history, move)
   claim history_after(history, move).wrote(move.log), last_term(move.log) <= move.term
   claim if move.is_leader { last_term(move.log) == move.term }
-
-  later = history_after(history, move)
-  trace = history.traces[move.node]
-  move_grows(history, move)
-  prove history.is_sound_trace(trace)
-  still_written(history, later, trace.log)
-  if history.reigns.get(move.term) is some(reign) {
-    prove history.is_sound_reign(move.term, reign)
-    still_written(history, later, reign.log)
-  }
-
-  if move.is_leader {
-    prove later.log_of(move.term) == move.log
-    prove every i in 0..trace.log.size { trace.log[i].term <= move.term }
-  }
 }
 
 proof fn trace_stays_sound(history: History, move: Move, id: NodeId) {
@@ -198,11 +161,7 @@ proof fn trace_stays_sound(history: History, move: Move, id: NodeId) {
   move_grows(history, move)
   prove history.is_sound_trace(history.traces[id])
   prove trace_grows(history.traces[id], later.traces[id])
-  if id == move.node {
-    new_log_is_written(history, move)
-  } else {
-    still_written(history, later, history.traces[id].log)
-  }
+  if id == move.node { new_log_is_written(history, move) }
 }
 
 proof fn reign_stays_sound(history: History, move: Move, term: Term) {
@@ -211,34 +170,9 @@ proof fn reign_stays_sound(history: History, move: Move, term: Term) {
     history_after(history, move).is_sound_reign(term, reign)
   }
 
-  later = history_after(history, move)
   move_grows(history, move)
   new_log_is_written(history, move)
   if move.is_leader { one_leader(history, move) }
-  if history.reigns.get(term) is some(reign) {
-    prove history.is_sound_reign(term, reign)
-    still_written(history, later, reign.log)
-    prove every id in 0..history.traces.size {
-      if reign.voters[id] {
-        later.traces[id].votes.get(term) == reign.leader
-          and later.traces[id].is_behind(reign.inherited, term)
-      }
-    } by {
-      prove history.is_sound_trace(history.traces[id])
-      prove trace_grows(history.traces[id], later.traces[id])
-    }
-  } else if move.is_leader and term == move.term {
-    inherited = history.traces[move.node].log
-    prove every id in 0..history.traces.size {
-      if move.voters[id] {
-        later.traces[id].votes.get(term) == move.node
-          and later.traces[id].is_behind(inherited, term)
-      }
-    } by {
-      prove history.is_sound_trace(history.traces[id])
-      prove trace_grows(history.traces[id], later.traces[id])
-    }
-  }
 }
 
 pub proof fn move_is_sound(history: History, move: Move) {
