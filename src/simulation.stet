@@ -95,28 +95,29 @@ fn Simulation.observe(edit self) {
   reign = @cluster.leader().map(id => Reign { id, term: @cluster.nodes[id].replica.term })
   if reign != @reign { @end_reign() }
   current = reign else return
-  if @reign is none { @begin_reign(current) } else { @settle_edits(current.id) }
+  if @reign is none { @begin_reign(current) } else { @settle(current.id) }
+}
 
-  for reply in @cluster.release(current.id) {
+fn Simulation.settle(edit self, id: NodeId) {
+  replica = @cluster.nodes[id].replica
+  decided = @ledger.settle(replica.log[..replica.durable])
+  if decided.is_empty() { return }  // Every held read waits for an edit, so none can be ready.
+
+  for (accepted, fate) in decided { @tell(:settled(accepted, fate)) }
+  for reply in @cluster.release(id) {
     asked = @held.swap_remove(reply.ticket) else panic("the leader answers each read once")
     @tell(:answered(asked, reply.answer))
   }
-}
-
-fn Simulation.settle_edits(edit self, id: NodeId) {
-  replica = @cluster.nodes[id].replica
-  decided = @ledger.settle(replica.log[..replica.durable])
-  for (accepted, fate) in decided { @tell(:settled(accepted, fate)) }
 }
 
 // A takeover decides the fate of all that earlier leaders accepted.
 fn Simulation.begin_reign(edit self, reign: Reign) {
   @reign = reign
   @tell(:elected(reign.id, reign.term))
-  @settle_edits(reign.id)
+  @settle(reign.id)
   for request in replace(edit @queue, []) {
     @submit(request)
-    @settle_edits(reign.id)  // A lone node is its own majority, so a read can settle edits at once.
+    @settle(reign.id)  // A lone node is its own majority, so a read can settle edits at once.
   }
 }
 

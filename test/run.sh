@@ -25,6 +25,10 @@ grep -qx 'Unread edits that were lost: 50000 of 100000' out
 [ "$(count 'read s50000 => "text 50000"')" -eq 2 ]
 grep -q 'read s50001 => no such section' out
 
+# 100,000 reads that are all held at the same time. Each gets the text that it asked for.
+seq 100000 | awk '{ print "edit s " $1; print "read s" }' | "$PROGRAM" run > out
+[ "$(grep -cE ' r([0-9]+) answered after .* => "\1"$' out)" -eq 100000 ]
+
 # A mistake in a script has its own exit code.
 code=0
 echo 'wait a while' | "$PROGRAM" run 2> err || code=$?
