@@ -12,7 +12,7 @@ pub data Edit { section: Text, text: Text? }
 
 pub type Query = section(Text) | contents | search(Text)
 
-// A section's text, or the names of some sections in alphabetical order.
+// A section's text, or the names of some sections in order.
 pub type Answer = text(Text?) | names(List<Text>)
 
 pub type Book {

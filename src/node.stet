@@ -28,6 +28,10 @@ pub type Node {
   desk: Desk? = none,
 }
   claim if @desk is some(desk) { @replica.has_taken_over() and desk.matches(@replica) }
+  // For as long as it leads, a node drops no edit and changes none.
+  claim every pub method except [accept] {
+    if old @desk is not none and @replica.role == :leader { @edits() == (old self).edits() }
+  }
 
 // A leader's log is an unbroken prefix of its book, and has all that its held answers rest on.
 spec fn Desk.matches(self, replica: Replica) -> Bool {
