@@ -22,3 +22,22 @@
 4. While there's a leader, my edit is acknowledged at once, without waiting for any copy.
 5. I never read an older handbook than someone has already read, even if the network is split.
 6. The report tells me of every edit that was lost and every read that waited, and of no others.
+
+## Other rules that a user would notice
+
+- A read copies the log only as far as the edit that it depends on. Later edits stay provisional.
+- A read that waits returns the handbook as it was when the leader took the read.
+- A leader that stops leading drops its provisional edits, even if it hasn't crashed. It stops once
+  200ms pass without word from a majority, or when it hears of a later term.
+- While there's no leader, edits and reads wait in order. A read that the old leader was holding is
+  asked again, but an edit that was lost isn't sent again.
+- Editors and readers always reach the leader, at once, even one that's isolated.
+- An edit is reported lost when a later leader takes over without it. One that was copied in part
+  may survive, though nobody read it.
+- A script starts once the first leader has taken over. When it ends, every fault is mended and all
+  that's left is copied, so each edit ends as durable or lost, and each read is answered.
+- `crash leader` does nothing while there's no leader, and `isolate leader` then isolates no node.
+- A message takes 2ms to 10ms. Lower-numbered nodes stand for election sooner.
+- Section names are case-sensitive, and are listed in byte order. A search looks only at texts.
+- Editing a section to a blank text keeps it in the contents. Removing one that isn't there is
+  accepted, and changes nothing.
