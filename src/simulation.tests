@@ -69,6 +69,52 @@ test "a script may end with faults unmended and edits uncopied" {
   expect outcome_of("crash n2; isolate n3; loss 100%; edit a 1") == Outcome {}
 }
 
+test "a split lasts until it's healed, or the next one takes its place" {
+  split = "edit a 1; wait 600ms; isolate n1 n2; wait 1s; read a"
+  expect outcome_of("{split}; {each("heal", "isolate n4")}; wait 1s; read a", 4)
+    == Outcome { reads: [(:text("1"), [:no_leader]), (:text("1"), [])] }
+}
+
+test "messages are lost until the loss is set back" {
+  script = "edit a 1; wait 600ms; loss 100%; wait 1s; read a; loss 0%; wait 1s; read a"
+  expect outcome_of(script) == Outcome { reads: [(:text("1"), [:no_leader]), (:text("1"), [])] }
+}
+
+test "a crashed node is down until it's restarted" {
+  script = "edit a 1; wait 600ms; crash n2 n3; wait 1s; read a; restart n3; wait 1s; read a"
+  expect outcome_of(script) == Outcome { reads: [(:text("1"), [:no_leader]), (:text("1"), [])] }
+}
+
+test "restarting a node that's up takes nothing from it" {
+  expect outcome_of("edit a 1; restart {each("all", "leader")}; read a")
+    == Outcome { reads: [(:text("1"), [:copying(1)])] }
+}
+
+test "the reads that a leader was holding are asked again in order, before any that came later" {
+  durable = "edit a 1; edit b 2; edit c 3; wait 600ms"
+  held = "edit c 4; edit b 5; edit a 6; read a; read b; read c"
+  expect outcome_of("{durable}; {held}; crash leader; contents; wait 1s") == Outcome {
+    lost: [4, 5, 6],
+    reads: [
+      (:text("1"), [:copying(6), :no_leader]),
+      (:text("2"), [:copying(5), :no_leader]),
+      (:text("3"), [:copying(4), :no_leader]),
+      (:names(["a", "b", "c"]), [:no_leader]),
+    ],
+  }
+}
+
+test "held reads keep their order when an earlier one has been answered" {
+  first = "edit a 1; read a; wait 5ms; edit b 2; edit c 3; edit d 4"
+  outcome = outcome_of("{first}; read b; read c; read d; wait 2ms; crash leader")
+  expect outcome.reads == [
+    (:text("1"), [:copying(1)]),
+    (:text("2"), [:copying(2), :no_leader]),
+    (:text("3"), [:copying(3), :no_leader]),
+    (:text("4"), [:copying(4), :no_leader]),
+  ]
+}
+
 // Checks a run's events against each other, as someone who only had the timeline could.
 data Audit {
   survivors: List<Edit?> = [],
