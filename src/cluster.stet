@@ -23,6 +23,11 @@ pub type Cluster {
   claim every method {
     keeps_durable(old @nodes, @nodes) and logs_grow(old @history, @history)
   }
+  // A node that's down leads nobody.
+  claim @is_up.size == @nodes.size
+  claim every id in 0..@nodes.size { @is_up[id] or @nodes[id].replica.role == :follower }
+  // Nothing puts off a copy that's due.
+  claim every method { keeps_copies_due(old @nodes, @nodes) }
 
 // No node changes or gives up anything that it knew to be durable.
 spec fn keeps_durable(before: [Node], later: [Node]) -> Bool {
@@ -32,7 +37,19 @@ spec fn keeps_durable(before: [Node], later: [Node]) -> Bool {
   }
 }
 
+spec fn keeps_copies_due(before: [Node], later: [Node]) -> Bool {
+  later.size == before.size and every id in 0..before.size {
+    later[id].copy_delay_ms == before[id].copy_delay_ms
+      and if before[id].copy_due() is some(due) and later[id].copy_due() is some(next) {
+        next == due
+      }
+  }
+}
+
 pub fn Cluster.new(size: ClusterSize, copy_delay_ms: Size) -> Cluster {
+  claim result.nodes.size == size,
+    every each in result.nodes { each.copy_delay_ms == copy_delay_ms }
+
   Cluster {
     nodes: List.filled_by(size, id => Node.new(id, size, copy_delay_ms)),
     is_up: List.filled(size, true),
@@ -44,8 +61,23 @@ pub fn Cluster.leader(self) -> NodeId? { @nodes.find_where(each => each.serves(@
 
 // Lets a millisecond pass, and posts whatever the nodes have to send.
 pub fn Cluster.tick(edit self) {
+  claim @now == old @now + 1
+
+  // No edit stays provisional once its copy is due.
+  claim every each in @nodes {
+    if each.copy_due() is some(due) { @now < due }
+  }
+
   @now += 1
   for id in 0..@nodes.size {
+    invariant every done in 0..id {
+      if @nodes[done].copy_due() is some(due) { @now < due }
+    }
+
+    invariant every each in 0..@nodes.size {
+      @nodes[each].copy_due() is none or @nodes[each].copy_due() == (old @nodes)[each].copy_due()
+    }
+
     if not @is_up[id] { continue }
     @wake(id)
     @post_requests(id)
@@ -53,6 +85,8 @@ pub fn Cluster.tick(edit self) {
 }
 
 fn Cluster.wake(edit self, id: NodeId) {
+  proved require id < @is_up.size and @is_up[id]
+
   @nodes[id].tick(@now)
   @history = proof_only(recorded(old @history, old @nodes, @nodes, id, none, none, @in_flight))
 }

@@ -24,7 +24,7 @@ data Desk {
 
 pub type Node {
   pub readonly replica: Replica,
-  copy_delay_ms: Size,  // How long an edit that nobody reads may stay provisional.
+  pub readonly copy_delay_ms: Size,  // How long an edit that nobody reads may stay provisional.
   desk: Desk? = none,
 }
   claim if @desk is some(desk) { @replica.has_taken_over() and desk.matches(@replica) }
@@ -32,6 +32,12 @@ pub type Node {
   claim every pub method except [accept] {
     if old @desk is not none and @replica.role == :leader { @edits() == (old self).edits() }
   }
+  // A copy is due whenever an edit is provisional, and nothing puts it off.
+  claim (@copy_due() is not none) == (@edits().size > @replica.log.size)
+  claim every pub method except [accept] {
+    @copy_due() is none or @copy_due() == (old self).copy_due()
+  }
+  claim every method { @copy_delay_ms == old @copy_delay_ms }
 
 // A leader's log is an unbroken prefix of its book, and has all that its held answers rest on.
 spec fn Desk.matches(self, replica: Replica) -> Bool {
@@ -46,6 +52,11 @@ spec fn Desk.matches(self, replica: Replica) -> Bool {
 // All that this node has inherited or accepted as leader.
 pub spec fn Node.edits(self) -> [Edit?] {
   if @desk is some(desk) { desk.book.edits } else { [] }
+}
+
+// When the provisional edits have to be copied, if there are any.
+pub spec fn Node.copy_due(self) -> Int? {
+  if @desk?.provisional_since is some(since) { since + @copy_delay_ms } else { none }
 }
 
 spec fn Node.held(self) -> [Reply] {
@@ -70,6 +81,12 @@ pub fn Node.accept(edit self, now: Time, take change: Edit) -> Position {
   claim fails == not (old self).serves(now)
   claim if succeeds { @edits() == (old self).edits() + [old change] }
   claim identical(@replica, old @replica)
+  claim if fails { identical(self, old self) }
+
+  // A later autosave doesn't put off the copy of an earlier one.
+  claim if succeeds {
+    @copy_due() == ((old self).copy_due() else now + @copy_delay_ms)
+  }
 
   if not @serves(now) { fail NotLeader {} }
   edit desk = @desk else panic("a leader has a desk")
@@ -128,7 +145,7 @@ pub fn Node.release(edit self) -> List<Reply> {
 
 // Starts to copy every provisional edit.
 pub fn Node.copy_all(edit self, now: Time) {
-  claim is_step(old @replica, @replica, none)
+  claim is_step(old @replica, @replica, none), @copy_due() is none
 
   edit desk = @desk else return
   desk.copy_through(desk.book.edits.size, edit @replica, now)
@@ -136,6 +153,7 @@ pub fn Node.copy_all(edit self, now: Time) {
 
 pub fn Node.tick(edit self, now: Time) {
   claim is_step(old @replica, @replica, none)
+  claim if @copy_due() is some(due) { now < due }
 
   @replica.tick(now)
   match_role(edit @desk, @replica)
@@ -179,7 +197,13 @@ fn Desk.copy_through(edit self, position: Position, edit replica: Replica, now: 
 fn match_role(edit desk: Desk?, replica: Replica) {
   claim (desk is not none) == replica.has_taken_over()
   claim if desk is some(open) {
-    if old desk is some(kept) { identical(open, kept) } else { open.matches(replica) }
+    if old desk is some(kept) {
+      identical(open, kept)
+    } else {
+      open.matches(replica)
+        and open.book.edits.size == replica.log.size
+        and open.provisional_since is none
+    }
   }
 
   if not replica.has_taken_over() {

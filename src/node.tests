@@ -43,6 +43,27 @@ test "an edit is accepted at once, and copied only after the delay" {
   expect node.replica.log.size == 2
 }
 
+test "a stream of autosaves doesn't put off the copy of the first" {
+  var node = leader()
+  for ms in 0..100 {
+    _ = node.accept(elected_at + ms, Edit { section: "leave", text: "{ms} days" })
+    node.tick(elected_at + ms)
+  }
+
+  expect node.replica.log.size == 1
+  node.tick(elected_at + 100)
+  expect node.replica.log.size == 101
+}
+
+test "a read that copies some of the edits doesn't put off the copy of the rest" {
+  var node = leader()
+  node.put("pay", "monthly")
+  node.put("leave", "25 days")
+  expect node.read(elected_at + 50, 1, :section("pay")) == :held(2)
+  node.tick(elected_at + 100)
+  expect node.replica.log.size == 3
+}
+
 test "a read copies as far as it has to, and is answered once a majority has that" {
   var node = leader()
   node.put("pay", "monthly")

@@ -45,6 +45,11 @@ test "an edit that nobody reads is copied in time" {
     == Outcome { reads: [(:text("1"), [])] }
 }
 
+test "a steady stream of unread autosaves loses only those since the last copy" {
+  autosaves = List.filled_by(13, index => "edit a {index + 1}; wait 100ms").join("; ")
+  expect outcome_of("{autosaves}; crash leader; wait 1s").lost == [11, 12, 13]
+}
+
 test "a leader that's cut off never shows an edit that it can't copy" {
   script = "edit a 1; wait 600ms; isolate leader; edit a 2; read a; contents; wait 1s"
   expect outcome_of(script)
