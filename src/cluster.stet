@@ -1,6 +1,6 @@
 // The nodes, their clock and the messages between them. Whoever drives a cluster chooses what
 // happens next, so a message may arrive late, out of order, twice or never.
-import ./book { Edit, Position, Query }
+import ./book { Edit, Position, Query, is_answer, look_alike }
 import ./messages { Message, NodeId, Term, Time }
 import ./node { Node, Reading, Reply, Ticket, is_durable_answer }
 import ./proofs/agreement { is_true }
@@ -57,7 +57,14 @@ pub fn Cluster.new(size: ClusterSize, copy_delay_ms: Size) -> Cluster {
   }
 }
 
-pub fn Cluster.leader(self) -> NodeId? { @nodes.find_where(each => each.serves(@now)) }
+pub fn Cluster.leader(self) -> NodeId? {
+  claim if result is some(id) { id < @nodes.size and @nodes[id].serves(@now) }
+  claim if result is none {
+    every each in @nodes { not each.serves(@now) }
+  }
+
+  @nodes.find_where(each => each.serves(@now))
+}
 
 // Lets a millisecond pass, and posts whatever the nodes have to send.
 pub fn Cluster.tick(edit self) {
@@ -126,11 +133,55 @@ pub fn Cluster.restart(edit self, id: NodeId) {
 }
 
 pub fn Cluster.accept(edit self, id: NodeId, take change: Edit) -> Position {
+  require id < @nodes.size
+
+  // A leader that's serving accepts every edit, at once, without touching a disk or the network.
+  claim fails == not (old @nodes)[id].serves(old @now)
+  claim if succeeds {
+    @nodes[id].edits() == (old @nodes)[id].edits() + [old change]
+      and result == @nodes[id].edits().size
+  }
+
+  claim @now == old @now, @in_flight == old @in_flight
+  claim every each in 0..@nodes.size { identical(@nodes[each].replica, (old @nodes)[each].replica) }
+
+  // Its copy is due within the delay, or with an earlier edit's.
+  claim if succeeds {
+    @nodes[id].copy_due() == ((old @nodes)[id].copy_due() else @now + @nodes[id].copy_delay_ms)
+  }
+
   @nodes[id].accept(@now, change)
 }
 
 pub fn Cluster.read(edit self, id: NodeId, ticket: Ticket, take query: Query) -> Reading {
-  claim if succeeds and result is :answered(reply) { is_durable_answer(reply, @nodes[id].replica) }
+  require id < @nodes.size
+
+  claim fails == not (old @nodes)[id].serves(old @now)
+  claim @now == old @now, @in_flight == old @in_flight
+
+  // An answer that's given at once is both up to date and durable, and starts no copy.
+  spec edits = (old @nodes)[id].edits()
+  claim if succeeds and result is :answered(reply) {
+    reply.query == old query
+      and is_answer(reply.answer, edits, reply.query)
+      and is_durable_answer(reply, @nodes[id].replica)
+      and every each in 0..@nodes.size {
+        identical(@nodes[each].replica, (old @nodes)[each].replica)
+      }
+  }
+
+  // A read is held only for an edit that isn't durable, and without which its answer would differ.
+  // The log is copied as far as that edit, and no further.
+  claim if succeeds and result is :held(needed) {
+    (old @nodes)[id].replica.durable < needed <= edits.size
+      and not look_alike(edits[..needed - 1], edits, old query)
+      and @nodes[id].replica.log.size == max((old @nodes)[id].replica.log.size, needed)
+      and @nodes[id].held().last() is some(reply)
+      and reply.ticket == ticket
+      and reply.query == old query
+      and reply.as_of == needed
+      and is_answer(reply.answer, edits, reply.query)
+  }
 
   reading = @nodes[id].read(@now, ticket, query)
   @history = proof_only(recorded(old @history, old @nodes, @nodes, id, none, none, @in_flight))
@@ -138,6 +189,10 @@ pub fn Cluster.read(edit self, id: NodeId, ticket: Ticket, take query: Query) ->
 }
 
 pub fn Cluster.release(edit self, id: NodeId) -> List<Reply> {
+  require id < @nodes.size
+
+  // A read is held no longer than it has to be.
+  claim result == (old @nodes)[id].held().filter(reply => reply.as_of <= @nodes[id].replica.durable)
   claim every reply in result { is_durable_answer(reply, @nodes[id].replica) }
 
   @nodes[id].release()

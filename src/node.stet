@@ -59,7 +59,8 @@ pub spec fn Node.copy_due(self) -> Int? {
   if @desk?.provisional_since is some(since) { since + @copy_delay_ms } else { none }
 }
 
-spec fn Node.held(self) -> [Reply] {
+// The answers that this node is holding back.
+pub spec fn Node.held(self) -> [Reply] {
   if @desk is some(desk) { desk.held } else { [] }
 }
 
@@ -79,7 +80,10 @@ pub fn Node.serves(self, now: Time) -> Bool { @replica.has_taken_over() and @rep
 // Takes an edit provisionally, and returns its position. Nothing is written or sent.
 pub fn Node.accept(edit self, now: Time, take change: Edit) -> Position {
   claim fails == not (old self).serves(now)
-  claim if succeeds { @edits() == (old self).edits() + [old change] }
+  claim if succeeds {
+    @edits() == (old self).edits() + [old change] and result == @edits().size
+  }
+
   claim identical(@replica, old @replica)
   claim if fails { identical(self, old self) }
 
@@ -104,6 +108,7 @@ pub fn Node.read(edit self, now: Time, ticket: Ticket, take query: Query) -> Rea
   // An answer that's given at once is both up to date and durable, and starts no copy.
   claim if succeeds and result is :answered(reply) {
     reply.query == old query
+      and reply.as_of == @replica.durable
       and is_answer(reply.answer, @edits(), reply.query)
       and is_durable_answer(reply, @replica)
       and identical(@replica, old @replica)
@@ -113,6 +118,7 @@ pub fn Node.read(edit self, now: Time, ticket: Ticket, take query: Query) -> Rea
   claim if succeeds and result is :held(needed) {
     (old @replica).durable < needed <= @edits().size
       and not look_alike(@edits()[..needed - 1], @edits(), old query)
+      and @replica.log.size == max((old @replica).log.size, needed)
       and @held().last() is some(reply)
       and reply.ticket == ticket
       and reply.query == old query
@@ -134,6 +140,7 @@ pub fn Node.read(edit self, now: Time, ticket: Ticket, take query: Query) -> Rea
 // Returns the held answers whose edits have become durable.
 pub fn Node.release(edit self) -> List<Reply> {
   claim result == (old self).held().filter(reply => reply.as_of <= @replica.durable)
+  claim @held() == (old self).held().filter(reply => reply.as_of > @replica.durable)
   claim every reply in result { is_durable_answer(reply, @replica) }
   claim identical(@replica, old @replica)
 
