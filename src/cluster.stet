@@ -20,6 +20,7 @@ pub type Cluster {
   history: ProofOnly<History>,  // All that the nodes have done, for the proofs in guarantees.stet.
 }
   claim is_explained(@history, @nodes, @in_flight)
+  claim leases_hold(@history, @nodes, @in_flight, @now)
   claim every method {
     keeps_durable(old @nodes, @nodes) and logs_grow(old @history, @history)
   }
@@ -95,12 +96,14 @@ fn Cluster.wake(edit self, id: NodeId) {
   proved require id < @is_up.size and @is_up[id]
 
   @nodes[id].tick(@now)
-  @history = proof_only(recorded(old @history, old @nodes, @nodes, id, none, none, @in_flight))
+  @history =
+    proof_only(recorded(old @history, old @nodes, @nodes, id, none, none, @in_flight, @now))
 }
 
 fn Cluster.post_requests(edit self, id: NodeId) {
   requests = @nodes[id].requests(@now)
-  @history = proof_only(recorded(old @history, old @nodes, @nodes, id, none, none, @in_flight))
+  @history =
+    proof_only(recorded(old @history, old @nodes, @nodes, id, none, none, @in_flight, @now))
   prove every request in requests { is_true(@history, request) }
 
   for message in requests { @in_flight.push(Parcel { message, posted_at: @now }) }
@@ -111,8 +114,9 @@ pub fn Cluster.deliver(edit self, at: Size) {
   message = @in_flight[at].message
   if not @is_up[message.to] { return }
   reply = @nodes[message.to].receive(@now, message)
-  @history =
-    proof_only(recorded(old @history, old @nodes, @nodes, message.to, message, reply, @in_flight))
+  @history = proof_only(
+    recorded(old @history, old @nodes, @nodes, message.to, message, reply, @in_flight, @now)
+  )
   if reply is some(sent) { @in_flight.push(Parcel { message: sent, posted_at: @now }) }
 }
 
@@ -121,14 +125,16 @@ pub fn Cluster.discard(edit self, at: Size) { _ = @in_flight.swap_remove(at) }
 
 pub fn Cluster.crash(edit self, id: NodeId) {
   @nodes[id].restart(@now)
-  @history = proof_only(recorded(old @history, old @nodes, @nodes, id, none, none, @in_flight))
+  @history =
+    proof_only(recorded(old @history, old @nodes, @nodes, id, none, none, @in_flight, @now))
   @is_up[id] = false
 }
 
 // Starts a node that's down. One that's up loses its memory first, as in a crash.
 pub fn Cluster.restart(edit self, id: NodeId) {
   @nodes[id].restart(@now)
-  @history = proof_only(recorded(old @history, old @nodes, @nodes, id, none, none, @in_flight))
+  @history =
+    proof_only(recorded(old @history, old @nodes, @nodes, id, none, none, @in_flight, @now))
   @is_up[id] = true
 }
 
@@ -184,7 +190,8 @@ pub fn Cluster.read(edit self, id: NodeId, ticket: Ticket, take query: Query) ->
   }
 
   reading = @nodes[id].read(@now, ticket, query)
-  @history = proof_only(recorded(old @history, old @nodes, @nodes, id, none, none, @in_flight))
+  @history =
+    proof_only(recorded(old @history, old @nodes, @nodes, id, none, none, @in_flight, @now))
   reading
 }
 
@@ -200,5 +207,6 @@ pub fn Cluster.release(edit self, id: NodeId) -> List<Reply> {
 
 pub fn Cluster.copy_all(edit self, id: NodeId) {
   @nodes[id].copy_all(@now)
-  @history = proof_only(recorded(old @history, old @nodes, @nodes, id, none, none, @in_flight))
+  @history =
+    proof_only(recorded(old @history, old @nodes, @nodes, id, none, none, @in_flight, @now))
 }

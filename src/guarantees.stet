@@ -36,6 +36,22 @@ pub proof fn no_failover_loses_what_is_durable(cluster: Cluster, id: NodeId, lea
   }
 }
 
+// While a leader's lease runs, nobody has been elected since, and no other node's lease runs.
+pub proof fn one_node_leads_at_a_time(cluster: Cluster, leader: NodeId) {
+  require leader < cluster.nodes.size, cluster.nodes[leader].replica.leads(cluster.now)
+
+  claim every id in 0..cluster.nodes.size {
+    id == leader or not cluster.nodes[id].replica.leads(cluster.now)
+  }
+
+  prove every id in 0..cluster.nodes.size {
+    if cluster.nodes[id].replica.leads(cluster.now) { id == leader }
+  } by {
+    is_latest_leader(cluster, leader, cluster.nodes[id].replica.term)
+    is_latest_leader(cluster, id, cluster.nodes[leader].replica.term)
+  }
+}
+
 // No two nodes disagree about an entry that both know to be durable.
 pub proof fn there_is_one_durable_log(cluster: Cluster, a: NodeId, b: NodeId) {
   require a < cluster.nodes.size, b < cluster.nodes.size

@@ -2,7 +2,7 @@
 // holds back each answer until the edits that it depends on are durable.
 import ./book { Answer, Book, Edit, Position, Query, is_answer, look_alike }
 import ./messages { Message, NodeId, Time }
-import ./proofs/steps { is_reply, is_request, is_step }
+import ./proofs/steps { is_reply, is_request, is_step, is_timed_reply, is_timed_step }
 import ./replica { ClusterSize, Replica }
 
 // The number by which a reader knows its read.
@@ -103,7 +103,8 @@ pub fn Node.accept(edit self, now: Time, take change: Edit) -> Position {
 pub fn Node.read(edit self, now: Time, ticket: Ticket, take query: Query) -> Reading {
   claim fails == not (old self).serves(now)
   claim if fails { identical(self, old self) }
-  claim is_step(old @replica, @replica, none), @edits() == (old self).edits()
+  claim is_step(old @replica, @replica, none), is_timed_step(old @replica, @replica, now, none)
+  claim @edits() == (old self).edits()
 
   // An answer that's given at once is both up to date and durable, and starts no copy.
   claim if succeeds and result is :answered(reply) {
@@ -152,14 +153,15 @@ pub fn Node.release(edit self) -> List<Reply> {
 
 // Starts to copy every provisional edit.
 pub fn Node.copy_all(edit self, now: Time) {
-  claim is_step(old @replica, @replica, none), @copy_due() is none
+  claim is_step(old @replica, @replica, none), is_timed_step(old @replica, @replica, now, none)
+  claim @copy_due() is none
 
   edit desk = @desk else return
   desk.copy_through(desk.book.edits.size, edit @replica, now)
 }
 
 pub fn Node.tick(edit self, now: Time) {
-  claim is_step(old @replica, @replica, none)
+  claim is_step(old @replica, @replica, none), is_timed_step(old @replica, @replica, now, none)
   claim if @copy_due() is some(due) { now < due }
 
   @replica.tick(now)
@@ -168,8 +170,10 @@ pub fn Node.tick(edit self, now: Time) {
 }
 
 pub fn Node.receive(edit self, now: Time, message: Message) -> Message? {
-  claim is_step(old @replica, @replica, message)
+  claim is_step(old @replica, @replica, message),
+    is_timed_step(old @replica, @replica, now, message)
   claim if result is some(sent) { is_reply(old @replica, @replica, message, sent) }
+  claim if result is some(sent) { is_timed_reply(old @replica, @replica, now, message, sent) }
 
   reply = @replica.receive(now, message)
   match_role(edit @desk, @replica)
@@ -177,15 +181,15 @@ pub fn Node.receive(edit self, now: Time, message: Message) -> Message? {
 }
 
 pub fn Node.requests(edit self, now: Time) -> List<Message> {
-  claim is_step(old @replica, @replica, none)
-  claim every request in result { is_request(@replica, request) }
+  claim is_step(old @replica, @replica, none), is_timed_step(old @replica, @replica, now, none)
+  claim every request in result { is_request(@replica, request) and request.asked_at == now }
 
   @replica.requests(now)
 }
 
 // Forgets all that isn't on the disk.
 pub fn Node.restart(edit self, now: Time) {
-  claim is_step(old @replica, @replica, none)
+  claim is_step(old @replica, @replica, none), is_timed_step(old @replica, @replica, now, none)
 
   @replica.restart(now)
   @desk = none

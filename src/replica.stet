@@ -2,7 +2,7 @@
 // lets the leader answer reads without asking anyone.
 import ./book { Edit, Position }
 import ./messages { Batch, Body, Entry, Message, NodeId, Prefix, Term, Time }
-import ./proofs/steps { is_reply, is_request, is_step }
+import ./proofs/steps { is_reply, is_request, is_step, is_timed_reply, is_timed_step }
 
 // How often a node repeats its requests.
 const heartbeat_ms = 25
@@ -38,8 +38,8 @@ pub type Replica {
   // These are lost in a crash.
   pub readonly role: Role = :follower,
   pub readonly peers: List<Peer>,
-  promised_until: Time = 0,
-  stand_at: Time,
+  pub readonly promised_until: Time = 0,
+  pub readonly stand_at: Time,
   send_at: Time = 0,
 }
 
@@ -52,7 +52,8 @@ pub fn Replica.new(id: NodeId, size: ClusterSize) -> Replica {
 // Forgets all that isn't on the disk. The node may have made a promise just before it crashed, so
 // it keeps one from now.
 pub fn Replica.restart(edit self, now: Time) {
-  claim is_step(old self, self, none), @role == :follower
+  claim is_step(old self, self, none), is_timed_step(old self, self, now, none)
+  claim @role == :follower
 
   @follow(now)
 }
@@ -67,7 +68,7 @@ pub fn Replica.has_taken_over(self) -> Bool {
 }
 
 pub fn Replica.tick(edit self, now: Time) {
-  claim is_step(old self, self, none)
+  claim is_step(old self, self, none), is_timed_step(old self, self, now, none)
 
   if @role == :leader {
     if not @is_backed(now) { @follow(now) }
@@ -80,7 +81,8 @@ pub fn Replica.tick(edit self, now: Time) {
 // Writes entries to the leader's own disk, and has the next requests take them to the others.
 pub fn Replica.propose(edit self, now: Time, changes: [Edit?]) {
   require @role == :leader
-  claim is_step(old self, self, none), @role == :leader, @term == old @term
+  claim is_step(old self, self, none), is_timed_step(old self, self, now, none)
+  claim @role == :leader, @term == old @term
   claim @log.size == (old @log).size + changes.size
   claim every i in 0..changes.size { @log[(old @log).size + i].change == changes[i] }
 
@@ -91,8 +93,8 @@ pub fn Replica.propose(edit self, now: Time, changes: [Edit?]) {
 
 // Returns the requests that are due to be sent.
 pub fn Replica.requests(edit self, now: Time) -> List<Message> {
-  claim is_step(old self, self, none)
-  claim every request in result { is_request(self, request) }
+  claim is_step(old self, self, none), is_timed_step(old self, self, now, none)
+  claim every request in result { is_request(self, request) and request.asked_at == now }
 
   if now < @send_at { return [] }
   @send_at = now + heartbeat_ms
@@ -110,9 +112,10 @@ pub fn Replica.requests(edit self, now: Time) -> List<Message> {
 
 // Acts on a message, and returns the reply if there is one.
 pub fn Replica.receive(edit self, now: Time, message: Message) -> Message? {
-  claim is_step(old self, self, message)
+  claim is_step(old self, self, message), is_timed_step(old self, self, now, message)
   claim if old @role == :leader and @role == :leader { @log == old @log }
   claim if result is some(reply) { is_reply(old self, self, message, reply) }
+  claim if result is some(reply) { is_timed_reply(old self, self, now, message, reply) }
 
   body = try @respond(now, message)
   Message { from: @id, to: message.from, term: @term, asked_at: message.asked_at, body }

@@ -80,6 +80,23 @@ test "a node that has just restarted keeps the promise that it may have made" {
   expect voter.receive(1000 + lease_ms, ask_vote(1, 1))?.body == :vote
 }
 
+test "a lease runs from when the leader asked, however late the reply comes" {
+  var group = Group.new(3)
+  group.run(300)
+  edit leader = group.replicas[0]
+  body: Body = each(Body.stored(1), Body.missing(0))
+  _ = leader.receive(450, Message { from: 1, to: 0, term: 1, asked_at: 400, body })
+  expect leader.leads(400 + lease_ms - 1) and not leader.leads(400 + lease_ms)
+}
+
+test "a node that has heard from its leader votes for nobody until its promise runs out" {
+  var voter = Replica.new(0, 3)
+  batch = Batch { after: Prefix { size: 0, term: 0 }, entries: [], durable: 0 }
+  _ = voter.receive(1000, Message { from: 2, to: 0, term: 1, asked_at: 990, body: :append(batch) })
+  expect voter.receive(1000 + lease_ms - 1, ask_vote(1, 2)) is none
+  expect voter.receive(1000 + lease_ms, ask_vote(1, 2))?.body == :vote
+}
+
 test "a node doesn't vote for one whose log is behind its own" {
   var voter = Replica.new(0, 3)
   voter.term = 2

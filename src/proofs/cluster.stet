@@ -6,6 +6,9 @@ import ./agreement {
   stepper_agrees, still_true,
 }
 import ./history { Commit, Reign, Trace, last_term, later_leaders_have }
+import ./leases { is_bound, is_honored, lease_rules_out, may_count_on }
+import ./steps { is_mindful, is_timed_reply, is_timed_step }
+import /src/replica { Replica }
 import ./moves { history_after, move_grows, move_is_sound }
 
 // The nodes and the messages in flight all agree with a sound history.
@@ -16,6 +19,19 @@ spec fn is_explained(history: History, nodes: [Node], in_flight: [Parcel]) -> Bo
       nodes[id].replica.id == id and agrees(history, nodes[id].replica)
     })
     and every parcel in in_flight { is_true(history, parcel.message) }
+}
+
+// No node counts on a promise that another isn't bound by, and no message would lead it to.
+spec fn leases_hold(history: History, nodes: [Node], in_flight: [Parcel], now: Time) -> Bool {
+  (every id in 0..nodes.size {
+    is_mindful(nodes[id].replica, now) and every other in 0..nodes.size {
+      may_count_on(history, nodes[id].replica, nodes[other].replica, now)
+    }
+  })
+    and every parcel in in_flight {
+      parcel.message.from < nodes.size
+        and is_honored(history, nodes[parcel.message.from].replica, parcel.message, now)
+    }
 }
 
 spec fn first_history(size: Int) -> History {
@@ -41,14 +57,27 @@ spec fn recorded(
   heard: Message?,
   reply: Message?,
   in_flight: [Parcel],
+  now: Time,
 ) -> History {
   opaque
 
   require is_explained(history, before, in_flight), id < before.size, later.size == before.size
   require every other in 0..before.size { other == id or identical(later[other], before[other]) }
   require is_real_step(history, before[id].replica, later[id].replica, heard, reply)
-  claim is_explained(result, later, in_flight)
-  claim if reply is some(sent) { is_true(result, sent) }
+  require leases_hold(history, before, in_flight, now)
+  require is_timed_step(before[id].replica, later[id].replica, now, heard)
+  require if heard is some(message) {
+    is_honored(history, before[message.from].replica, message, now)
+      and if reply is some(sent) {
+        is_timed_reply(before[id].replica, later[id].replica, now, message, sent)
+      }
+  }
+
+  claim is_explained(result, later, in_flight), leases_hold(result, later, in_flight, now)
+  claim if reply is some(sent) {
+    is_true(result, sent) and is_honored(result, later[id].replica, sent, now)
+  }
+
   claim keeps_durable(before, later), logs_grow(history, result)
 
   move = move_of(before[id].replica, later[id].replica, reply)
@@ -72,6 +101,17 @@ spec fn recorded(
     before[other].replica.durable <= before[other].replica.log.size
   } by {
     prove agrees(history, before[other].replica)
+  }
+
+  // Whoever was bound still is.
+  prove every other in 0..before.size {
+    every term: Term {
+      every until: Int {
+        if is_bound(history, before[other].replica, term, until, now) {
+          is_bound(next, later[other].replica, term, until, now)
+        }
+      }
+    }
   }
 
   next
@@ -100,4 +140,11 @@ proof fn holders_outnumber(cluster: Cluster, commit: Commit, log: [Entry], size:
 
   prove commit.holders.count(is_member => is_member)
     <= cluster.nodes.count(each => begins(log, size, each.replica.log))
+}
+
+proof fn is_latest_leader(cluster: Cluster, id: NodeId, term: Term) {
+  require id < cluster.nodes.size, cluster.nodes[id].replica.leads(cluster.now)
+  claim if cluster.history.reigns.has(term) { term <= cluster.nodes[id].replica.term }
+
+  lease_rules_out(cluster.history, cluster.nodes.map(each => each.replica), id, cluster.now, term)
 }

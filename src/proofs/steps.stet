@@ -1,6 +1,6 @@
-// What one step of a replica may do to it, and what it may send, with the timers left out.
-import /src/messages { Batch, Entry, Message, NodeId, Prefix, Term }
-import /src/replica { Replica }
+// What one step of a replica may do to it, and what it may send.
+import /src/messages { Batch, Body, Entry, Message, NodeId, Prefix, Term, Time }
+import /src/replica { Replica, lease_ms }
 import ./history { begins, last_term }
 
 pub spec fn has_prefix(log: [Entry], size: Int, term: Term) -> Bool {
@@ -118,4 +118,59 @@ pub spec fn is_request(sender: Replica, request: Message) -> Bool {
         and batch.durable == sender.durable
       :willing | :vote | :stored(_) | :missing(_) | :outdated => false
     }
+}
+
+// The rest is about time, which only the lease relies on.
+
+// These replies carry their sender's promise not to vote for a while.
+pub spec fn is_backing(body: Body) -> Bool { body is :vote | :stored(_) | :missing(_) }
+
+// A node that has made a promise follows, and won't stand, until that has run out.
+pub spec fn is_mindful(replica: Replica, now: Time) -> Bool {
+  replica.promised_until <= now
+    or (replica.role == :follower
+      and replica.promised_until <= min(replica.stand_at, now + lease_ms))
+}
+
+// A node takes back no promise, and counts on another's only from when it asked for it.
+pub spec fn is_timed_step(before: Replica, later: Replica, now: Time, heard: Message?) -> Bool {
+  (if is_mindful(before, now) {
+    is_mindful(later, now) and before.promised_until <= later.promised_until
+  } else {
+    true
+  })
+    and if later.role is :candidate | :leader {
+      counts_promises(before, later, heard)
+    } else {
+      true
+    }
+}
+
+spec fn counts_promises(before: Replica, later: Replica, heard: Message?) -> Bool {
+  later.peers.size == before.peers.size and every id in 0..later.peers.size {
+    until = later.peers[id].backs_until
+    until == 0
+      or id == later.id
+      or (before.role is :candidate | :leader
+        and later.term == before.term
+        and until <= before.peers[id].backs_until)
+      or (heard is some(message)
+        and message.from == id
+        and message.term == later.term
+        and is_backing(message.body)
+        and until <= message.asked_at + lease_ms)
+  }
+}
+
+// A node votes only once it's free to, and makes a new promise whenever it backs another.
+pub spec fn is_timed_reply(
+  before: Replica,
+  later: Replica,
+  now: Time,
+  heard: Message,
+  reply: Message,
+) -> Bool {
+  reply.asked_at == heard.asked_at
+    and (reply.body is not :vote or before.promised_until <= now)
+    and (not is_backing(reply.body) or later.promised_until == now + lease_ms)
 }
