@@ -189,6 +189,20 @@ pub fn Cluster.read(edit self, id: NodeId, ticket: Ticket, take query: Query) ->
       and is_answer(reply.answer, edits, reply.query)
   }
 
+  // No read goes back in time, and none waits for an edit that any node knows to be durable. Every
+  // earlier answer came from the durable part of some node's log, and this one takes in all of
+  // that.
+  claim if succeeds {
+    every each in old @nodes {
+      begins(each.replica.log, each.replica.durable, (old @nodes)[id].replica.log)
+        and match result {
+          :answered(reply) => each.replica.durable <= reply.as_of
+          :held(needed) => each.replica.durable < needed
+        }
+    }
+  }
+
+  proof the_leader_is_up_to_date(self, id)
   reading = @nodes[id].read(@now, ticket, query)
   @history =
     proof_only(recorded(old @history, old @nodes, @nodes, id, none, none, @in_flight, @now))

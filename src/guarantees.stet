@@ -52,6 +52,34 @@ pub proof fn one_node_leads_at_a_time(cluster: Cluster, leader: NodeId) {
   }
 }
 
+// The node that leads has all that any node knows to be durable. Once it serves, it knows so too.
+pub proof fn the_leader_is_up_to_date(cluster: Cluster, leader: NodeId) {
+  require leader < cluster.nodes.size
+
+  spec leading = cluster.nodes[leader].replica
+  claim if leading.leads(cluster.now) {
+    every each in cluster.nodes { knows_as_much(leading, each.replica) }
+  }
+
+  if not leading.leads(cluster.now) { return }
+  prove every term: Term {
+    if cluster.history.reigns.has(term) { term <= leading.term }
+  } by {
+    is_latest_leader(cluster, leader, term)
+  }
+
+  prove every each in cluster.nodes { knows_as_much(leading, each.replica) } by {
+    latest_leader_knows(
+      cluster.history, leading, each.replica.log, each.replica.durable, each.replica.term,
+    )
+  }
+}
+
+spec fn knows_as_much(leader: Replica, other: Replica) -> Bool {
+  begins(other.log, other.durable, leader.log)
+    and (not leader.has_taken_over() or other.durable <= leader.durable)
+}
+
 // No two nodes disagree about an entry that both know to be durable.
 pub proof fn there_is_one_durable_log(cluster: Cluster, a: NodeId, b: NodeId) {
   require a < cluster.nodes.size, b < cluster.nodes.size

@@ -33,6 +33,7 @@ pub spec fn agrees(history: History, replica: Replica) -> Bool {
         and has_real_votes(history, replica)
         and has_real_confirmations(history, replica)
       :leader => was_leading(history, replica.id, replica.term, replica.log)
+        and history.known_in(replica.term) == replica.durable
         and has_real_confirmations(history, replica)
     }
 }
@@ -78,6 +79,7 @@ pub spec fn move_of(before: Replica, later: Replica, reply: Message?) -> Move {
     node: later.id,
     term: later.term,
     log: later.log,
+    durable: later.durable,
     vote: if reply is some(sent) and sent.body is :vote {
       sent.to
     } else if is_standing {
@@ -141,6 +143,34 @@ pub proof fn leader_has_durable(
     if covers(history, commit, log, size, term) { begins(log, size, history.log_of(later_term)) }
   } by {
     later_leaders_have(history, commit, later_term)
+  }
+}
+
+// The latest leader learned of its own term's commits itself, and any earlier one ends before its
+// opening entry.
+pub proof fn latest_leader_knows(
+  history: History,
+  leader: Replica,
+  log: [Entry],
+  size: Int,
+  term: Term,
+) {
+  require history.is_sound(), agrees(history, leader), leader.role == :leader
+  require every other: Term {
+    if history.reigns.has(other) { other <= leader.term }
+  }
+
+  require is_durable(history, log, size, term)
+  claim begins(log, size, leader.log)
+  claim if leader.has_taken_over() { size <= leader.durable }
+
+  prove every commit: Commit {
+    if covers(history, commit, log, size, term) {
+      begins(log, size, leader.log) and (not leader.has_taken_over() or size <= leader.durable)
+    }
+  } by {
+    later_leaders_have(history, commit, leader.term)
+    prove history.is_sound_reign(leader.term, history.reigns[leader.term])
   }
 }
 

@@ -2,8 +2,8 @@ part of cluster
 
 import /src/messages { Entry }
 import ./agreement {
-  agrees, bystander_agrees, covers, is_real_step, leader_has_durable, move_of, step_is_allowed,
-  stepper_agrees, still_true,
+  agrees, bystander_agrees, covers, is_real_step, latest_leader_knows, leader_has_durable, move_of,
+  step_is_allowed, stepper_agrees, still_true,
 }
 import ./history { Commit, Reign, Trace, last_term, later_leaders_have }
 import ./leases { is_bound, is_honored, lease_rules_out, may_count_on }

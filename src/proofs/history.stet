@@ -15,8 +15,14 @@ pub spec data Trace {
   reached: SpecMap<Term, Position>,  // How long its log got while it ended in each term.
 }
 
-// One leader's term. `voters` has a Bool for each node.
-pub data Reign { leader: NodeId, voters: List<Bool>, inherited: List<Entry>, log: List<Entry> }
+// One leader's term.
+pub data Reign {
+  leader: NodeId,
+  voters: List<Bool>,  // There's one for each node.
+  inherited: List<Entry>,
+  log: List<Entry>,
+  durable: Position,  // The most that its leader knew to be durable.
+}
 
 pub spec data History { traces: List<Trace>, reigns: SpecMap<Term, Reign> }
 
@@ -41,6 +47,8 @@ pub spec fn Trace.is_behind(self, log: [Entry], term: Term) -> Bool {
 pub spec fn History.log_of(self, term: Term) -> [Entry] {
   if @reigns.get(term) is some(reign) { reign.log } else { [] }
 }
+
+pub spec fn History.known_in(self, term: Term) -> Int { @reigns.get(term)?.durable else 0 }
 
 // Whether a log, up to any of its entries, is a prefix of the log of that entry's leader.
 pub spec fn History.wrote(self, log: [Entry]) -> Bool {
@@ -94,12 +102,13 @@ pub spec fn History.is_sound(self) -> Bool {
   }
 }
 
-// A majority that stored a leader's log up to an entry of its own.
+// A majority that stored a leader's log up to an entry of its own, as that leader has learned.
 pub data Commit { term: Term, size: Position, holders: List<Bool> }
 
 pub spec fn History.has_commit(self, commit: Commit) -> Bool {
   1 <= commit.size <= @log_of(commit.term).size
     and @log_of(commit.term)[commit.size - 1].term == commit.term
+    and commit.size <= @known_in(commit.term)
     and @is_quorum(commit.holders)
     and every id in 0..@traces.size {
       if commit.holders[id] { @traces[id].reach(commit.term) >= commit.size }

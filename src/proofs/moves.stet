@@ -1,4 +1,5 @@
 // The moves by which a history may grow, and the proof that each keeps it sound.
+import /src/book { Position }
 import /src/messages { Entry, NodeId, Term }
 import ./history { History, Reign, Trace, begins, last_term, quorums_meet, reaches }
 
@@ -7,6 +8,7 @@ pub data Move {
   node: NodeId,
   term: Term,
   log: List<Entry>,
+  durable: Position,
   vote: NodeId?,
   is_leader: Bool,
   voters: List<Bool>,
@@ -28,12 +30,16 @@ pub spec fn trace_after(trace: Trace, move: Move) -> Trace {
 spec fn reign_after(history: History, move: Move) -> Reign {
   require move.node < history.traces.size, history.traces[move.node].log.size <= move.log.size
 
-  if history.reigns.get(move.term) is some(reign) { return Reign { ..reign, log: move.log } }
+  if history.reigns.get(move.term) is some(reign) {
+    return Reign { ..reign, log: move.log, durable: max(reign.durable, move.durable) }
+  }
+
   Reign {
     leader: move.node,
     voters: move.voters,
     inherited: history.traces[move.node].log,
     log: move.log,
+    durable: move.durable,
   }
 }
 
@@ -118,6 +124,7 @@ pub spec fn grows(before: History, later: History) -> Bool {
   before.traces.size == later.traces.size
     and (every id in 0..before.traces.size { trace_grows(before.traces[id], later.traces[id]) })
     and logs_grow(before, later)
+    and every term: Term { before.known_in(term) <= later.known_in(term) }
 }
 
 pub spec fn logs_grow(before: History, later: History) -> Bool {
