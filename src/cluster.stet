@@ -1,7 +1,7 @@
 // The nodes, their clock and the messages between them. Whoever drives a cluster chooses what
 // happens next, so a message may arrive late, out of order, twice or never.
 import ./book { Edit, Position, Query, is_answer, look_alike }
-import ./messages { Message, NodeId, Term, Time }
+import ./messages { Entry, Message, NodeId, Term, Time }
 import ./node { Node, Reading, Reply, Ticket, is_durable_answer }
 import ./proofs/agreement { is_true }
 import ./proofs/history { History, begins }
@@ -24,6 +24,7 @@ pub type Cluster {
   claim every method {
     keeps_durable(old @nodes, @nodes) and logs_grow(old @history, @history)
   }
+  claim every method { @follows(old self) }
   // A node that's down leads nobody.
   claim @is_up.size == @nodes.size
   claim every id in 0..@nodes.size { @is_up[id] or @nodes[id].replica.role == :follower }
@@ -36,6 +37,19 @@ spec fn keeps_durable(before: [Node], later: [Node]) -> Bool {
     before[id].replica.durable <= later[id].replica.durable
       and begins(before[id].replica.log, before[id].replica.durable, later[id].replica.log)
   }
+}
+
+// Whether some node knows this log to be durable.
+pub spec fn Cluster.has_made_durable(self, log: [Entry]) -> Bool { is_known_durable(@nodes, log) }
+
+// Whether the leader of an entry's term took it in at this position, whatever has become of it.
+pub spec fn Cluster.has_accepted(self, position: Position, entry: Entry) -> Bool {
+  is_accepted(@history, @nodes, position, entry)
+}
+
+// Whether all that was true of an earlier cluster's past is still true of this one's.
+pub spec fn Cluster.follows(self, earlier: Cluster) -> Bool {
+  keeps_past(earlier.history, earlier.nodes, @history, @nodes)
 }
 
 spec fn keeps_copies_due(before: [Node], later: [Node]) -> Bool {
@@ -150,6 +164,21 @@ pub fn Cluster.accept(edit self, id: NodeId, take change: Edit) -> Position {
 
   claim @now == old @now, @in_flight == old @in_flight
   claim every each in 0..@nodes.size { identical(@nodes[each].replica, (old @nodes)[each].replica) }
+
+  claim if succeeds {
+    @has_accepted(result, Entry { term: @nodes[id].replica.term, change: old change })
+  }
+
+  // It comes after all that this leader has accepted before.
+  claim every position: Position {
+    every entry: Entry {
+      if succeeds
+          and (old self).has_accepted(position, entry)
+          and entry.term == @nodes[id].replica.term {
+        position < result
+      }
+    }
+  }
 
   // Its copy is due within the delay, or with an earlier edit's.
   claim if succeeds {

@@ -102,3 +102,22 @@ pub proof fn survivors_are_a_prefix(cluster: Cluster, id: NodeId, index: Size) {
   claim begins(holder.log, index + 1, cluster.history.log_of(holder.log[index].term))
   claim if holder.role == :leader { holder.log == cluster.history.log_of(holder.term) }
 }
+
+// If a node has anything of a leader's at the place where that leader accepted an edit, it has that
+// very edit, and each one that the leader accepted before it, in its own place.
+pub proof fn survivors_are_what_was_accepted(
+  cluster: Cluster,
+  id: NodeId,
+  index: Size,
+  position: Position,
+  entry: Entry,
+) {
+  require id < cluster.nodes.size, cluster.has_accepted(position, entry)
+
+  spec log = cluster.nodes[id].replica.log
+  claim if position <= index + 1 <= log.size and log[index].term == entry.term {
+    log[position - 1] == entry
+  }
+
+  if index < log.size { survivors_are_a_prefix(cluster, id, index) }
+}

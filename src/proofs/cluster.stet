@@ -1,6 +1,5 @@
 part of cluster
 
-import /src/messages { Entry }
 import ./agreement {
   agrees, bystander_agrees, covers, is_real_step, latest_leader_knows, leader_has_durable, move_of,
   step_is_allowed, stepper_agrees, still_true,
@@ -9,7 +8,7 @@ import ./history { Commit, Reign, Trace, last_term, later_leaders_have }
 import ./leases { is_bound, is_honored, lease_rules_out, may_count_on }
 import ./steps { is_mindful, is_timed_reply, is_timed_step }
 import /src/replica { Replica }
-import ./moves { history_after, move_grows, move_is_sound }
+import ./moves { history_after, move_grows, move_is_sound, one_leader }
 
 // The nodes and the messages in flight all agree with a sound history.
 spec fn is_explained(history: History, nodes: [Node], in_flight: [Parcel]) -> Bool {
@@ -31,6 +30,39 @@ spec fn leases_hold(history: History, nodes: [Node], in_flight: [Parcel], now: T
     and every parcel in in_flight {
       parcel.message.from < nodes.size
         and is_honored(history, nodes[parcel.message.from].replica, parcel.message, now)
+    }
+}
+
+spec fn is_known_durable(nodes: [Node], log: [Entry]) -> Bool {
+  any each in nodes {
+    log.size <= each.replica.durable and begins(log, log.size, each.replica.log)
+  }
+}
+
+// An entry is in its leader's book for as long as that leads, and nothing else is ever copied in
+// its place.
+spec fn is_accepted(history: History, nodes: [Node], position: Position, entry: Entry) -> Bool {
+  copied = history.log_of(entry.term)
+  position >= 1
+    and history.reigns.has(entry.term)
+    and (position > copied.size or copied[position - 1] == entry)
+    and every each in nodes {
+      if each.replica.role == :leader and each.replica.term == entry.term {
+        position <= each.edits().size and each.edits()[position - 1] == entry.change
+      }
+    }
+}
+
+spec fn keeps_past(history: History, before: [Node], next: History, later: [Node]) -> Bool {
+  (every log: List<Entry> {
+    if is_known_durable(before, log) { is_known_durable(later, log) }
+  })
+    and every position: Position {
+      every entry: Entry {
+        if is_accepted(history, before, position, entry) {
+          is_accepted(next, later, position, entry)
+        }
+      }
     }
 }
 
@@ -64,6 +96,10 @@ spec fn recorded(
   require is_explained(history, before, in_flight), id < before.size, later.size == before.size
   require every other in 0..before.size { other == id or identical(later[other], before[other]) }
   require is_real_step(history, before[id].replica, later[id].replica, heard, reply)
+  require if before[id].edits().size > 0 and later[id].replica.role == :leader {
+    later[id].edits() == before[id].edits()
+  }
+
   require leases_hold(history, before, in_flight, now)
   require is_timed_step(before[id].replica, later[id].replica, now, heard)
   require if heard is some(message) {
@@ -78,7 +114,9 @@ spec fn recorded(
     is_true(result, sent) and is_honored(result, later[id].replica, sent, now)
   }
 
-  claim keeps_durable(before, later), logs_grow(history, result)
+  claim keeps_durable(before, later),
+    logs_grow(history, result),
+    keeps_past(history, before, result, later)
 
   move = move_of(before[id].replica, later[id].replica, reply)
   proof step_is_allowed(history, before[id].replica, later[id].replica, heard, reply)
@@ -101,6 +139,13 @@ spec fn recorded(
     before[other].replica.durable <= before[other].replica.log.size
   } by {
     prove agrees(history, before[other].replica)
+  }
+
+  proof if later[id].replica.role == :leader { one_leader(history, move) }
+  prove every position: Position {
+    every entry: Entry {
+      if is_accepted(history, before, position, entry) { is_accepted(next, later, position, entry) }
+    }
   }
 
   // Whoever was bound still is.
