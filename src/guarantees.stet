@@ -121,3 +121,41 @@ pub proof fn survivors_are_what_was_accepted(
 
   if index < log.size { survivors_are_a_prefix(cluster, id, index) }
 }
+
+// A log that has been made durable is on a majority of disks. It starts the log of whoever leads,
+// and no node takes anything else to be durable in its place.
+pub proof fn what_is_durable_is_kept(cluster: Cluster, log: [Entry]) {
+  require cluster.has_made_durable(log)
+
+  claim 2 * cluster.nodes.count(each => begins(log, log.size, each.replica.log))
+    > cluster.nodes.size
+  claim every each in cluster.nodes {
+    begins(log, min(log.size, each.replica.durable), each.replica.log)
+      and if each.replica.leads(cluster.now) { begins(log, log.size, each.replica.log) }
+  }
+
+  id = cluster.nodes.find_where(
+    each => log.size <= each.replica.durable and begins(log, log.size, each.replica.log)
+  ) else never
+  known = cluster.nodes[id].replica
+  durable_is_on_a_majority(cluster, id)
+  prove cluster.nodes.count(each => begins(known.log, known.durable, each.replica.log))
+    <= cluster.nodes.count(each => begins(log, log.size, each.replica.log))
+  prove every other in 0..cluster.nodes.size {
+    each = cluster.nodes[other]
+    begins(log, min(log.size, each.replica.durable), each.replica.log)
+      and if each.replica.leads(cluster.now) { begins(log, log.size, each.replica.log) }
+  } by {
+    there_is_one_durable_log(cluster, id, other)
+    the_leader_is_up_to_date(cluster, other)
+  }
+}
+
+pub proof fn terms_never_fall(cluster: Cluster) {
+  claim every each in cluster.nodes {
+    log = each.replica.log
+    every j in 0..log.size {
+      every i in 0..j { log[i].term <= log[j].term }
+    }
+  }
+}

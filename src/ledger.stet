@@ -16,11 +16,32 @@ pub data Accepted {
 
 pub type Fate = durable | lost
 
+pub spec fn Accepted.entry(self) -> Entry { Entry { term: @term, change: @change } }
+
+// Whether a log has this very edit, in the place that its leader gave it.
+pub spec fn Accepted.is_in(self, log: [Entry]) -> Bool { log.get(@position - 1) == @entry() }
+
+// Whether a log has anything at all of this edit's leader in that place.
+pub spec fn Accepted.has_place_in(self, log: [Entry]) -> Bool {
+  1 <= @position <= log.size and log[@position - 1].term == @term
+}
+
+// Whether a durable log shows that an edit has this fate.
+pub spec fn is_fate(fate: Fate, accepted: Accepted, durable: [Entry]) -> Bool {
+  match fate {
+    :durable => accepted.has_place_in(durable)
+    :lost => not accepted.has_place_in(durable)
+      and durable.size > 0
+      and durable[durable.size - 1].term > accepted.term
+  }
+}
+
 pub type Ledger {
   // There's one leader at a time, so these are in order of term, and then of position.
   pub readonly edits: List<Accepted> = [],
-  settled: Size = 0,  // How many of them have a fate.
+  pub readonly settled: Size = 0,  // How many of them have a fate.
 }
+  claim @settled <= @edits.size
 
 pub fn Ledger.new() -> Ledger { Ledger {} }
 
@@ -36,6 +57,16 @@ pub fn Ledger.is_settled(self) -> Bool { @settled == @edits.size }
 
 // Returns the edits whose fate this durable log is the first to decide.
 pub fn Ledger.settle(edit self, durable: [Entry]) -> List<(Accepted, Fate)> {
+  claim @edits == old @edits, @settled == old @settled + result.size
+  claim every i, (accepted, fate) in result {
+    accepted == @edits[old @settled + i] and is_fate(fate, accepted, durable)
+  }
+
+  // It stops only at an edit that may yet go either way.
+  claim if @edits.get(@settled) is some(next) {
+    not is_fate(:durable, next, durable) and not is_fate(:lost, next, durable)
+  }
+
   var decided = List<(Accepted, Fate)>()
   while @edits.get(@settled) is some(accepted) and fate_of(accepted, durable) is some(fate) {
     decided.push((accepted, fate))

@@ -3,12 +3,14 @@
 import ./book { Answer, Edit, Query }
 import ./cluster { Cluster }
 import ./events { Cause, Event, Read, Timed, Wait }
-import ./ledger { Accepted, Ledger }
-import ./messages { NodeId, Term }
+import ./ledger { Accepted, Fate, Ledger, is_fate }
+import ./messages { Entry, NodeId, Term }
 import ./network { Network }
 import ./node { Ticket }
 import ./replica { ClusterSize }
 import ./script { Step, Target }
+
+part findings, proofs/simulation
 
 type Request = write(Edit) | ask(Read)
 
@@ -23,7 +25,12 @@ pub type Simulation {
   held: Map<Ticket, Read> = Map(),  // The leader is holding these.
   read_count: Size = 0,
   events: List<Timed> = [],
+  returned: ProofOnly<List<Timed>> = proof_only([]),  // All the events that came before those.
 }
+  claim every timed in @returned { is_borne_out(timed.event, @cluster) }
+  claim every timed in @events { is_borne_out(timed.event, @cluster) }
+  claim every accepted in @ledger.edits { was_accepted(accepted, @cluster) }
+  claim every method except [play, finish, hand_over] { @returned == old @returned }
 
 // The script starts once there's a leader.
 pub fn Simulation.new(size: ClusterSize, copy_delay_ms: Size, seed: Int) -> Simulation {
@@ -35,6 +42,8 @@ pub fn Simulation.new(size: ClusterSize, copy_delay_ms: Size, seed: Int) -> Simu
 
 // Takes one step, and returns what has happened since the last. Only a wait takes any time.
 pub fn Simulation.play(edit self, take step: Step) -> List<Timed> {
+  claim @returned == old @returned + result
+
   match take step {
     :write(change) => @submit(:write(change))
     :ask(query) => {
@@ -63,11 +72,13 @@ pub fn Simulation.play(edit self, take step: Step) -> List<Timed> {
   }
 
   @observe()
-  replace(edit @events, [])
+  @hand_over()
 }
 
 // Mends every fault, and runs on until each read is answered and each edit is durable or lost.
 pub fn Simulation.finish(edit self) -> List<Timed> {
+  claim @returned == old @returned + result
+
   @tell(:script_ended)
   _ = @restart([:all])
   @network.isolated = []
@@ -77,6 +88,13 @@ pub fn Simulation.finish(edit self) -> List<Timed> {
     @tick()
   }
 
+  @hand_over()
+}
+
+fn Simulation.hand_over(edit self) -> List<Timed> {
+  claim @returned == old @returned + result
+
+  @returned = proof_only(@returned + @events)
   replace(edit @events, [])
 }
 
@@ -146,7 +164,7 @@ fn Simulation.write(edit self, reign: Reign, change: Edit) {
     change,
     by: reign.id,
     at: @cluster.now,
-    term: reign.term,
+    term: @cluster.nodes[reign.id].replica.term,
     position,
   }
 
@@ -194,4 +212,8 @@ fn Simulation.chosen(self, targets: [Target]) -> List<NodeId> {
   ids
 }
 
-fn Simulation.tell(edit self, take event: Event) { @events.push(Timed { at: @cluster.now, event }) }
+fn Simulation.tell(edit self, take event: Event) {
+  proved require is_borne_out(event, @cluster)
+
+  @events.push(Timed { at: @cluster.now, event })
+}

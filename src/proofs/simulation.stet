@@ -1,0 +1,43 @@
+part of simulation
+
+import /src/cluster { survivors_are_what_was_accepted, terms_never_fall, what_is_durable_is_kept }
+import ./history { begins }
+
+proof fn earlier_edit_is_in(cluster: Cluster, earlier: Accepted, later: Accepted, log: [Entry]) {
+  require was_accepted(earlier, cluster), cluster.has_made_durable(log), later.has_place_in(log)
+  claim if earlier.term == later.term and earlier.position <= later.position { earlier.is_in(log) }
+
+  prove every id in 0..cluster.nodes.size {
+    if begins(log, log.size, cluster.nodes[id].replica.log)
+        and earlier.term == later.term
+        and earlier.position <= later.position {
+      earlier.is_in(log)
+    }
+  } by {
+    survivors_are_what_was_accepted(
+      cluster,
+      id,
+      later.position - 1,
+      earlier.position,
+      earlier.entry(),
+    )
+  }
+}
+
+spec fn is_gone(cluster: Cluster, accepted: Accepted) -> Bool {
+  (every each in cluster.nodes {
+    if each.replica.leads(cluster.now) { not accepted.has_place_in(each.replica.log) }
+  })
+    and every log: List<Entry> {
+      if cluster.has_made_durable(log) { not accepted.has_place_in(log) }
+    }
+}
+
+// A log that has passed an edit by can only go on in later terms.
+proof fn lost_edit_is_gone(cluster: Cluster, accepted: Accepted, passed: [Entry]) {
+  require cluster.has_made_durable(passed), is_fate(:lost, accepted, passed)
+  claim is_gone(cluster, accepted)
+
+  what_is_durable_is_kept(cluster, passed)
+  terms_never_fall(cluster)
+}
