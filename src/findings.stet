@@ -16,6 +16,11 @@ spec fn was_accepted(accepted: Accepted, cluster: Cluster) -> Bool {
   cluster.has_accepted(accepted.position, accepted.entry())
 }
 
+// The edits whose fates these events tell of.
+spec fn told_of(events: [Timed]) -> [Accepted] {
+  events.filter_map(timed => if timed.event is :settled(accepted, _) { accepted } else { none })
+}
+
 // Whether the run has told of this fate, at any time up to now.
 pub spec fn Simulation.has_told(self, accepted: Accepted, fate: Fate) -> Bool {
   any timed in @returned { timed.event == :settled(accepted, fate) }
@@ -72,7 +77,10 @@ pub proof fn a_lost_edit_is_gone(simulation: Simulation, accepted: Accepted) {
 pub proof fn losses_leave_no_gap(simulation: Simulation, earlier: Accepted, later: Accepted) {
   require simulation.has_told(later, :durable), simulation.has_told(earlier, :lost)
 
-  claim earlier.term != later.term or earlier.position > later.position
+  claim earlier.term != later.term or earlier.number > later.number
+
+  prove told_of(simulation.returned).has(earlier), told_of(simulation.returned).has(later)
+  prove simulation.ledger.edits.has(earlier), simulation.ledger.edits.has(later)
 
   a_lost_edit_is_gone(simulation, earlier)
   prove every log: List<Entry> {

@@ -42,6 +42,7 @@ pub type Ledger {
   pub readonly settled: Size = 0,  // How many of them have a fate.
 }
   claim @settled <= @edits.size
+  claim every index, accepted in @edits { accepted.number == index + 1 }
 
 pub fn Ledger.new() -> Ledger { Ledger {} }
 

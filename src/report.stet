@@ -18,6 +18,16 @@ pub type Report {
 pub fn Report.new() -> Report { Report {} }
 
 pub fn Report.note(edit self, timed: Timed) {
+  // It lists each edit that's said to be lost and each read that waited, and no others.
+  claim @lost == old @lost + if timed.event is :settled(accepted, :lost) { [accepted] } else { [] }
+  claim @delayed
+    == old @delayed
+      + if timed.event is :answered(asked, _) and asked.waits.size > 0 {
+        [Delayed { asked, answered_at: timed.at }]
+      } else {
+        []
+      }
+
   match timed.event {
     :elected(_, _) => @election_count += 1
     :accepted(_) => @edit_count += 1

@@ -30,6 +30,16 @@ pub type Simulation {
   claim every timed in @returned { is_borne_out(timed.event, @cluster) }
   claim every timed in @events { is_borne_out(timed.event, @cluster) }
   claim every accepted in @ledger.edits { was_accepted(accepted, @cluster) }
+  // A leader's edits take their places in the order that it accepted them.
+  claim every later in @ledger.edits {
+    every earlier in @ledger.edits {
+      if earlier.term == later.term and earlier.number < later.number {
+        earlier.position < later.position
+      }
+    }
+  }
+  // Each edit's fate is told once, in order, as soon as the ledger has it.
+  claim told_of(@returned) + told_of(@events) == @ledger.edits[..@ledger.settled]
   claim every method except [play, finish, hand_over] { @returned == old @returned }
 
 // The script starts once there's a leader.
@@ -79,6 +89,9 @@ pub fn Simulation.play(edit self, take step: Step) -> List<Timed> {
 pub fn Simulation.finish(edit self) -> List<Timed> {
   claim @returned == old @returned + result
 
+  // By now, the fate of every edit has been told, and no read is held.
+  claim told_of(@returned) == @ledger.edits, @held.is_empty()
+
   @tell(:script_ended)
   _ = @restart([:all])
   @network.isolated = []
@@ -121,7 +134,12 @@ fn Simulation.settle(edit self, id: NodeId) {
   decided = @ledger.settle(replica.log[..replica.durable])
   if decided.is_empty() { return }  // Every held read waits for an edit, so none can be ready.
 
-  for (accepted, fate) in decided { @tell(:settled(accepted, fate)) }
+  for done, (accepted, fate) in decided {
+    invariant told_of(@returned) + told_of(@events) == @ledger.edits[..old @ledger.settled + done]
+
+    @events.push(Timed { at: @cluster.now, event: :settled(accepted, fate) })
+  }
+
   for reply in @cluster.release(id) {
     asked = @held.swap_remove(reply.ticket) else panic("the leader answers each read once")
     @tell(:answered(asked, reply.answer))
@@ -158,6 +176,11 @@ fn Simulation.submit(edit self, take request: Request) {
 }
 
 fn Simulation.write(edit self, reign: Reign, change: Edit) {
+  claim @ledger.edits.last() is some(last)
+    and @ledger.edits == old @ledger.edits + [last]
+    and last.change == change
+    and last.by == reign.id
+
   position = @cluster.accept(reign.id, change) catch _ { panic("the reigning node leads") }
   accepted = Accepted {
     number: @ledger.next_number(),
@@ -213,7 +236,7 @@ fn Simulation.chosen(self, targets: [Target]) -> List<NodeId> {
 }
 
 fn Simulation.tell(edit self, take event: Event) {
-  proved require is_borne_out(event, @cluster)
+  proved require is_borne_out(event, @cluster) and event is not :settled(_, _)
 
   @events.push(Timed { at: @cluster.now, event })
 }
