@@ -51,7 +51,14 @@ pub spec fn is_answer(answer: Answer, edits: [Edit?], query: Query) -> Bool {
 }
 
 spec fn lists_matches(names: [Text], edits: [Edit?], phrase: Text) -> Bool {
-  every name: Text { names.has(name) == is_match(text_after(edits, name), phrase) }
+  every name: Text {
+    names.has(name) == has_phrase(text_after(edits, name), phrase)
+  }
+}
+
+// Unlike the call itself, which could run out of memory, this has a value for every text.
+spec fn has_phrase(text: Text?, phrase: Text) -> Bool {
+  is_match(text, phrase) returns _ and is_match(text, phrase)
 }
 
 // Whether a reader who makes this query can't tell two logs apart.
@@ -65,7 +72,7 @@ pub spec fn look_alike(a: [Edit?], b: [Edit?], query: Query) -> Bool {
 
 spec fn match_alike(a: [Edit?], b: [Edit?], phrase: Text) -> Bool {
   every name: Text {
-    is_match(text_after(a, name), phrase) == is_match(text_after(b, name), phrase)
+    has_phrase(text_after(a, name), phrase) == has_phrase(text_after(b, name), phrase)
   }
 }
 

@@ -25,6 +25,7 @@ pub type Cluster {
     keeps_durable(old @nodes, @nodes) and logs_grow(old @history, @history)
   }
   claim every method { @follows(old self) }
+  claim every method except [read] { @holds_no_more_than(old self) }
   // A node that's down leads nobody.
   claim @is_up.size == @nodes.size
   claim every id in 0..@nodes.size { @is_up[id] or @nodes[id].replica.role == :follower }
@@ -50,6 +51,12 @@ pub spec fn Cluster.has_accepted(self, position: Position, entry: Entry) -> Bool
 // Whether all that was true of an earlier cluster's past is still true of this one's.
 pub spec fn Cluster.follows(self, earlier: Cluster) -> Bool {
   keeps_past(earlier.history, earlier.nodes, @history, @nodes)
+}
+
+pub spec fn Cluster.holds_no_more_than(self, earlier: Cluster) -> Bool {
+  @nodes.size == earlier.nodes.size and every id in 0..@nodes.size {
+    every reply in @nodes[id].held() { earlier.nodes[id].held().has(reply) }
+  }
 }
 
 spec fn keeps_copies_due(before: [Node], later: [Node]) -> Bool {
@@ -216,6 +223,13 @@ pub fn Cluster.read(edit self, id: NodeId, ticket: Ticket, take query: Query) ->
       and reply.query == old query
       and reply.as_of == needed
       and is_answer(reply.answer, edits, reply.query)
+  }
+
+  // No other answer comes to be held.
+  claim every each in 0..@nodes.size {
+    every reply in @nodes[each].held() {
+      (old @nodes)[each].held().has(reply) or (reply.ticket == ticket and reply.query == old query)
+    }
   }
 
   // No read goes back in time, and none waits for an edit that any node knows to be durable. Every

@@ -8,6 +8,10 @@ spec fn is_borne_out(event: Event, cluster: Cluster) -> Bool {
     :settled(accepted, fate) => was_accepted(accepted, cluster) and any log: List<Entry> {
       cluster.has_made_durable(log) and is_fate(fate, accepted, log)
     }
+    :answered(asked, answer) => any log: List<Entry> {
+      cluster.has_made_durable(log)
+        and is_answer(answer, log.map(entry => entry.change), asked.query)
+    }
     else => true
   }
 }
@@ -24,6 +28,23 @@ spec fn told_of(events: [Timed]) -> [Accepted] {
 // Whether the run has told of this fate, at any time up to now.
 pub spec fn Simulation.has_told(self, accepted: Accepted, fate: Fate) -> Bool {
   any timed in @returned { timed.event == :settled(accepted, fate) }
+}
+
+// Each answer that a reader has had is right for a durable log, which is still on a majority of
+// disks, and starts the log of whoever leads.
+pub proof fn what_was_read_stays(simulation: Simulation, asked: Read, answer: Answer) {
+  require any timed in simulation.returned { timed.event == :answered(asked, answer) }
+
+  claim is_borne_out(:answered(asked, answer), simulation.cluster)
+  claim every log: List<Entry> {
+    if simulation.cluster.has_made_durable(log) { simulation.cluster.keeps(log) }
+  }
+
+  prove every log: List<Entry> {
+    if simulation.cluster.has_made_durable(log) { simulation.cluster.keeps(log) }
+  } by {
+    what_is_durable_is_kept(simulation.cluster, log)
+  }
 }
 
 // An edit that was called durable is on a majority of disks, and in the log of whoever leads.

@@ -122,17 +122,22 @@ pub proof fn survivors_are_what_was_accepted(
   if index < log.size { survivors_are_a_prefix(cluster, id, index) }
 }
 
-// A log that has been made durable is on a majority of disks. It starts the log of whoever leads,
-// and no node takes anything else to be durable in its place.
+// Whether a log is on a majority of disks and starts the log of whoever leads, and no node takes
+// anything else to be durable in its place.
+pub spec fn Cluster.keeps(self, log: [Entry]) -> Bool {
+  2 * @nodes.count(each => begins(log, log.size, each.replica.log)) > @nodes.size
+    and every each in @nodes { honors(each.replica, log, @now) }
+}
+
+spec fn honors(replica: Replica, log: [Entry], now: Time) -> Bool {
+  begins(log, min(log.size, replica.durable), replica.log)
+    and if replica.leads(now) { begins(log, log.size, replica.log) } else { true }
+}
+
 pub proof fn what_is_durable_is_kept(cluster: Cluster, log: [Entry]) {
   require cluster.has_made_durable(log)
 
-  claim 2 * cluster.nodes.count(each => begins(log, log.size, each.replica.log))
-    > cluster.nodes.size
-  claim every each in cluster.nodes {
-    begins(log, min(log.size, each.replica.durable), each.replica.log)
-      and if each.replica.leads(cluster.now) { begins(log, log.size, each.replica.log) }
-  }
+  claim cluster.keeps(log)
 
   id = cluster.nodes.find_where(
     each => log.size <= each.replica.durable and begins(log, log.size, each.replica.log)
@@ -142,9 +147,7 @@ pub proof fn what_is_durable_is_kept(cluster: Cluster, log: [Entry]) {
   prove cluster.nodes.count(each => begins(known.log, known.durable, each.replica.log))
     <= cluster.nodes.count(each => begins(log, log.size, each.replica.log))
   prove every other in 0..cluster.nodes.size {
-    each = cluster.nodes[other]
-    begins(log, min(log.size, each.replica.durable), each.replica.log)
-      and if each.replica.leads(cluster.now) { begins(log, log.size, each.replica.log) }
+    honors(cluster.nodes[other].replica, log, cluster.now)
   } by {
     there_is_one_durable_log(cluster, id, other)
     the_leader_is_up_to_date(cluster, other)

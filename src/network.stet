@@ -17,10 +17,10 @@ pub fn Network.new(seed: Int) -> Network { Network { rng: random.new(seed) } }
 
 // Delivers or loses each message whose time has come. It's called once in each millisecond.
 pub fn Network.carry(edit self, edit cluster: Cluster) {
-  claim cluster.follows(old cluster)
+  claim cluster.follows(old cluster), cluster.holds_no_more_than(old cluster)
 
   for at in reverse 0..cluster.in_flight.size {
-    invariant cluster.follows(old cluster)
+    invariant cluster.follows(old cluster), cluster.holds_no_more_than(old cluster)
 
     age = cluster.now - cluster.in_flight[at].posted_at
     if age < min_delay_ms or (age < max_delay_ms and @rng.below(3) != 0) { continue }

@@ -32,6 +32,9 @@ pub type Node {
   claim every pub method except [accept] {
     if old @desk is not none and @replica.role == :leader { @edits() == (old self).edits() }
   }
+  claim every pub method except [read] {
+    every reply in @held() { (old self).held().has(reply) }
+  }
   // A copy is due whenever an edit is provisional, and nothing puts it off.
   claim (@copy_due() is not none) == (@edits().size > @replica.log.size)
   claim every pub method except [accept] {
@@ -112,7 +115,7 @@ pub fn Node.read(edit self, now: Time, ticket: Ticket, take query: Query) -> Rea
       and reply.as_of == @replica.durable
       and is_answer(reply.answer, @edits(), reply.query)
       and is_durable_answer(reply, @replica)
-      and identical(@replica, old @replica)
+      and identical(self, old self)
   }
 
   // A read is held only for an edit that isn't durable, and without which its answer would differ.
@@ -121,6 +124,7 @@ pub fn Node.read(edit self, now: Time, ticket: Ticket, take query: Query) -> Rea
       and not look_alike(@edits()[..needed - 1], @edits(), old query)
       and @replica.log.size == max((old @replica).log.size, needed)
       and @held().last() is some(reply)
+      and @held() == (old self).held() + [reply]
       and reply.ticket == ticket
       and reply.query == old query
       and reply.as_of == needed
@@ -214,6 +218,7 @@ fn match_role(edit desk: Desk?, replica: Replica) {
       open.matches(replica)
         and open.book.edits.size == replica.log.size
         and open.provisional_since is none
+        and open.held.is_empty()
     }
   }
 

@@ -1,6 +1,6 @@
 // Plays a script's steps on a cluster. Its editors and readers always find the leader at once, and
 // if there's none, they wait their turn until there is.
-import ./book { Answer, Edit, Query }
+import ./book { Answer, Edit, Query, is_answer }
 import ./cluster { Cluster }
 import ./events { Cause, Event, Read, Timed, Wait }
 import ./ledger { Accepted, Fate, Ledger, is_fate }
@@ -26,7 +26,10 @@ pub type Simulation {
   read_count: Size = 0,
   events: List<Timed> = [],
   returned: ProofOnly<List<Timed>> = proof_only([]),  // All the events that came before those.
+  queries: ProofOnly<List<Query>> = proof_only([]),   // What each read asked.
 }
+  claim @queries.size == @read_count and agree_on_reads(@queries, @queue, @held, @cluster)
+  claim every method except [play] { @queries == old @queries }
   claim every timed in @returned { is_borne_out(timed.event, @cluster) }
   claim every timed in @events { is_borne_out(timed.event, @cluster) }
   claim every accepted in @ledger.edits { was_accepted(accepted, @cluster) }
@@ -58,6 +61,7 @@ pub fn Simulation.play(edit self, take step: Step) -> List<Timed> {
     :write(change) => @submit(:write(change))
     :ask(query) => {
       @read_count += 1
+      @queries = proof_only(@queries + [query])
       @submit(:ask(Read { number: @read_count, query }))
     }
     :wait(ms) => for _ in 0..ms { @tick() }
@@ -140,8 +144,14 @@ fn Simulation.settle(edit self, id: NodeId) {
     @events.push(Timed { at: @cluster.now, event: :settled(accepted, fate) })
   }
 
+  @answer_held_reads(id)
+}
+
+fn Simulation.answer_held_reads(edit self, id: NodeId) {
   for reply in @cluster.release(id) {
     asked = @held.swap_remove(reply.ticket) else panic("the leader answers each read once")
+    prove asked.query == reply.query
+    prove @cluster.has_made_durable(@cluster.nodes[id].replica.log[..reply.as_of])
     @tell(:answered(asked, reply.answer))
   }
 }
@@ -167,6 +177,8 @@ fn Simulation.end_reign(edit self) {
 }
 
 fn Simulation.submit(edit self, take request: Request) {
+  proved require is_known(@queries, request)
+
   match (@reign, request) {
     (some(reign), :write(change)) => @write(reign, change)
     (some(reign), :ask(asked)) => @ask(reign, asked)
@@ -196,6 +208,8 @@ fn Simulation.write(edit self, reign: Reign, change: Edit) {
 }
 
 fn Simulation.ask(edit self, reign: Reign, take asked: Read) {
+  proved require is_asked(@queries, asked.number, asked.query)
+
   reading = @cluster.read(reign.id, asked.number, asked.query) catch _ {
     panic("the reigning node leads")
   }
@@ -211,6 +225,8 @@ fn Simulation.ask(edit self, reign: Reign, take asked: Read) {
 }
 
 fn Simulation.kept_waiting(edit self, take asked: Read, cause: Cause) -> Read {
+  claim result.number == asked.number, result.query == asked.query
+
   @tell(:waiting(asked.number, asked.query, cause))
   asked.waits.push(Wait { cause, since: @cluster.now })
   asked

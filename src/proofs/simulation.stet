@@ -41,3 +41,28 @@ proof fn lost_edit_is_gone(cluster: Cluster, accepted: Accepted, passed: [Entry]
   what_is_durable_is_kept(cluster, passed)
   terms_never_fall(cluster)
 }
+
+// Whether this is what the read with this number asked.
+spec fn is_asked(queries: [Query], number: Ticket, query: Query) -> Bool {
+  1 <= number <= queries.size and queries[number - 1] == query
+}
+
+spec fn is_known(queries: [Query], request: Request) -> Bool {
+  if request is :ask(asked) { is_asked(queries, asked.number, asked.query) } else { true }
+}
+
+// The simulator and the nodes agree on what each waiting read asked.
+spec fn agree_on_reads(
+  queries: [Query],
+  queue: [Request],
+  held: Map<Ticket, Read>,
+  cluster: Cluster,
+) -> Bool {
+  (every request in queue { is_known(queries, request) })
+    and (every number, asked in held {
+      asked.number == number and is_asked(queries, number, asked.query)
+    })
+    and every each in cluster.nodes {
+      every reply in each.held() { is_asked(queries, reply.ticket, reply.query) }
+    }
+}
