@@ -56,6 +56,11 @@ spec fn lists_matches(names: [Text], edits: [Edit?], phrase: Text) -> Bool {
   }
 }
 
+// Whether names are in byte order, with no repeats.
+spec fn is_rising(names: [Text]) -> Bool {
+  every i in 1..names.size { names[i - 1] < names[i] }
+}
+
 // Unlike the call itself, which could run out of memory, this has a value for every text.
 spec fn has_phrase(text: Text?, phrase: Text) -> Bool {
   is_match(text, phrase) returns _ and is_match(text, phrase)
@@ -97,6 +102,7 @@ pub fn Book.add(edit self, take entry: Edit?) {
 
 pub fn Book.answer(self, query: Query) -> Answer {
   claim is_answer(result, @edits, query)
+  claim if result is :names(names) { is_rising(names) }
 
   match query {
     :section(name) => :text(@text_at(@touch_of(name)))
@@ -158,10 +164,15 @@ fn Book.text_at(self, position: Position) -> Text? {
 fn Book.touch_of(self, name: Str) -> Position { @last_touch.get(name) else 0 }
 
 fn Book.names_with(self, phrase: Text) -> List<Text> {
-  claim lists_matches(result, @edits, phrase)
+  claim lists_matches(result, @edits, phrase), is_rising(result)
 
   var names = List<Text>()
   for name, position in @last_touch {
+    invariant every listed in names { not _rest.has(listed) }
+    invariant every j in 0..names.size {
+      every i in 0..j { names[i] != names[j] }
+    }
+
     if is_match(@text_at(position), phrase) { names.push(name) }
   }
 
@@ -171,6 +182,8 @@ fn Book.names_with(self, phrase: Text) -> List<Text> {
 
 // Every section that exists matches the empty phrase, which is how the contents are listed.
 fn is_match(text: Text?, phrase: Str) -> Bool {
+  claim if phrase.is_empty() or text is none { result == (text is not none) }
+
   text is some(words)
     and (phrase.is_empty() or unicode.fold_simple(words).contains(unicode.fold_simple(phrase)))
 }
