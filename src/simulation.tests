@@ -1,5 +1,5 @@
+import ./audit { Audit }
 import ./ledger { EditNumber }
-import ./model { needed_prefix, replayed }
 import ./script { parse_line }
 import ./workload { Workload }
 
@@ -120,81 +120,23 @@ test "held reads keep their order when an earlier one has been answered" {
   ]
 }
 
-// Checks a run's events against each other, as someone who only had the timeline could.
-data Audit {
-  survivors: List<Edit?> = [],
-  pending: List<Accepted> = [],                     // These have no fate yet.
-  broken_term: Term? = none,                        // The last term to have lost an edit.
-  held: Map<Ticket, (EditNumber, Answer)> = Map(),  // What each waits for, and has to return.
-  waits: Map<Ticket, Int> = Map(),
-  answered: List<Ticket> = [],
-  durable: Set<EditNumber> = Set(),
-}
-
-// The handbook as it would be if no more edits were lost.
-fn Audit.book(self) -> List<Edit?> {
-  var book = copy @survivors
-  for each in @pending { book.push(each.change) }
-  book
-}
-
-// The edit with no fate that this query's answer depends on.
-fn Audit.dependency(self, query: Query) -> EditNumber? {
-  needed = needed_prefix(@book(), query)
-  if needed > @survivors.size { @pending[needed - @survivors.size - 1].number } else { none }
-}
-
-fn Audit.check(edit self, event: Event) {
-  match event {
-    :accepted(each) => @pending.push(each)
-    :settled(each, fate) => {
-      expect @pending.remove(0) == each
-      if fate == :lost {
-        @broken_term = each.term
-        return
-      }
-
-      expect @broken_term != each.term
-      @survivors.push(each.change)
-      @durable.add(each.number)
-    }
-    :waiting(number, query, cause) => {
-      @waits.increment(number)
-      _ = @held.swap_remove(number)
-      :copying(needed) = cause else return
-      expect @dependency(query) == needed
-      @held[number] = (needed, replayed(@book(), query))
-    }
-    :answered(asked, answer) => {
-      expect asked.waits.size == (@waits.get(asked.number) else 0)
-      @answered.push(asked.number)
-      if @held.swap_remove(asked.number) is some((needed, expected)) {
-        expect @durable.has(needed) and answer == expected
-      } else {
-        expect @dependency(asked.query) is none and answer == replayed(@survivors, asked.query)
-      }
-    }
-    else => {}
-  }
-}
-
 type AuditSize = Int where 1 <= it <= 5
 
-test "the timeline of a made-up script keeps every rule" (seed: Int, size: AuditSize, delay: u16) {
-  set_time_limit(120s)
-  var simulation = Simulation.new(size, delay, seed), workload = Workload.new(seed)
-  var audit = Audit {}, read_count = 0
-  workload.generate(10_000, step => {
-    if step is :ask(_) { read_count += 1 }
-    for timed in simulation.play(step) { audit.check(timed.event) }
-  })
-
-  for timed in simulation.finish() { audit.check(timed.event) }
-  expect audit.pending.is_empty()
-  expect audit.answered.sorted() == List.filled_by(read_count, index => index + 1)
+fn audit_run(steps: [Step], size: ClusterSize, copy_delay_ms: Size, seed: Int) {
+  var simulation = Simulation.new(size, copy_delay_ms, seed)
+  var audit = Audit.new(simulation.play(:wait(0)))
+  for step in steps { audit.play(step, simulation.play(step)) }
+  audit.finish(simulation.finish())
 
   // The last leader's log has just the edits that weren't reported lost.
   id = simulation.cluster.leader() else panic("a run ends with a leader")
   log = simulation.cluster.nodes[id].replica.log
   expect log.map(entry => entry.change).filter(change => change is not none) == audit.survivors
+}
+
+test "the timeline of a made-up script keeps every rule" (seed: Int, size: AuditSize, delay: u16) {
+  set_time_limit(120s)
+  var workload = Workload.new(seed), steps = List<Step>()
+  workload.generate(10_000, step => steps.push(step))
+  audit_run(steps, size, delay, seed)
 }

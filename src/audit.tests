@@ -1,0 +1,158 @@
+// Checks a run's events against its script and each other, as someone who only had those could.
+import ./book { Answer, Edit, Query }
+import ./events { Read, Timed, Wait }
+import ./ledger { Accepted, EditNumber, Fate }
+import ./messages { NodeId, Term, Time }
+import ./model { needed_prefix, replayed }
+import ./node { Ticket }
+import ./report { Report }
+import ./script { Step }
+
+type Request = write(Edit) | ask(Ticket)
+
+// What a held read waits for, and has to return.
+data Held { number: Ticket, needed: EditNumber, answer: Answer }
+
+pub type Audit {
+  now: Time = 0,
+  leader: NodeId? = none,
+  term: Term = 0,
+  queue: List<Request> = [],  // No leader has taken these yet.
+
+  edit_count: Size = 0,
+  pub readonly survivors: List<Edit?> = [],
+  pending: List<Accepted> = [],  // These have no fate yet.
+  lost: List<Accepted> = [],
+
+  reads: List<Read> = [],  // Every read in the script, with the waits that have been told of.
+  held: List<Held> = [],   // These are in the order that they were asked.
+
+  report: Report = Report.new(),
+}
+
+// Takes the events that come before the script's first step.
+pub fn Audit.new(events: [Timed]) -> Audit {
+  [first] = events else panic("a script starts with one election")
+  var audit = Audit { now: first.at }
+  audit.check_all(events, first.at)
+  expect audit.leader is not none
+  audit
+}
+
+pub fn Audit.play(edit self, step: Step, events: [Timed]) {
+  if step is :write(change) { @queue.push(:write(change)) }
+  if step is :ask(query) {
+    @reads.push(Read { number: @reads.size + 1, query })
+    @queue.push(:ask(@reads.size))
+  }
+
+  @check_all(events, if step is :wait(ms) { @now + ms } else { @now })
+
+  // Only a wait takes time, so a leader acknowledges an edit at once.
+  if @leader is not none { expect @queue.is_empty() }
+  for request in @queue {
+    if request is :ask(number) { expect @reads[number - 1].waits.last()?.cause == :no_leader }
+  }
+}
+
+pub fn Audit.finish(edit self, events: [Timed]) {
+  expect events.first() == Timed { at: @now, event: :script_ended }
+  @check_all(events, events[events.size - 1].at)
+  expect @queue.is_empty() and @pending.is_empty() and @held.is_empty()
+
+  // The report lists each edit that was lost and each read that waited, and no others.
+  waited = @reads.filter(asked => not asked.waits.is_empty())
+  text = @report.text()
+  listed = text.lines().filter_map(line => line.strip_prefix("  ")?.words().first())
+  expect listed.join(" ")
+    == (@lost.map(each => "e{each.number}") + waited.map(each => "r{each.number}")).join(" ")
+  expect text.contains("were lost: {@lost.size} of {@edit_count}\n")
+  expect text.contains("had to wait: {waited.size} of {@reads.size} (")
+}
+
+fn Audit.check_all(edit self, events: [Timed], end: Time) {
+  for timed in events {
+    expect @now <= timed.at <= end
+    if timed.at > @now { @check_held() }
+    @now = timed.at
+    @check(timed)
+    @report.note(timed)
+  }
+
+  @check_held()
+  @now = end
+}
+
+// No time passes between an edit's becoming durable and the answers that were waiting for it.
+fn Audit.check_held(self) { expect @held.all(held => @is_pending(held.needed)) }
+
+fn Audit.is_pending(self, number: EditNumber) -> Bool {
+  @pending.any(each => each.number == number)
+}
+
+fn Audit.check(edit self, timed: Timed) {
+  match timed.event {
+    :elected(id, term) => {
+      expect @leader is none and term > @term
+      (@leader, @term) = (id, term)
+    }
+    :stopped_leading(id) => {
+      expect @leader.take() == id
+      for held in replace(edit @held, []) { @queue.push(:ask(held.number)) }
+    }
+    :accepted(each) => {
+      @edit_count += 1
+      expect @queue.remove(0) == :write(each.change)
+      expect @leader == each.by and (each.number, each.term, each.at) == (@edit_count, @term, @now)
+      @pending.push(each)
+    }
+    :settled(each, fate) => @settle(each, fate)
+    :waiting(number, query, cause) => {
+      expect query == @reads[number - 1].query
+      @reads[number - 1].waits.push(Wait { cause, since: @now })
+      expect (@leader is none) == (cause == :no_leader)
+      :copying(needed) = cause else return
+      expect @queue.remove(0) == :ask(number)
+      expect @dependency(query) == needed
+      @held.push(Held { number, needed, answer: replayed(@book(), query) })
+    }
+    :answered(asked, answer) => @answer(asked, answer)
+    else => {}
+  }
+}
+
+fn Audit.settle(edit self, accepted: Accepted, fate: Fate) {
+  expect @pending.remove(0) == accepted
+  if fate == :lost {
+    expect accepted.term < @term
+    @lost.push(accepted)
+  } else {
+    expect @lost.last()?.term != accepted.term  // Survivors are an unbroken prefix.
+    @survivors.push(accepted.change)
+  }
+}
+
+fn Audit.answer(edit self, asked: Read, answer: Answer) {
+  expect @leader is not none and asked == @reads[asked.number - 1]
+  if @held.find_where(held => held.number == asked.number) is some(at) {
+    held = @held.remove(at)
+    expect not @is_pending(held.needed) and @lost.all(each => each.number != held.needed)
+    expect answer == held.answer
+  } else {
+    expect @queue.remove(0) == :ask(asked.number)
+    expect @dependency(asked.query) is none and answer == replayed(@survivors, asked.query)
+  }
+}
+
+// The handbook as it would be if no more edits were lost.
+fn Audit.book(self) -> List<Edit?> {
+  var book = copy @survivors
+  for each in @pending { book.push(each.change) }
+  book
+}
+
+// The edit with no fate that this query's answer depends on.
+fn Audit.dependency(self, query: Query) -> EditNumber? {
+  needed = needed_prefix(@book(), query)
+  if needed > @survivors.size { @pending[needed - @survivors.size - 1].number } else { none }
+}
