@@ -1,12 +1,29 @@
 // Checks a run's events against its script and each other, as someone who only had those could.
 import ./book { Answer, Edit, Query }
-import ./events { Read, Timed, Wait }
+import ./events { Event, Read, Timed, Wait }
 import ./ledger { Accepted, EditNumber, Fate }
 import ./messages { NodeId, Term, Time }
 import ./model { needed_prefix, replayed }
 import ./node { Ticket }
 import ./report { Report }
-import ./script { Step }
+import ./script { Percent, Step, Target }
+
+// A leader stops within this long of losing its majority, as NOTES.md says.
+const lease_ms = 200
+
+// Up to five nodes that can talk have a leader after this long, even if an election ties.
+const election_ms = 1500
+
+// A copy that has started is durable after this long, even if its messages overtake each other.
+const copy_ms = 100
+
+// What the script has done to the nodes and the network.
+data Faults {
+  down: List<NodeId> = [],
+  isolated: List<NodeId> = [],
+  loss: Percent = 0,
+  since: Time = 0,
+}
 
 type Request = write(Edit) | ask(Ticket)
 
@@ -14,6 +31,10 @@ type Request = write(Edit) | ask(Ticket)
 data Held { number: Ticket, needed: EditNumber, answer: Answer }
 
 pub type Audit {
+  size: Size,
+  copy_delay_ms: Size,
+  faults: Faults = Faults {},
+
   now: Time = 0,
   leader: NodeId? = none,
   term: Term = 0,
@@ -31,9 +52,9 @@ pub type Audit {
 }
 
 // Takes the events that come before the script's first step.
-pub fn Audit.new(events: [Timed]) -> Audit {
+pub fn Audit.new(size: Size, copy_delay_ms: Size, events: [Timed]) -> Audit {
   [first] = events else panic("a script starts with one election")
-  var audit = Audit { now: first.at }
+  var audit = Audit { size, copy_delay_ms, now: first.at }
   audit.check_all(events, first.at)
   expect audit.leader is not none
   audit
@@ -46,7 +67,9 @@ pub fn Audit.play(edit self, step: Step, events: [Timed]) {
     @queue.push(:ask(@reads.size))
   }
 
+  if @apply_fault(step) is some(told) { expect events.first()?.event == told }
   @check_all(events, if step is :wait(ms) { @now + ms } else { @now })
+  @check_faults()
 
   // Only a wait takes time, so a leader acknowledges an edit at once.
   if @leader is not none { expect @queue.is_empty() }
@@ -68,6 +91,64 @@ pub fn Audit.finish(edit self, events: [Timed]) {
     == (@lost.map(each => "e{each.number}") + waited.map(each => "r{each.number}")).join(" ")
   expect text.contains("were lost: {@lost.size} of {@edit_count}\n")
   expect text.contains("had to wait: {waited.size} of {@reads.size} (")
+}
+
+// Returns the event that has to tell of this step, if it starts or ends a fault.
+fn Audit.apply_fault(edit self, step: Step) -> Event? {
+  told: Event = match step {
+    :write(_) | :ask(_) | :wait(_) => return none
+    :crash(targets) => :crashed(@named(targets).filter(id => not @faults.down.has(id)))
+    :restart(targets) => :restarted(@named(targets).filter(id => @faults.down.has(id)))
+    :isolate(targets) => :isolated(@named(targets))
+    :heal => :healed
+    :loss(percent) => :loss(percent)
+  }
+
+  match told {
+    :crashed(ids) => @faults.down.extend(ids)
+    :restarted(ids) => @faults.down.retain(id => not ids.has(id))
+    :isolated(ids) => @faults.isolated = ids
+    :healed => @faults.isolated = []
+    :loss(percent) => @faults.loss = percent
+    else => {}
+  }
+
+  @faults.since = @now
+  told
+}
+
+fn Audit.named(self, targets: [Target]) -> List<NodeId> {
+  List.filled_by(@size, id => Size(id)).filter(id => targets.any(target => match target {
+    :all => true
+    :leader => @leader == id
+    :node(named) => named == id
+  }))
+}
+
+// A fault has its effect for as long as it lasts, and none once it's mended.
+fn Audit.check_faults(self) {
+  if @leader is some(id) {
+    expect not @faults.down.has(id)
+    if @now >= @faults.since + lease_ms { expect @has_majority(id) }
+  }
+
+  settled_at = @faults.since + election_ms
+  if @now < settled_at or @faults.loss > 0 or not any id in 0..@size { @has_majority(id) } {
+    return
+  }
+
+  expect @leader is not none
+  expect @pending.all(each => @now < max(each.at + @copy_delay_ms, settled_at) + copy_ms)
+}
+
+// Whether a node can hear from a majority, counting itself.
+fn Audit.has_majority(self, id: NodeId) -> Bool {
+  heard = @named([:all]).count(
+    other => not @faults.down.has(other)
+      and @faults.isolated.has(other) == @faults.isolated.has(id)
+      and (other == id or @faults.loss < 100)
+  )
+  2 * heard > @size
 }
 
 fn Audit.check_all(edit self, events: [Timed], end: Time) {

@@ -1,3 +1,4 @@
+import random
 import ./audit { Audit }
 import ./ledger { EditNumber }
 import ./script { parse_line }
@@ -124,7 +125,7 @@ type AuditSize = Int where 1 <= it <= 5
 
 fn audit_run(steps: [Step], size: ClusterSize, copy_delay_ms: Size, seed: Int) {
   var simulation = Simulation.new(size, copy_delay_ms, seed)
-  var audit = Audit.new(simulation.play(:wait(0)))
+  var audit = Audit.new(size, copy_delay_ms, simulation.play(:wait(0)))
   for step in steps { audit.play(step, simulation.play(step)) }
   audit.finish(simulation.finish())
 
@@ -139,4 +140,32 @@ test "the timeline of a made-up script keeps every rule" (seed: Int, size: Audit
   var workload = Workload.new(seed), steps = List<Step>()
   workload.generate(10_000, step => steps.push(step))
   audit_run(steps, size, delay, seed)
+}
+
+// A made-up script has one fault at a time, and always waits between steps. Here faults overlap,
+// strike any node, and come in the middle of a copy.
+fn unruly_step(edit rng: random.Rng, size: ClusterSize) -> Step {
+  section = "s{rng.below(3)}"
+  target: Target = if rng.below(2) == 0 { :leader } else { :node(rng.below(size)) }
+  match rng.below(40) {
+    0..=9 => :write(Edit { section, text: ["tea", "cake", "tea and cake"][rng.below(3)] })
+    10 | 11 => :write(Edit { section, text: none })
+    12..=16 => :ask(:section(section))
+    17 | 18 => :ask(:contents)
+    19 | 20 => :ask(:search("tea"))
+    21 | 22 => :crash([target])
+    23 => :restart([target])
+    24 | 25 => :restart([:all])
+    26 => :isolate([target, :node(rng.below(size))])
+    27 | 28 => :heal
+    29 | 30 => :loss([0, 0, 0, 40, 100][rng.below(5)])
+    else => :wait([1, 3, 6, 12, 30, 200, 600, 2000][rng.below(8)])
+  }
+}
+
+test "a script whose faults overlap keeps every rule" (seed: Int, size: AuditSize) {
+  set_time_limit(120s)
+  var rng = random.new(seed)
+  steps = List.filled_by(150, _ => unruly_step(edit rng, size))
+  audit_run(steps, size, [0, 40, 500, 60_000][rng.below(4)], seed)
 }
