@@ -3,6 +3,8 @@ import server/scenarios { CommandResult, run_command }
 
 const failover: [u8] = embed "../examples/failover.txt"
 const failover_output: [u8] = embed "../examples/failover.out"
+const split: [u8] = embed "../examples/split.txt"
+const split_output: [u8] = embed "../examples/split.out"
 
 fn with_tool(scene: fn()) {
   scenarios.run(main, autostart: false, files: [("failover.txt", failover.utf8_lossy())], scene)
@@ -13,6 +15,21 @@ test "the example prints what it should, from a file or from standard input" wit
     expected = CommandResult { stdout: failover_output.utf8_lossy() }
     expect run_command("run failover.txt") == expected
     expect run_command("run", input: failover.utf8_lossy()) == expected
+  })
+}
+
+test "the example with a split follows its options, and reports what its end decides"
+    with scenarios {
+  with_tool(() => {
+    expect run_command("run --nodes 5 --copy-after 2s --seed 7", input: split.utf8_lossy())
+      == CommandResult { stdout: split_output.utf8_lossy() }
+  })
+}
+
+test "a lone node is its own majority" with scenarios {
+  with_tool(() => {
+    printed = run_command("run -q --nodes 1", input: "edit a 1\nread a").stdout
+    expect printed.ends_with("  r1  read a  0ms for e1 to be copied\n")
   })
 }
 
@@ -59,6 +76,7 @@ test "a generated script depends only on its seed, and can be played" with scena
     generated = run_command("generate --seed 5").stdout
     expect generated == run_command("generate --seed 5").stdout
     expect generated != run_command("generate --seed 6").stdout
+    expect run_command("generate --length 1ms").stdout.lines() is [_, "wait 1ms"]
     expect run_command("run -q", input: generated).stdout.starts_with("Failovers: ")
   })
 }

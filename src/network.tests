@@ -37,6 +37,12 @@ fn arrivals(edit network: Network) -> List<Int> {
   delays
 }
 
+test "a split stops messages in both directions" {
+  (isolated, expected): (List<NodeId>, Int) = each(([0], 0), ([1, 2], 98), ([0, 1, 2], 2))
+  var network = Network { ..Network.new(1), isolated }
+  expect arrivals(edit network).size == expected
+}
+
 test "a message takes 2ms to 10ms, and the share that's lost is the one that was set" {
   loss = each(0, 20, 90)
   var network = Network { ..Network.new(1), loss }

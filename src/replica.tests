@@ -152,6 +152,27 @@ test "a batch that comes late doesn't shorten the log" {
   expect follower.log == entries
 }
 
+test "what a majority has is durable, even if each of them has a different amount" {
+  var group = Group.new(5)
+  group.run(300)
+  edit leader = group.replicas[0]
+  leader.propose(group.now, [put("a"), put("b")])
+  leader.note_stored(1, 2)
+  expect leader.durable == 1
+  leader.note_stored(2, 3)
+  expect leader.durable == 2
+}
+
+test "a leader sends what a node is missing at once, without waiting for a heartbeat" {
+  var group = Group.new(3)
+  group.run(300)
+  edit leader = group.replicas[0]
+  leader.propose(300, [put("a")])
+  _ = leader.requests(300)
+  _ = leader.receive(301, Message { from: 1, to: 0, term: 1, asked_at: 300, body: :missing(1) })
+  expect leader.requests(301).first()?.body is some(:append(batch)) and batch.entries.size == 1
+}
+
 test "a majority alone doesn't make an earlier term's entry durable" {
   var leader = Replica.new(0, 3)
   leader.term = 3

@@ -121,6 +121,13 @@ test "held reads keep their order when an earlier one has been answered" {
   ]
 }
 
+test "what's left when a script ends is copied at once, however long the delay" {
+  var simulation = Simulation.new(3, copy_delay_ms: 60_000, seed: 1)
+  _ = simulation.play(:write(Edit { section: "a", text: "1" }))
+  [ended, settled] = simulation.finish() else panic("the script ends, and its edit is settled")
+  expect settled.event is :settled(_, :durable) and settled.at - ended.at <= 21
+}
+
 type AuditSize = Int where 1 <= it <= 5
 
 fn audit_run(steps: [Step], size: ClusterSize, copy_delay_ms: Size, seed: Int) {
