@@ -103,10 +103,6 @@ pub fn Cluster.tick(edit self) {
       if @nodes[done].copy_due() is some(due) { @now < due }
     }
 
-    invariant every each in 0..@nodes.size {
-      @nodes[each].copy_due() is none or @nodes[each].copy_due() == (old @nodes)[each].copy_due()
-    }
-
     if not @is_up[id] { continue }
     @wake(id)
     @post_requests(id)

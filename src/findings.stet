@@ -67,8 +67,6 @@ pub proof fn a_durable_edit_stays(simulation: Simulation, accepted: Accepted) {
   } by {
     what_is_durable_is_kept(simulation.cluster, log)
     earlier_edit_is_in(simulation.cluster, accepted, accepted, log)
-    prove nodes.count(each => begins(log, log.size, each.replica.log))
-      <= nodes.count(each => accepted.is_in(each.replica.log))
   }
 }
 
@@ -101,7 +99,6 @@ pub proof fn losses_leave_no_gap(simulation: Simulation, earlier: Accepted, late
   claim earlier.term != later.term or earlier.number > later.number
 
   prove told_of(simulation.returned).has(earlier), told_of(simulation.returned).has(later)
-  prove simulation.ledger.edits.has(earlier), simulation.ledger.edits.has(later)
 
   a_lost_edit_is_gone(simulation, earlier)
   prove every log: List<Entry> {

@@ -48,6 +48,8 @@ pub proof fn one_node_leads_at_a_time(cluster: Cluster, leader: NodeId) {
     if cluster.nodes[id].replica.leads(cluster.now) { id == leader }
   } by {
     is_latest_leader(cluster, leader, cluster.nodes[id].replica.term)
+
+    // Each would be the latest, so they'd share a term, and a term has one leader.
     is_latest_leader(cluster, id, cluster.nodes[leader].replica.term)
   }
 }
@@ -119,6 +121,7 @@ pub proof fn survivors_are_what_was_accepted(
     log[position - 1] == entry
   }
 
+  // Up to that index, this log is the leader's.
   if index < log.size { survivors_are_a_prefix(cluster, id, index) }
 }
 

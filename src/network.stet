@@ -20,8 +20,6 @@ pub fn Network.carry(edit self, edit cluster: Cluster) {
   claim cluster.follows(old cluster), cluster.holds_no_more_than(old cluster)
 
   for at in reverse 0..cluster.in_flight.size {
-    invariant cluster.follows(old cluster), cluster.holds_no_more_than(old cluster)
-
     age = cluster.now - cluster.in_flight[at].posted_at
     if age < min_delay_ms or (age < max_delay_ms and @rng.below(3) != 0) { continue }
     if @connects(cluster.in_flight[at].message) and @rng.below(100) >= @loss { cluster.deliver(at) }

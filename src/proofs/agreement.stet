@@ -170,7 +170,6 @@ pub proof fn latest_leader_knows(
     }
   } by {
     later_leaders_have(history, commit, leader.term)
-    prove history.is_sound_reign(leader.term, history.reigns[leader.term])
   }
 }
 
@@ -190,8 +189,6 @@ proof fn storing_is_safe(
   claim last_term(later.log) == later.term
   claim reaches(later.log, last_term(before.log), before.log.size)
   claim begins(before.log, before.durable, later.log)
-
-  prove history.is_sound_trace(history.traces[before.id])
 
   leader_has_durable(history, before.log, before.durable, before.term, later.term)
 }

@@ -58,8 +58,6 @@ pub proof fn lease_rules_out(
   claim if history.reigns.has(term) { term <= replicas[id].term }
 
   if history.reigns.get(term) is some(reign) {
-    prove history.is_sound_reign(term, reign)
-    prove history.is_sound_trace(history.traces[id])
     quorums_meet(reign.voters, replicas[id].peers.map(peer => peer.backs_until > now))
   }
 }

@@ -6,22 +6,6 @@ import ./history { begins }
 proof fn earlier_edit_is_in(cluster: Cluster, earlier: Accepted, later: Accepted, log: [Entry]) {
   require was_accepted(earlier, cluster), cluster.has_made_durable(log), later.has_place_in(log)
   claim if earlier.term == later.term and earlier.position <= later.position { earlier.is_in(log) }
-
-  prove every id in 0..cluster.nodes.size {
-    if begins(log, log.size, cluster.nodes[id].replica.log)
-        and earlier.term == later.term
-        and earlier.position <= later.position {
-      earlier.is_in(log)
-    }
-  } by {
-    survivors_are_what_was_accepted(
-      cluster,
-      id,
-      later.position - 1,
-      earlier.position,
-      earlier.entry(),
-    )
-  }
 }
 
 spec fn is_gone(cluster: Cluster, accepted: Accepted) -> Bool {
