@@ -53,6 +53,7 @@ pub spec fn Cluster.follows(self, earlier: Cluster) -> Bool {
   keeps_past(earlier.history, earlier.nodes, @history, @nodes)
 }
 
+// Whether no node has begun to hold an answer since then.
 pub spec fn Cluster.holds_no_more_than(self, earlier: Cluster) -> Bool {
   @nodes.size == earlier.nodes.size and every id in 0..@nodes.size {
     every reply in @nodes[id].held() { earlier.nodes[id].held().has(reply) }

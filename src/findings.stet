@@ -38,10 +38,6 @@ pub proof fn what_was_read_stays(simulation: Simulation, asked: Read, answer: An
   claim is_borne_out(:answered(asked, answer), simulation.cluster)
   claim every log: List<Entry> {
     if simulation.cluster.has_made_durable(log) { simulation.cluster.keeps(log) }
-  }
-
-  prove every log: List<Entry> {
-    if simulation.cluster.has_made_durable(log) { simulation.cluster.keeps(log) }
   } by {
     what_is_durable_is_kept(simulation.cluster, log)
   }
@@ -75,13 +71,7 @@ pub proof fn a_durable_edit_stays(simulation: Simulation, accepted: Accepted) {
 pub proof fn a_lost_edit_is_gone(simulation: Simulation, accepted: Accepted) {
   require simulation.has_told(accepted, :lost)
 
-  claim every each in simulation.cluster.nodes {
-    if each.replica.leads(simulation.cluster.now) { not accepted.has_place_in(each.replica.log) }
-  }
-
-  claim every log: List<Entry> {
-    if simulation.cluster.has_made_durable(log) { not accepted.has_place_in(log) }
-  }
+  claim is_gone(simulation.cluster, accepted)
 
   prove every passed: List<Entry> {
     if simulation.cluster.has_made_durable(passed) and is_fate(:lost, accepted, passed) {
@@ -90,6 +80,15 @@ pub proof fn a_lost_edit_is_gone(simulation: Simulation, accepted: Accepted) {
   } by {
     lost_edit_is_gone(simulation.cluster, accepted, passed)
   }
+}
+
+spec fn is_gone(cluster: Cluster, accepted: Accepted) -> Bool {
+  (every each in cluster.nodes {
+    if each.replica.leads(cluster.now) { not accepted.has_place_in(each.replica.log) }
+  })
+    and every log: List<Entry> {
+      if cluster.has_made_durable(log) { not accepted.has_place_in(log) }
+    }
 }
 
 // If one of a leader's edits is called durable, none that it accepted before is called lost.

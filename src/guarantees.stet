@@ -157,6 +157,7 @@ pub proof fn what_is_durable_is_kept(cluster: Cluster, log: [Entry]) {
   }
 }
 
+// Along any log, the terms are in order.
 pub proof fn terms_never_fall(cluster: Cluster) {
   claim every each in cluster.nodes {
     log = each.replica.log

@@ -28,8 +28,7 @@ pub type Simulation {
   returned: ProofOnly<List<Timed>> = proof_only([]),  // All the events that came before those.
   queries: ProofOnly<List<Query>> = proof_only([]),   // What each read asked.
 }
-  claim @queries.size == @read_count and agree_on_reads(@queries, @queue, @held, @cluster)
-  claim every method except [play] { @queries == old @queries }
+  // All that has been told of an edit or an answer is still true. See findings.stet.
   claim every timed in @returned { is_borne_out(timed.event, @cluster) }
   claim every timed in @events { is_borne_out(timed.event, @cluster) }
   claim every accepted in @ledger.edits { was_accepted(accepted, @cluster) }
@@ -44,6 +43,9 @@ pub type Simulation {
   // Each edit's fate is told once, in order, as soon as the ledger has it.
   claim told_of(@returned) + told_of(@events) == @ledger.edits[..@ledger.settled]
   claim every method except [play, finish, hand_over] { @returned == old @returned }
+  // An answer goes to the read that asked for it.
+  claim @queries.size == @read_count and agree_on_reads(@queries, @queue, @held, @cluster)
+  claim every method except [play] { @queries == old @queries }
 
 // The script starts once there's a leader.
 pub fn Simulation.new(size: ClusterSize, copy_delay_ms: Size, seed: Int) -> Simulation {
@@ -138,6 +140,7 @@ fn Simulation.settle(edit self, id: NodeId) {
   decided = @ledger.settle(replica.log[..replica.durable])
   if decided.is_empty() { return }  // Every held read waits for an edit, so none can be ready.
 
+  // These don't go through `tell`, which can't be called while the events lag behind the ledger.
   for done, (accepted, fate) in decided {
     invariant told_of(@returned) + told_of(@events) == @ledger.edits[..old @ledger.settled + done]
 

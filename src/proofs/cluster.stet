@@ -1,14 +1,14 @@
 part of cluster
 
+import /src/replica { Replica }
 import ./agreement {
   agrees, bystander_agrees, covers, is_real_step, latest_leader_knows, leader_has_durable, move_of,
   step_is_allowed, stepper_agrees, still_true,
 }
 import ./history { Commit, Reign, Trace, last_term, later_leaders_have }
 import ./leases { is_bound, is_honored, lease_rules_out, may_count_on }
-import ./steps { is_mindful, is_timed_reply, is_timed_step }
-import /src/replica { Replica }
 import ./moves { history_after, move_grows, move_is_sound, one_leader }
+import ./steps { is_mindful, is_timed_reply, is_timed_step }
 
 // The nodes and the messages in flight all agree with a sound history.
 spec fn is_explained(history: History, nodes: [Node], in_flight: [Parcel]) -> Bool {

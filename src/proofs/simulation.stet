@@ -1,20 +1,11 @@
 part of simulation
 
-import /src/cluster { survivors_are_what_was_accepted, terms_never_fall, what_is_durable_is_kept }
-import ./history { begins }
+import /src/cluster { terms_never_fall, what_is_durable_is_kept }
 
+// A durable log that has a place for one edit has that very edit, and its leader's earlier ones.
 proof fn earlier_edit_is_in(cluster: Cluster, earlier: Accepted, later: Accepted, log: [Entry]) {
   require was_accepted(earlier, cluster), cluster.has_made_durable(log), later.has_place_in(log)
   claim if earlier.term == later.term and earlier.position <= later.position { earlier.is_in(log) }
-}
-
-spec fn is_gone(cluster: Cluster, accepted: Accepted) -> Bool {
-  (every each in cluster.nodes {
-    if each.replica.leads(cluster.now) { not accepted.has_place_in(each.replica.log) }
-  })
-    and every log: List<Entry> {
-      if cluster.has_made_durable(log) { not accepted.has_place_in(log) }
-    }
 }
 
 // A log that has passed an edit by can only go on in later terms.
