@@ -26,11 +26,13 @@
 ## Other rules that a user would notice
 
 - A read copies the log only as far as the edit that it depends on. Later edits stay provisional.
+- An unread edit is copied along with the oldest provisional one, so later autosaves don't put off
+  a copy. With `--copy-after 0ms` that's in the next millisecond, so a crash with no wait loses it.
 - A read that waits returns the handbook as it was when the leader took the read.
 - A leader that stops leading drops its provisional edits, even if it hasn't crashed. It stops once
   200ms pass without word from a majority, or when it hears of a later term.
-- While there's no leader, edits and reads wait in order. A read that the old leader was holding is
-  asked again, but an edit that was lost isn't sent again.
+- While there's no leader, edits and reads wait in order. The reads that the old leader was holding
+  are asked again first, in order, but an edit that was lost isn't sent again.
 - Editors and readers always reach the leader, at once, even one that's isolated.
 - An edit is reported lost when a later leader takes over without it. One that was copied in part
   may survive, though nobody read it.

@@ -17,8 +17,9 @@ Reads that had to wait: 1 of 5 (1 for copying, 0 only for a leader)
   r3  read leave  6ms for e3 to be copied
 ```
 
-Without `--quiet`, [a timeline](examples/failover.out) with every answer comes first. To play a
-random minute of autosaves, reads and faults:
+Without `--quiet`, [a timeline](examples/failover.out) with every answer comes first.
+[Another script](examples/split.txt) splits the network. To play a random minute of autosaves, reads
+and faults:
 
 ```
 $ tmp/main generate --length 1m --seed 7 | tmp/main run --nodes 5
@@ -60,26 +61,56 @@ and 900 failovers, takes about 4 seconds, and four hours take over a minute.
 ## What's proved
 
 These hold for any number of nodes, whichever of them crash, and however messages are delayed,
-reordered, repeated or lost. They take it that a write to a disk is whole and is kept.
+reordered, repeated or lost. They take it that a write to a disk is whole and is kept, and that all
+nodes share one clock, as they do here. Real clocks that drift would need a margin on the lease.
+
+**Of the nodes,** in [cluster.stet](src/cluster.stet) and [guarantees.stet](src/guarantees.stet):
 
 - **Nothing that a reader has seen is lost.** Every answer is right for a durable part of the log.
   That part is on a majority of disks, and a node that knows it to be durable never changes it.
-  Whoever leads that node's term or a later one has it. See [guarantees.stet](src/guarantees.stet).
-- **A leader holds a read only if it must.** It does so only for an edit that it doesn't know to be
-  durable, and without which the answer would differ. Any other read is answered at once, from its
-  latest edits, and starts no copy.
-- **Survivors are an unbroken prefix.** A leader's log is a prefix of what it inherited and accepted.
-  A node that has one of its entries has all that came before it, in order.
-- **A leader that's serving accepts every edit,** without touching its disk or the network.
+  Whoever leads that node's term or a later one has it.
+- **No read goes back in time.** Only one node at a time has a running lease, and only that one
+  takes reads. Its answer takes in all that any node knew to be durable when it took the read, and
+  so all that anyone had been shown.
+- **A leader holds a read only if it must.** It does so only for an edit that no node knows to be
+  durable, and without which the answer would differ. It copies no further than that edit. Any other
+  read is answered at once, from its latest edits, and starts no copy.
+- **Survivors are an unbroken prefix.** A node that has one of a leader's edits has all that the
+  leader accepted before it, unchanged and in order.
+- **A leader that's serving accepts every edit,** without touching a disk or the network.
+- **No autosave puts off a copy.** An edit's copy is due within the delay. From the first tick at
+  or after that time, the edit is in its leader's log, unless that node has stopped leading.
+
+**Of a run's events,** in [findings.stet](src/findings.stet), from when each is told and ever after:
+
+- **An edit that's called durable stays so.** It's on a majority of disks, and whoever leads has it.
+- **An edit that's called lost is gone.** Whoever leads lacks it, and it's in no durable log. Each
+  answer is right for a durable log, so no reader was or will be shown it.
+- **No edit is called lost if a later one of the same leader's is called durable.**
+- **Once a run has ended, each edit that it recorded has had its fate told, once.**
+
+Of the events that it's given, the report keeps just the lost edits and the reads that waited. The
+contents have every section, and a list of names is in order, with no repeats.
 
 ## What's only tested
 
-- That only one node leads at a time, so that no read goes back in time. This rests on leases, and
-  so on clocks that run at the same rate.
-- That a new leader knows of all that was durable before, so that no read waits for an edit twice.
-- That a leader is elected and every read is answered once faults are mended.
-- Which texts match a search, and that lists are in order and have no repeats.
-- The script language, the simulator's bookkeeping, the timeline and the report.
+The proofs say what can't happen. They don't say that a run gets anywhere, and they stop at the
+events. These are tested:
 
-The tests drive clusters through a hostile network, and check whole runs against a slow model of
-the handbook. Indexes and arithmetic that aren't proved safe are checked at run time.
+- That a leader is elected, keeps serving, sends its copies, and answers every read, whenever a
+  majority can talk, and so that a run ends.
+- That the simulator hands each request to the leader at once, or else queues it in order, and
+  passes on the leader's answer as soon as it's ready. The proof of the events would allow an answer
+  from an older durable log.
+- The waits that are told of: that there was one, its cause and its length.
+- That `crash`, `restart`, `isolate`, `heal` and `loss` do what they say, and a message's delay.
+- Which texts match a search. The claims use the code's own test for that.
+- The script language, the options, and the wording of the timeline and the report.
+
+The tests drive clusters through a hostile network. They also [audit](src/audit.tests) whole runs,
+with faults that overlap, against their scripts, their reports and a slow model of the handbook.
+
+## What's checked at run time
+
+The program stops if the simulator gives a request to a node that isn't serving, or gets an answer
+for a read that isn't waiting. It also checks the indexes and arithmetic that aren't proved safe.
