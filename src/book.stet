@@ -51,7 +51,7 @@ pub spec fn is_answer(answer: Answer, edits: [Edit?], query: Query) -> Bool {
 }
 
 spec fn lists_matches(names: [Text], edits: [Edit?], phrase: Text) -> Bool {
-  every name: Text {
+  is_rising(names) and every name: Text {
     names.has(name) == has_phrase(text_after(edits, name), phrase)
   }
 }
@@ -102,7 +102,6 @@ pub fn Book.add(edit self, take entry: Edit?) {
 
 pub fn Book.answer(self, query: Query) -> Answer {
   claim is_answer(result, @edits, query)
-  claim if result is :names(names) { is_rising(names) }
 
   match query {
     :section(name) => :text(@text_at(@touch_of(name)))
@@ -164,7 +163,7 @@ fn Book.text_at(self, position: Position) -> Text? {
 fn Book.touch_of(self, name: Str) -> Position { @last_touch.get(name) else 0 }
 
 fn Book.names_with(self, phrase: Text) -> List<Text> {
-  claim lists_matches(result, @edits, phrase), is_rising(result)
+  claim lists_matches(result, @edits, phrase)
 
   var names = List<Text>()
   for name, position in @last_touch {

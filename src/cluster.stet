@@ -29,7 +29,10 @@ pub type Cluster {
   // A node that's down leads nobody.
   claim @is_up.size == @nodes.size
   claim every id in 0..@nodes.size { @is_up[id] or @nodes[id].replica.role == :follower }
-  // Nothing puts off a copy that's due.
+  // A copy is due within the delay, and nothing puts it off.
+  claim every each in @nodes {
+    if each.copy_due() is some(due) { due <= @now + each.copy_delay_ms }
+  }
   claim every method { keeps_copies_due(old @nodes, @nodes) }
 
 // No node changes or gives up anything that it knew to be durable.
