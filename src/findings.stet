@@ -105,6 +105,7 @@ pub proof fn losses_leave_no_gap(simulation: Simulation, earlier: Accepted, late
       earlier.term != later.term or earlier.position > later.position
     }
   } by {
+    // A durable log with the later edit would have the earlier one too, and that's gone.
     earlier_edit_is_in(simulation.cluster, earlier, later, log)
   }
 }
