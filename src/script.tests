@@ -51,3 +51,9 @@ test "a step is written as it's read" {
   )
   expect parsed(line)?.line() == line
 }
+
+test "a section's name ends at any whitespace, as it does at the end of a line" {
+  space = each("\r", "\u{c}")
+  expect parsed("read pay{space}") == :ask(:section("pay"))
+  expect parsed("edit pay{space} Weekly") == :write(Edit { section: "pay", text: "Weekly" })
+}
