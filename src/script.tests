@@ -57,3 +57,10 @@ test "a section's name ends at any whitespace, as it does at the end of a line" 
   expect parsed("read pay{space}") == :ask(:section("pay"))
   expect parsed("edit pay{space} Weekly") == :write(Edit { section: "pay", text: "Weekly" })
 }
+
+test "whatever follows a name, an edit, a read and a removal agree on the section" {
+  name = "pay{Char(u8(each(0..=255)))}"
+  some(:write(change)) = parsed("edit {name} Weekly") else panic("it's an edit")
+  expect parsed("read {name}") == :ask(:section(change.section))
+  expect parsed("remove {name}") == :write(Edit { section: change.section, text: none })
+}
