@@ -78,7 +78,8 @@ pub fn Step.line(self) -> Text {
   }
 }
 
-const blank = ascii_set(" \t")
+// These are the characters that `trim` removes.
+const blank = ascii_set_where(byte => byte.is_space())
 
 fn first_word(text: Str) -> (Str, Str) {
   end = text.find_in(blank) else text.size
