@@ -29,6 +29,11 @@ test "a search looks for a phrase in the current texts, in any case" {
   expect book.answer(:search("food")) == :names([])
 }
 
+test "a search finds a letter whose capital is two letters" {
+  book = book_of([put("office", "Hauptstraße 1"), put("post", "HAUPTSTRASSE 2")])
+  expect book.answer(:search(each("straße", "STRASSE"))) == :names(["office", "post"])
+}
+
 test "a section depends on its own last change, until that's durable" {
   book = book_of([put("leave", "20 days"), put("leave", "25 days"), put("pay", "monthly")])
   expect book.dependency(:section("leave"), 1) == 2
