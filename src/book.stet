@@ -184,5 +184,5 @@ fn is_match(text: Text?, phrase: Str) -> Bool {
   claim if phrase.is_empty() or text is none { result == (text is not none) }
 
   text is some(words)
-    and (phrase.is_empty() or unicode.fold_simple(words).contains(unicode.fold_simple(phrase)))
+    and (phrase.is_empty() or unicode.fold_full(words).contains(unicode.fold_full(phrase)))
 }
