@@ -1,3 +1,4 @@
+import ./book { Query }
 import ./events { Wait }
 
 test "reads are listed in the order they were asked, with the length of each wait" {
@@ -27,4 +28,26 @@ test "reads are listed in the order they were asked, with the length of each wai
       r2  read pay  200ms for a leader
 
     """
+}
+
+// The report of a run in which each of these queries waited 5ms for a leader.
+fn report_of_waits(queries: [Query]) -> Text {
+  var report = Report.new()
+  report.note(Timed { at: 5, event: :elected(0, 1) })
+  for index, query in queries {
+    asked = Read { number: index + 1, query, waits: [Wait { cause: :no_leader, since: 0 }] }
+    report.note(Timed { at: 5, event: :answered(asked, :names([])) })
+  }
+
+  report.text()
+}
+
+test "a long search doesn't widen the lines of the other reads" {
+  phrase = "long ".repeat(100) + "phrase"
+  expect report_of_waits([:contents, :search(phrase), :section("leave")]).ends_with("""
+      r1  contents    5ms for a leader
+      r2  search {phrase}  5ms for a leader
+      r3  read leave  5ms for a leader
+
+    """)
 }
