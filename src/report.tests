@@ -1,4 +1,4 @@
-import ./book { Query }
+import ./book { Edit, Query }
 import ./events { Wait }
 
 test "reads are listed in the order they were asked, with the length of each wait" {
@@ -31,7 +31,7 @@ test "reads are listed in the order they were asked, with the length of each wai
 }
 
 // The report of a run in which each of these queries waited 5ms for a leader.
-fn report_of_waits(queries: [Query]) -> Text {
+fn report_of_waits(queries: [Query]) -> Report {
   var report = Report.new()
   report.note(Timed { at: 5, event: :elected(0, 1) })
   for index, query in queries {
@@ -39,15 +39,30 @@ fn report_of_waits(queries: [Query]) -> Text {
     report.note(Timed { at: 5, event: :answered(asked, :names([])) })
   }
 
-  report.text()
+  report
 }
 
 test "a long search doesn't widen the lines of the other reads" {
   phrase = "long ".repeat(100) + "phrase"
-  expect report_of_waits([:contents, :search(phrase), :section("leave")]).ends_with("""
+  expect report_of_waits([:contents, :search(phrase), :section("leave")]).text().ends_with("""
       r1  contents    5ms for a leader
       r2  search {phrase}  5ms for a leader
       r3  read leave  5ms for a leader
 
     """)
+}
+
+test "each line of a report is little longer than the request that it lists" (sizes: List<u8>) {
+  texts = sizes.map(size => "x".repeat(size))
+  var report = report_of_waits(texts.map(text => Query.search(text)))
+  for index, text in texts {
+    change = Edit { section: "pay", text }
+    accepted = Accepted { number: index + 1, change, by: 0, at: 0, term: 1, position: index + 1 }
+    report.note(Timed { at: 5, event: :settled(accepted, :lost) })
+  }
+
+  printed = report.text()
+  listed = printed.lines().filter(line => line.starts_with("  "))
+  expect listed.size == 2 * texts.size
+  for index, line in listed { expect line.size <= texts[index % texts.size].size + 80 }
 }
