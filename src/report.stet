@@ -5,6 +5,9 @@ import ./ledger { Accepted }
 import ./messages { Time, node_name }
 import ./timeline { cause_words, clock, edit_words, query_words }
 
+// A query that's wider than this overruns its column, so that it doesn't widen every other line.
+const max_query_columns = 40
+
 data Delayed { asked: Read, answered_at: Time }
 
 pub type Report {
@@ -47,9 +50,12 @@ pub fn Report.text(self) -> Text {
     edit_words(each.change),
   ])
 
-  read_rows: List<List<Text>> = @delayed
-    .sorted_by(each => each.asked.number)
-    .map(each => ["  r{each.asked.number}", query_words(each.asked.query), each.wait_words()])
+  widths = @delayed.map(each => unicode.display_width(query_words(each.asked.query)))
+  query_columns = widths.filter(width => width <= max_query_columns).max() else 0
+  read_rows: List<List<Text>> = @delayed.sorted_by(each => each.asked.number).map(each => [
+    "  r{each.asked.number}",
+    "{unicode.pad_end(query_words(each.asked.query), query_columns)}  {each.wait_words()}",
+  ])
 
   for_copying = @delayed.count(each => each.asked.waits.any(wait => wait.cause is :copying(_)))
   var text = "Failovers: {@election_count - 1}\n"
