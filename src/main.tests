@@ -50,6 +50,14 @@ test "a missing file or a wrong option exits with 2" with scenarios {
   })
 }
 
+test "a cluster that no machine could hold is a wrong option" with scenarios {
+  with_tool(() => {
+    for nodes in [Int.max_value(), 5_555_555] {
+      expect run_command("run --nodes {nodes}").exit_code == 2
+    }
+  })
+}
+
 test "a script's control characters don't reach the terminal" with scenarios {
   with_tool(() => {
     printed = run_command("run", input: "edit \u{1b}a \u{1b}[2J\nread \u{1b}a\ncontents").stdout
