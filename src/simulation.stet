@@ -7,10 +7,12 @@ import ./ledger { Accepted, Fate, Ledger, is_fate }
 import ./messages { Entry, NodeId, Term }
 import ./network { Network }
 import ./node { Ticket }
-import ./replica { ClusterSize }
 import ./script { Step, Target }
 
 part findings, proofs/simulation
+
+// The rules suit any number of nodes, but simulating them takes memory by the square of it.
+pub type NodeCount = Int where 1 <= it <= 1000
 
 type Request = write(Edit) | ask(Read)
 
@@ -48,7 +50,7 @@ pub type Simulation {
   claim every method except [play] { @queries == old @queries }
 
 // The script starts once there's a leader.
-pub fn Simulation.new(size: ClusterSize, copy_delay_ms: Size, seed: Int) -> Simulation {
+pub fn Simulation.new(size: NodeCount, copy_delay_ms: Size, seed: Int) -> Simulation {
   cluster = Cluster.new(size, copy_delay_ms)
   var simulation = Simulation { cluster, network: Network.new(seed) }
   while not simulation.is_at_rest() { simulation.tick() }

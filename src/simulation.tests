@@ -7,7 +7,7 @@ import ./workload { Workload }
 data Outcome { lost: List<EditNumber> = [], reads: List<(Answer, List<Cause>)> = [] }
 
 // Plays steps that are separated by semicolons.
-fn outcome_of(script: Str, size: ClusterSize = 3) -> Outcome {
+fn outcome_of(script: Str, size: NodeCount = 3) -> Outcome {
   var simulation = Simulation.new(size, copy_delay_ms: 500, seed: 1), told = List<Timed>()
   for line in script.split(';') {
     told.append(simulation.play(parse_line(line, size) else panic("there's a step")))
@@ -130,7 +130,7 @@ test "what's left when a script ends is copied at once, however long the delay" 
 
 type AuditSize = Int where 1 <= it <= 5
 
-fn audit_run(steps: [Step], size: ClusterSize, copy_delay_ms: Size, seed: Int) {
+fn audit_run(steps: [Step], size: NodeCount, copy_delay_ms: Size, seed: Int) {
   var simulation = Simulation.new(size, copy_delay_ms, seed)
   var audit = Audit.new(size, copy_delay_ms, simulation.play(:wait(0)))
   for step in steps { audit.play(step, simulation.play(step)) }
@@ -151,7 +151,7 @@ test "the timeline of a made-up script keeps every rule" (seed: Int, size: Audit
 
 // A made-up script has one fault at a time, and always waits between steps. Here faults overlap,
 // strike any node, and come in the middle of a copy.
-fn unruly_step(edit rng: random.Rng, size: ClusterSize) -> Step {
+fn unruly_step(edit rng: random.Rng, size: NodeCount) -> Step {
   section = "s{rng.below(3)}"
   target: Target = if rng.below(2) == 0 { :leader } else { :node(rng.below(size)) }
   match rng.below(40) {
