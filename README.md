@@ -25,9 +25,10 @@ and faults:
 $ tmp/main generate --length 1m --seed 7 | tmp/main run --nodes 5
 ```
 
-`run` has 3 nodes unless you give `--nodes`, and starts to copy an unread edit within 500ms unless
-you give `--copy-after`. The same script, options and `--seed` always give the same output. It exits
-with 1 for a mistake in the script, and with 2 for a wrong option or a file that it can't read.
+`run` has 3 nodes unless you give `--nodes`, which can be up to 1,000. It starts to copy an unread
+edit within 500ms unless you give `--copy-after`. The same script, options and `--seed` always give
+the same output. It exits with 1 for a mistake in the script, and with 2 for a wrong option, a file
+that it can't read or output that it can't write.
 
 | A script's line | What it does |
 |-|-|

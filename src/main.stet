@@ -3,10 +3,9 @@ import cli
 import io
 import system
 import ./events { Timed }
-import ./replica { ClusterSize }
 import ./report { Report }
 import ./script { Step }
-import ./simulation { Simulation }
+import ./simulation { NodeCount, Simulation }
 import ./timeline
 import ./workload { Workload }
 
@@ -17,7 +16,7 @@ type Command =
 
 data RunOptions {
   script: cli.FileOrDash?,           // the script, which is otherwise read from standard input
-  nodes: ClusterSize = 3,            // how many nodes there are
+  nodes: NodeCount = 3,              // how many nodes there are
   copy_after: Milliseconds = 500ms,  // how long an edit that nobody reads may stay provisional
   seed: Int = 1,                     // chooses the network's delays and losses
   quiet: Bool,                       // print only the report, without the timeline

@@ -50,9 +50,9 @@ test "a missing file or a wrong option exits with 2" with scenarios {
   })
 }
 
-test "a cluster that no machine could hold is a wrong option" with scenarios {
+test "a cluster that's too large to simulate is a wrong option" with scenarios {
   with_tool(() => {
-    for nodes in [Int.max_value(), 5_555_555] {
+    for nodes in [Int.max_value(), 5_555_555, 1001] {
       expect run_command("run --nodes {nodes}").exit_code == 2
     }
   })

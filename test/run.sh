@@ -29,6 +29,11 @@ grep -q 'read s50001 => no such section' out
 seq 100000 | awk '{ print "edit s " $1; print "read s" }' | "$PROGRAM" run > out
 [ "$(grep -cE ' r([0-9]+) answered after .* => "\1"$' out)" -eq 100000 ]
 
+# The largest cluster that's allowed gets through a failover.
+printf 'edit a 1\nread a\nwait 50ms\nedit a 2\ncrash leader\nread a\n' | "$PROGRAM" run --nodes 1000 > out
+[ "$(count 'read a => "1"')" -eq 2 ]
+grep -qx 'Unread edits that were lost: 1 of 2' out
+
 # A mistake in a script has its own exit code.
 code=0
 echo 'wait a while' | "$PROGRAM" run 2> err || code=$?
