@@ -50,6 +50,11 @@ pub spec fn is_answer(answer: Answer, edits: [Edit?], query: Query) -> Bool {
   }
 }
 
+// Whether this is the right answer however many of the edits after a position are lost.
+pub spec fn outlasts_losses(answer: Answer, edits: [Edit?], after: Position, query: Query) -> Bool {
+  every kept in after..=edits.size { is_answer(answer, edits[..kept], query) }
+}
+
 spec fn lists_matches(names: [Text], edits: [Edit?], phrase: Text) -> Bool {
   is_rising(names) and every name: Text {
     names.has(name) == has_phrase(text_after(edits, name), phrase)

@@ -1,6 +1,6 @@
 // The nodes, their clock and the messages between them. Whoever drives a cluster chooses what
 // happens next, so a message may arrive late, out of order, twice or never.
-import ./book { Edit, Position, Query, is_answer, look_alike }
+import ./book { Edit, Position, Query, is_answer, look_alike, outlasts_losses }
 import ./messages { Entry, Message, NodeId, Term, Time }
 import ./node { Node, Reading, Reply, Ticket, is_durable_answer }
 import ./proofs/agreement { is_true }
@@ -223,6 +223,13 @@ pub fn Cluster.read(edit self, id: NodeId, ticket: Ticket, take query: Query) ->
       and reply.query == old query
       and reply.as_of == needed
       and is_answer(reply.answer, edits, reply.query)
+  }
+
+  // No failover takes an answer back, however many of the later edits it keeps.
+  claim if succeeds {
+    held = @nodes[id].held()
+    reply = if result is :answered(given) { given } else { held[held.size - 1] }
+    outlasts_losses(reply.answer, edits, reply.as_of, reply.query)
   }
 
   // No other answer comes to be held.

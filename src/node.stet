@@ -1,6 +1,6 @@
 // One node of the handbook. While it leads, it accepts edits into memory, copies them later, and
 // holds back each answer until the edits that it depends on are durable.
-import ./book { Answer, Book, Edit, Position, Query, is_answer, look_alike }
+import ./book { Answer, Book, Edit, Position, Query, is_answer, look_alike, outlasts_losses }
 import ./messages { Message, NodeId, Time }
 import ./proofs/steps { is_reply, is_request, is_step, is_timed_reply, is_timed_step }
 import ./replica { ClusterSize, Replica }
@@ -129,6 +129,12 @@ pub fn Node.read(edit self, now: Time, ticket: Ticket, take query: Query) -> Rea
       and reply.query == old query
       and reply.as_of == needed
       and is_answer(reply.answer, @edits(), reply.query)
+  }
+
+  // No failover takes an answer back, however many of the later edits it keeps.
+  claim if succeeds {
+    reply = if result is :answered(given) { given } else { @held()[@held().size - 1] }
+    outlasts_losses(reply.answer, @edits(), reply.as_of, reply.query)
   }
 
   if not @serves(now) { fail NotLeader {} }
