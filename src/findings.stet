@@ -25,6 +25,15 @@ spec fn told_of(events: [Timed]) -> [Accepted] {
   events.filter_map(timed => if timed.event is :settled(accepted, _) { accepted } else { none })
 }
 
+// Whether these events give just these answers, each to the read that it's for.
+spec fn passes_on(events: [Timed], replies: [Reply]) -> Bool {
+  events.size == replies.size and every i, reply in replies {
+    events[i].event is :answered(asked, answer)
+      and asked.number == reply.ticket
+      and answer == reply.answer
+  }
+}
+
 // Whether the run has told of this fate, at any time up to now.
 pub spec fn Simulation.has_told(self, accepted: Accepted, fate: Fate) -> Bool {
   any timed in @returned { timed.event == :settled(accepted, fate) }

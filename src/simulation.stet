@@ -6,7 +6,7 @@ import ./events { Cause, Event, Read, Timed, Wait }
 import ./ledger { Accepted, Fate, Ledger, is_fate }
 import ./messages { Entry, NodeId, Term }
 import ./network { Network }
-import ./node { Ticket }
+import ./node { Reply, Ticket }
 import ./script { Step, Target }
 
 part findings, proofs/simulation
@@ -153,7 +153,14 @@ fn Simulation.settle(edit self, id: NodeId) {
 }
 
 fn Simulation.answer_held_reads(edit self, id: NodeId) {
-  for reply in @cluster.release(id) {
+  // Each reader gets the very answer that the leader held for it.
+  spec leader = (old @cluster).nodes[id]
+  spec ready = leader.held().filter(reply => reply.as_of <= leader.replica.durable)
+  claim passes_on(@events[(old @events).size..], ready)
+
+  for done, reply in @cluster.release(id) {
+    invariant passes_on(@events[(old @events).size..], ready[..done])
+
     asked = @held.swap_remove(reply.ticket) else panic("the leader answers each read once")
     prove asked.query == reply.query
     prove @cluster.has_made_durable(@cluster.nodes[id].replica.log[..reply.as_of])
@@ -214,6 +221,17 @@ fn Simulation.write(edit self, reign: Reign, change: Edit) {
 
 fn Simulation.ask(edit self, reign: Reign, take asked: Read) {
   proved require is_asked(@queries, asked.number, asked.query)
+
+  // The reader gets an answer from the leader's latest edits, or else the leader holds one for it.
+  spec leader = (old @cluster).nodes[reign.id]
+  claim @events.last() is some(timed) and @events == old @events + [timed] and match timed.event {
+    :answered(read, answer) => read == old asked and is_answer(answer, leader.edits(), read.query)
+    :waiting(number, query, :copying(_)) => number == (old asked).number
+      and @cluster.nodes[reign.id].held().last() is some(reply)
+      and reply.ticket == number
+      and is_answer(reply.answer, leader.edits(), query)
+    else => false
+  }
 
   reading = @cluster.read(reign.id, asked.number, asked.query) catch _ {
     panic("the reigning node leads")
