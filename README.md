@@ -57,7 +57,10 @@ that it can't read or output that it can't write.
   drives them over a simulated network.
 
 Logs are never compacted, and each new leader replays its own. A generated hour, with 60,000 edits
-and 900 failovers, takes about 4 seconds, and four hours take over a minute.
+and 900 failovers, takes about 4 seconds, and each doubling takes four times as long. A search or a
+contents list looks back through the edits that aren't yet durable, so 20,000 edits and as many
+searches with no wait between them take about 20 seconds. Even a wait is played a millisecond at a
+time, at about 6 seconds for a day.
 
 ## What's proved
 
@@ -69,7 +72,8 @@ nodes share one clock, as they do here. Real clocks that drift would need a marg
 
 - **Nothing that a reader has seen is lost.** Every answer is right for a durable part of the log.
   That part is on a majority of disks, and a node that knows it to be durable never changes it.
-  Whoever leads that node's term or a later one has it.
+  Whoever leads that node's term or a later one has it. The answer stays right however many of the
+  edits that the leader had accepted before the read survive with that part.
 - **No read goes back in time.** Only one node at a time has a running lease, and only that one
   takes reads. Its answer takes in all that any node knew to be durable when it took the read, and
   so all that anyone had been shown.
@@ -90,6 +94,9 @@ nodes share one clock, as they do here. Real clocks that drift would need a marg
 - **No edit is called lost if a later one of the same leader's is called durable.**
 - **Once a run has ended, each edit that it recorded has had its fate told, once.**
 
+When the simulator hands a read to the leader, the reader gets an answer from the leader's latest
+edits, or the leader holds one. Each that the leader releases goes to its reader unchanged.
+
 Of the events that it's given, the report keeps just the lost edits and the reads that waited. The
 contents have every section, and a list of names is in order, with no repeats.
 
@@ -101,8 +108,7 @@ events. These are tested:
 - That a leader is elected, keeps serving, sends its copies, and answers every read, whenever a
   majority can talk, and so that a run ends.
 - That the simulator hands each request to the leader at once, or else queues it in order, and
-  passes on the leader's answer as soon as it's ready. The proof of the events would allow an answer
-  from an older durable log.
+  passes on the leader's answer as soon as it's ready, and that it answers a read in no other way.
 - The waits that are told of: that there was one, its cause and its length.
 - That `crash`, `restart`, `isolate`, `heal` and `loss` do what they say, and a message's delay.
 - Which texts match a search. The claims use the code's own test for that.
