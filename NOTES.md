@@ -2,25 +2,8 @@
 
 ## Open questions about the spec
 
-- **Does "isn't yet durable" mean as far as the leader knows?** Here it does, since no node can know
-  more. A read may wait while the confirmations are on their way back.
-- **May a failover include copying?** Here it does. A new leader serves nobody until the log that it
-  inherited is durable, which takes a round trip or two, and the report counts that as waiting for a
-  leader. If it answered sooner, a second failover could bring back an old edit that it lacked, and
-  so take away what it had shown.
-- **When does an answer "depend on" an edit?** Here, when losing the log from that edit on would
-  change the answer. So a contents list doesn't wait for a change of wording, and nothing waits for
-  an autosave that changed nothing. A search does wait for the edit that took a match away, and a
-  read waits for an undo, even one that puts the durable text back.
-- **How many nodes are "several"?** Here, 1 to 1,000. Memory grows with the square of the number,
-  and without a limit a slip of the finger takes all that there is.
-- **How long a run has to be quick?** Here, an hour or two of simulated time. Each new leader
-  replays its whole log, so a generated working day takes minutes. Snapshots would mend that, but
-  they'd be new state on each disk, with proofs of their own.
-- **Should `--copy-after 0ms` copy an edit before it's acknowledged?** Here it doesn't, because of
-  rule 4. The copy starts in the next millisecond, so a crash with no wait loses the edit.
-- **Should a search match an accent however it was typed?** Here it ignores only case, so "STRASSE"
-  finds "Straße", but an é that's one character doesn't find one that's two.
+- **Does "prints the same bytes as today" cover the message for an unknown step?** Here it doesn't.
+  That message lists the steps, so it now has `save` among them. The script is refused as before.
 
 ## Rules that must always hold
 
@@ -31,23 +14,45 @@
 4. While there's a leader, my edit is acknowledged at once, without waiting for any copy.
 5. I never read an older handbook than someone has already read, even if the network is split.
 6. The report tells me of every edit that was lost and every read that waited, and of no others.
+7. Once I'm told `saved`, no failover loses an edit that the save covered. I'm told that a section
+   is lost only if its covered edit was.
+8. With `--resend`, whatever the faults, each of the script's edits becomes durable exactly once, in
+   the script's order. So old wording never overwrites newer, and a read takes in every edit that's
+   before it in the script.
+
+Rules 1 to 6 hold with saves and with `--resend`, taking each try as an edit.
 
 ## Other rules that a user would notice
 
+- "Durable" means that the leader knows it to be, so a read may wait while the confirmations are on
+  their way back.
+- A new leader serves nobody until the log that it inherited is durable. The report counts that as
+  waiting for a leader.
+- An answer depends on an edit if losing the log from that edit on would change it. So a contents
+  list doesn't wait for a change of wording, and no read waits for an autosave that changed nothing.
+  A search does wait for the edit that took a match away, and a read waits for an undo, even one
+  that puts the durable text back.
+- A cluster has 1 to 1,000 nodes.
+- A run has to be quick for an hour or two of simulated time, and about as quick with `--resend`.
+- Even with `--copy-after 0ms`, an edit is acknowledged before it's copied. The copy starts in the
+  next millisecond, so a crash with no wait loses the edit.
+- A search ignores only case, so "STRASSE" finds "Straße", but an é that's one character doesn't
+  find one that's two.
 - A read copies the log only as far as the edit that it depends on. Later edits stay provisional.
 - An unread edit is copied along with the oldest provisional one, so later autosaves don't put off
   a copy.
 - A read that waits returns the handbook as it was when the leader took the read.
 - A leader that stops leading drops its provisional edits, even if it hasn't crashed. It stops once
   200ms pass without word from a majority, or when it hears of a later term.
-- While there's no leader, edits and reads wait in order. The reads that the old leader was holding
-  are asked again first, in order, but an edit that was lost isn't sent again.
+- While there's no leader, edits, reads and saves wait in one order. The reads and saves that the
+  old leader was holding are asked again first, in that order.
 - Editors and readers always reach the leader, at once, even one that's isolated.
 - An edit is reported lost when a later leader takes over without it. One that was copied in part
   may survive, though nobody read it. An autosave that changed nothing may be reported lost after
   its section was read, though the text is still there.
 - A script starts once the first leader has taken over. When it ends, every fault is mended and all
-  that's left is copied, so each edit ends as durable or lost, and each read is answered.
+  that's left is copied, so each edit ends as durable or lost, and each read and save is
+  answered.
 - `crash leader` does nothing while there's no leader, and `isolate leader` then isolates no node,
   which ends any split.
 - A message takes 2ms to 10ms. Lower-numbered nodes stand for election sooner.
@@ -56,3 +61,16 @@
 - In the report, a read that's over 40 columns wide overruns its column.
 - Editing a section to a blank text keeps it in the contents. Removing one that isn't there is
   accepted, and changes nothing.
+- A save covers the last `edit` or `remove` of its section that's earlier in the script, or of each
+  section if it names none. Later edits don't change what it covers, and it holds up no request.
+- A save waits while a covered edit isn't durable or lost, even an autosave that changed nothing.
+  The log is copied as far as the last such edit. Any other save that a leader takes is answered at
+  once, and starts no copy.
+- A save's answer is `saved`, `nothing to save`, or the sections whose covered edit was lost, in the
+  contents' order. Reads and saves that stop waiting together are answered in the script's order.
+- Saves aren't counted as reads. The report lists those that failed, if the script has any save.
+- A lost edit is sent again only with `--resend`, and then even after the script's end. A new leader
+  accepts all that were just lost, in their old order, before any waiting request. None is skipped,
+  and a read that's asked again takes them all in, even those that are after it in the script.
+- The tries of e4 are e4, e4.2, e4.3 and so on, each with its own fate. A save follows its edits
+  through their tries. The report's heading counts the script's edits, and it lists each lost try.
