@@ -17,7 +17,7 @@ type Command =
 data RunOptions {
   script: cli.FileOrDash?,           // the script, which is otherwise read from standard input
   nodes: NodeCount = 3,              // how many nodes there are
-  copy_after: Milliseconds = 500ms,  // how long an edit that nobody reads may stay provisional
+  copy_after: Milliseconds = 500ms,  // how long until copying starts, for an edit that nobody reads
   seed: Int = 1,                     // chooses the network's delays and losses
   quiet: Bool,                       // print only the report, without the timeline
 }

@@ -88,3 +88,9 @@ test "a generated script depends only on its seed, and can be played" with scena
     expect run_command("run -q", input: generated).stdout.starts_with("Failovers: ")
   })
 }
+
+test "the help says that --copy-after is when copying starts" with scenarios {
+  with_tool(() => {
+    expect run_command("run --help").stdout.contains("TIME  how long until copying starts")
+  })
+}

@@ -24,7 +24,7 @@ data Desk {
 
 pub type Node {
   pub readonly replica: Replica,
-  pub readonly copy_delay_ms: Size,  // How long an edit that nobody reads may stay provisional.
+  pub readonly copy_delay_ms: Size,  // How long until copying starts, for an unread edit.
   desk: Desk? = none,
 }
   claim if @desk is some(desk) { @replica.has_taken_over() and desk.matches(@replica) }
