@@ -1,7 +1,8 @@
 // Checks a run's events against its script and each other, as someone who only had those could.
 import ./book { Answer, Edit, Query }
+import ./editors { EditNumber, Fate }
 import ./events { Event, Read, Timed, Wait }
-import ./ledger { Accepted, EditNumber, Fate }
+import ./ledger { Accepted }
 import ./messages { NodeId, Term, Time }
 import ./model { needed_prefix, replayed }
 import ./node { Ticket }

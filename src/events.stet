@@ -1,6 +1,7 @@
 // What a simulation tells of as it runs.
 import ./book { Answer, Query }
-import ./ledger { Accepted, EditNumber, Fate }
+import ./editors { EditNumber, Fate }
+import ./ledger { Accepted }
 import ./messages { NodeId, Term, Time }
 import ./node { Ticket }
 import ./script { Percent }

@@ -1,9 +1,7 @@
 // The simulator's record of every edit that was accepted, and of what became of it.
 import ./book { Edit, Position }
+import ./editors { EditNumber, Fate }
 import ./messages { Entry, NodeId, Term, Time }
-
-// Edits are numbered from 1, in the order that they're accepted.
-pub type EditNumber = Size
 
 pub data Accepted {
   number: EditNumber,
@@ -13,8 +11,6 @@ pub data Accepted {
   term: Term,
   position: Position,
 }
-
-pub type Fate = durable | lost
 
 pub spec fn Accepted.entry(self) -> Entry { Entry { term: @term, change: @change } }
 

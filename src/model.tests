@@ -1,5 +1,6 @@
 // A slow and obvious handbook, for tests to compare with. Its searches mind the case.
 import ./book { Answer, Edit, Query }
+import ./editors { EditNumber, Fate, Verdict }
 
 // Works out an answer by replaying the edits from the start.
 pub fn replayed(edits: [Edit?], query: Query) -> Answer {
@@ -23,4 +24,22 @@ pub fn needed_prefix(edits: [Edit?], query: Query) -> Int {
   var needed = edits.size
   while needed > 0 and replayed(edits[..needed - 1], query) == answer { needed -= 1 }
   needed
+}
+
+// The edits that a save after these covers, in order.
+pub fn covered_edits(edits: [Edit], section: Text?) -> List<EditNumber> {
+  var last = Map<Text, EditNumber>()
+  for index, change in edits {
+    if section is none or section == change.section { last[change.section] = index + 1 }
+  }
+
+  last.values().sorted()
+}
+
+pub fn verdict_of(covered: [EditNumber], edits: [Edit], fates: [Fate]) -> Verdict {
+  if covered.is_empty() { return :nothing_to_save }
+  if covered.all(number => fates[number - 1] == :durable) { return :saved }
+  lost = covered.filter(number => fates[number - 1] == :lost)
+  names: List<Text> = lost.map(number => edits[number - 1].section)
+  :lost(names.sorted())
 }

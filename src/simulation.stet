@@ -2,8 +2,9 @@
 // if there's none, they wait their turn until there is.
 import ./book { Answer, Edit, Query, is_answer }
 import ./cluster { Cluster }
+import ./editors { Fate }
 import ./events { Cause, Event, Read, Timed, Wait }
-import ./ledger { Accepted, Fate, Ledger, is_fate }
+import ./ledger { Accepted, Ledger, is_fate }
 import ./messages { Entry, NodeId, Term }
 import ./network { Network }
 import ./node { Reply, Ticket }

@@ -1,6 +1,6 @@
 import random
 import ./audit { Audit }
-import ./ledger { EditNumber }
+import ./editors { EditNumber }
 import ./script { parse_line }
 import ./workload { Workload }
 
