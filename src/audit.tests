@@ -41,6 +41,7 @@ pub type Audit {
   term: Term = 0,
   queue: List<Request> = [],  // No leader has taken these yet.
 
+  written: List<Edit> = [],  // Every edit in the script.
   edit_count: Size = 0,
   pub readonly survivors: List<Edit?> = [],
   pending: List<Accepted> = [],  // These have no fate yet.
@@ -62,9 +63,13 @@ pub fn Audit.new(size: Size, copy_delay_ms: Size, events: [Timed]) -> Audit {
 }
 
 pub fn Audit.play(edit self, step: Step, events: [Timed]) {
-  if step is :write(change) { @queue.push(:write(change)) }
+  if step is :write(change) {
+    @written.push(change)
+    @queue.push(:write(change))
+  }
+
   if step is :ask(query) {
-    @reads.push(Read { number: @reads.size + 1, query })
+    @reads.push(Read { number: @reads.size + 1, query, edits_before: @written.size })
     @queue.push(:ask(@reads.size))
   }
 

@@ -12,7 +12,12 @@ pub type Cause = copying(EditNumber) | no_leader
 pub data Wait { cause: Cause, since: Time }
 
 // Reads are numbered from 1, in the order that they're asked.
-pub data Read { number: Ticket, query: Query, waits: List<Wait> = [] }
+pub data Read {
+  number: Ticket,
+  query: Query,
+  edits_before: Size = 0,  // How many edits are before it in the script.
+  waits: List<Wait> = [],
+}
 
 pub type Event =
   | elected(NodeId, Term)

@@ -1,6 +1,6 @@
 // The simulator's record of every edit that was accepted, and of what became of it.
 import ./book { Edit, Position }
-import ./editors { EditNumber, Fate }
+import ./editors { EditNumber, Editors, Fate }
 import ./messages { Entry, NodeId, Term, Time }
 
 pub data Accepted {
@@ -33,6 +33,7 @@ pub spec fn is_fate(fate: Fate, accepted: Accepted, durable: [Entry]) -> Bool {
 }
 
 pub type Ledger {
+  pub readonly editors: Editors = Editors.new(),
   // There's one leader at a time, so these are in order of term, and then of position.
   pub readonly edits: List<Accepted> = [],
   pub readonly settled: Size = 0,  // How many of them have a fate.
@@ -41,6 +42,9 @@ pub type Ledger {
   claim every index, accepted in @edits { accepted.number == index + 1 }
 
 pub fn Ledger.new() -> Ledger { Ledger {} }
+
+// Adds the script's next edit, which then waits its turn to be accepted.
+pub fn Ledger.write(edit self, take change: Edit) { @editors.write(change) }
 
 pub fn Ledger.next_number(self) -> EditNumber { @edits.size + 1 }
 
@@ -68,6 +72,7 @@ pub fn Ledger.settle(edit self, durable: [Entry]) -> List<(Accepted, Fate)> {
   while @edits.get(@settled) is some(accepted) and fate_of(accepted, durable) is some(fate) {
     decided.push((accepted, fate))
     @settled += 1
+    @editors.learn(fate)
   }
 
   decided

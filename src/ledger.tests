@@ -3,6 +3,7 @@ fn sample() -> Ledger {
   var ledger = Ledger.new()
   for (term, position) in [(1, 2), (1, 3), (3, 4)] {
     change = Edit { section: "leave", text: none }
+    ledger.write(change)
     ledger.record(Accepted { number: ledger.next_number(), change, by: 0, at: 0, term, position })
   }
 

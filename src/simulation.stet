@@ -1,8 +1,8 @@
 // Plays a script's steps on a cluster. Its editors and readers always find the leader at once, and
 // if there's none, they wait their turn until there is.
-import ./book { Answer, Edit, Query, is_answer }
+import ./book { Answer, Query, is_answer }
 import ./cluster { Cluster }
-import ./editors { Fate }
+import ./editors { EditNumber, Fate }
 import ./events { Cause, Event, Read, Timed, Wait }
 import ./ledger { Accepted, Ledger, is_fate }
 import ./messages { Entry, NodeId, Term }
@@ -15,8 +15,6 @@ part findings, proofs/simulation
 // The rules suit any number of nodes, but simulating them takes memory by the square of it.
 pub type NodeCount = Int where 1 <= it <= 1000
 
-type Request = write(Edit) | ask(Read)
-
 data Reign { id: NodeId, term: Term }
 
 pub type Simulation {
@@ -24,7 +22,7 @@ pub type Simulation {
   network: Network,
   ledger: Ledger = Ledger.new(),
   reign: Reign? = none,
-  queue: List<Request> = [],        // These are waiting for a leader.
+  queue: List<Read> = [],           // These are waiting for a leader.
   held: Map<Ticket, Read> = Map(),  // The leader is holding these.
   read_count: Size = 0,
   events: List<Timed> = [],
@@ -63,11 +61,14 @@ pub fn Simulation.play(edit self, take step: Step) -> List<Timed> {
   claim @returned == old @returned + result
 
   match take step {
-    :write(change) => @submit(:write(change))
+    :write(change) => {
+      @ledger.write(change)
+      @send_edits(through: @written())
+    }
     :ask(query) => {
       @read_count += 1
       @queries = proof_only(@queries + [query])
-      @submit(:ask(Read { number: @read_count, query }))
+      @submit(Read { number: @read_count, query, edits_before: @written() })
     }
     :wait(ms) => for _ in 0..ms { @tick() }
     :crash(targets) => {
@@ -178,37 +179,47 @@ fn Simulation.begin_reign(edit self, reign: Reign) {
     @submit(request)
     @settle(reign.id)  // A lone node is its own majority, so a read can settle edits at once.
   }
+
+  @send_edits(through: @written())
 }
 
 // Readers whom the old leader left waiting have seen nothing, and ask the next one again.
 fn Simulation.end_reign(edit self) {
   ended = @reign.take() else return
   @tell(:stopped_leading(ended.id))
-  for asked in replace(edit @held, Map()).values().sorted_by(each => each.number) {
-    @submit(:ask(asked))
+  for asked in replace(edit @held, Map()).values().sorted_by(each => each.number) { @submit(asked) }
+}
+
+fn Simulation.submit(edit self, take asked: Read) {
+  proved require is_asked(@queries, asked.number, asked.query)
+
+  @send_edits(through: asked.edits_before)
+  match @reign {
+    some(reign) => @ask(reign, asked)
+    none => @queue.push(@kept_waiting(asked, :no_leader))
   }
 }
 
-fn Simulation.submit(edit self, take request: Request) {
-  proved require is_known(@queries, request)
+// How many edits the script has had so far.
+fn Simulation.written(self) -> Size { @ledger.editors.edits.size }
 
-  match (@reign, request) {
-    (some(reign), :write(change)) => @write(reign, change)
-    (some(reign), :ask(asked)) => @ask(reign, asked)
-    (none, :write(change)) => @queue.push(:write(change))
-    (none, :ask(asked)) => @queue.push(:ask(@kept_waiting(asked, :no_leader)))
-  }
+// Has the leader, if there is one, accept the edits that are waiting, as far as this one.
+fn Simulation.send_edits(edit self, through: EditNumber) {
+  reign = @reign else return
+  while @ledger.next_number() <= through { @write(reign) }
 }
 
-fn Simulation.write(edit self, reign: Reign, change: Edit) {
+fn Simulation.write(edit self, reign: Reign) {
   claim @ledger.edits.last() is some(last)
     and @ledger.edits == old @ledger.edits + [last]
-    and last.change == change
+    and last.change == @ledger.editors.edits[last.number - 1]
     and last.by == reign.id
 
+  number = @ledger.next_number()
+  change = @ledger.editors.edits[number - 1]
   position = @cluster.accept(reign.id, change) catch _ { panic("the reigning node leads") }
   accepted = Accepted {
-    number: @ledger.next_number(),
+    number,
     change,
     by: reign.id,
     at: @cluster.now,

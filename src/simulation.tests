@@ -1,6 +1,6 @@
 import random
 import ./audit { Audit }
-import ./editors { EditNumber }
+import ./book { Edit }
 import ./script { parse_line }
 import ./workload { Workload }
 
