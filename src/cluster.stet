@@ -269,6 +269,17 @@ pub fn Cluster.release(edit self, id: NodeId) -> List<Reply> {
   @nodes[id].release()
 }
 
+pub fn Cluster.copy_through(edit self, id: NodeId, position: Position) {
+  require id < @nodes.size
+
+  // The log is copied as far as that edit, and no further.
+  claim @nodes[id].replica.log.size == max((old @nodes)[id].replica.log.size, position)
+
+  @nodes[id].copy_through(@now, position)
+  @history =
+    proof_only(recorded(old @history, old @nodes, @nodes, id, none, none, @in_flight, @now))
+}
+
 pub fn Cluster.copy_all(edit self, id: NodeId) {
   @nodes[id].copy_all(@now)
   @history =

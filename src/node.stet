@@ -161,6 +161,15 @@ pub fn Node.release(edit self) -> List<Reply> {
   released
 }
 
+// Starts to copy the edits up to a position, as a read that depended on that one would.
+pub fn Node.copy_through(edit self, now: Time, position: Position) {
+  claim is_step(old @replica, @replica, none), is_timed_step(old @replica, @replica, now, none)
+  claim @replica.log.size == max((old @replica).log.size, position)
+
+  edit desk = @desk else panic("a leader has a desk")
+  desk.copy_through(position, edit @replica, now)
+}
+
 // Starts to copy every provisional edit.
 pub fn Node.copy_all(edit self, now: Time) {
   claim is_step(old @replica, @replica, none), is_timed_step(old @replica, @replica, now, none)

@@ -81,6 +81,16 @@ test "a read copies as far as it has to, and is answered once a majority has tha
   expect node.release().is_empty()
 }
 
+test "a copy goes as far as it's asked to, and doesn't put off the copy of the rest" {
+  var node = leader()
+  for section in ["pay", "leave", "dress"] { node.put(section, "words") }
+  node.copy_through(elected_at + 50, 3)
+  node.copy_through(elected_at + 50, 2)
+  expect node.replica.log.size == 3
+  node.tick(elected_at + 100)
+  expect node.replica.log.size == 4
+}
+
 test "a read that depends on no provisional edit neither waits nor starts a copy" {
   var node = leader()
   node.put("leave", "25 days")
