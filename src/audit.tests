@@ -102,7 +102,7 @@ pub fn Audit.finish(edit self, events: [Timed]) {
 // Returns the event that has to tell of this step, if it starts or ends a fault.
 fn Audit.apply_fault(edit self, step: Step) -> Event? {
   told: Event = match step {
-    :write(_) | :ask(_) | :wait(_) => return none
+    :write(_) | :ask(_) | :save(_) | :wait(_) => return none
     :crash(targets) => :crashed(@named(targets).filter(id => not @faults.down.has(id)))
     :restart(targets) => :restarted(@named(targets).filter(id => @faults.down.has(id)))
     :isolate(targets) => :isolated(@named(targets))

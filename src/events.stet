@@ -1,6 +1,6 @@
 // What a simulation tells of as it runs.
 import ./book { Answer, Query }
-import ./editors { EditNumber, Fate }
+import ./editors { Cover, EditNumber, Fate, Verdict }
 import ./ledger { Accepted }
 import ./messages { NodeId, Term, Time }
 import ./node { Ticket }
@@ -8,7 +8,7 @@ import ./script { Percent }
 
 pub type Cause = copying(EditNumber) | no_leader
 
-// A wait lasts until the read's next wait, or until its answer.
+// A wait lasts until the next wait of its read or save, or until the answer.
 pub data Wait { cause: Cause, since: Time }
 
 // Reads are numbered from 1, in the order that they're asked.
@@ -19,6 +19,16 @@ pub data Read {
   waits: List<Wait> = [],
 }
 
+// Saves are numbered from 1 too, apart from reads.
+pub type SaveNumber = Size
+
+pub data Save {
+  number: SaveNumber,
+  cover: Cover,
+  reads_before: Size = 0,  // How many reads are before it in the script.
+  waits: List<Wait> = [],
+}
+
 pub type Event =
   | elected(NodeId, Term)
   | stopped_leading(NodeId)
@@ -26,6 +36,8 @@ pub type Event =
   | settled(Accepted, Fate)
   | waiting(Ticket, Query, Cause)
   | answered(Read, Answer)
+  | save_waiting(SaveNumber, Text?, Cause)
+  | save_answered(Save, Verdict)
   | crashed(List<NodeId>)
   | restarted(List<NodeId>)
   | isolated(List<NodeId>)

@@ -25,10 +25,11 @@ spec fn told_of(events: [Timed]) -> [Accepted] {
   events.filter_map(timed => if timed.event is :settled(accepted, _) { accepted } else { none })
 }
 
-// Whether these events give just these answers, each to the read that it's for.
+// Whether these events, apart from the answers to saves, give just these answers to their reads.
 spec fn passes_on(events: [Timed], replies: [Reply]) -> Bool {
-  events.size == replies.size and every i, reply in replies {
-    events[i].event is :answered(asked, answer)
+  given = events.filter(timed => timed.event is not :save_answered(_, _))
+  given.size == replies.size and every i, reply in replies {
+    given[i].event is :answered(asked, answer)
       and asked.number == reply.ticket
       and answer == reply.answer
   }

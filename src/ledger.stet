@@ -1,6 +1,6 @@
 // The simulator's record of every edit that was accepted, and of what became of it.
 import ./book { Edit, Position }
-import ./editors { EditNumber, Editors, Fate }
+import ./editors { Cover, EditNumber, Editors, Fate, Verdict }
 import ./messages { Entry, NodeId, Term, Time }
 
 pub data Accepted {
@@ -77,6 +77,14 @@ pub fn Ledger.settle(edit self, durable: [Entry]) -> List<(Accepted, Fate)> {
 
   decided
 }
+
+// Returns the edit that a save has to wait for, if there is one.
+pub fn Ledger.awaited(self, cover: Cover) -> Accepted? {
+  number = try @editors.awaited(cover)
+  @edits[number - 1]
+}
+
+pub fn Ledger.verdict(edit self, cover: Cover) -> Verdict { @editors.verdict(cover) }
 
 // Returns the number of the edit at this position of a log.
 pub fn Ledger.number_at(self, log: [Entry], position: Position) -> EditNumber {

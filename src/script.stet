@@ -11,6 +11,7 @@ pub type Target = leader | all | node(NodeId)
 pub type Step =
   | write(Edit)
   | ask(Query)
+  | save(section: Text?)
   | wait(ms: Size)
   | crash(List<Target>)
   | restart(List<Target>)
@@ -20,7 +21,7 @@ pub type Step =
 
 pub table Problem | message: Str {
   not_utf8        | "the line isn't UTF-8"
-  unknown_step    | "expected edit, remove, read, contents, search, wait, crash, restart, isolate, heal or loss"
+  unknown_step    | "expected edit, remove, save, read, contents, search, wait, crash, restart, isolate, heal or loss"
   no_section      | "expected the name of a section"
   no_phrase       | "expected a phrase to search for"
   extra_words     | "there's more on the line than this step takes"
@@ -42,6 +43,7 @@ pub fn parse_line(line: [u8], size: ClusterSize) -> Step? {
       :write(Edit { section: parse_section(section), text: wording })
     }
     "remove" => :write(Edit { section: parse_section(rest), text: none })
+    "save" => :save(if rest.is_empty() { none } else { parse_section(rest) })
     "read" => :ask(:section(parse_section(rest)))
     "contents" => if rest.is_empty() { :ask(:contents) } else { fail Problem.extra_words }
     "search" => if rest.is_empty() { fail Problem.no_phrase } else { :ask(:search(rest)) }
@@ -69,6 +71,8 @@ pub fn Step.line(self) -> Text {
     :ask(:section(name)) => "read {name}"
     :ask(:contents) => "contents"
     :ask(:search(phrase)) => "search {phrase}"
+    :save(some(name)) => "save {name}"
+    :save(none) => "save"
     :wait(ms) => "wait {ms}ms"
     :crash(targets) => "crash {target_words(targets)}"
     :restart(targets) => "restart {target_words(targets)}"

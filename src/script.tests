@@ -8,6 +8,8 @@ test parsed {
   "read leave"                     => :ask(:section("leave"))
   "contents"                       => :ask(:contents)
   "search 25 days"                 => :ask(:search("25 days"))
+  "save leave"                     => :save("leave")
+  "save "                          => :save(none)
   "wait 1.5s"                      => :wait(1500)
   "crash leader n3"                => :crash([:leader, :node(2)])
   "restart all"                    => :restart([:all])
@@ -24,6 +26,7 @@ test "a line that's wrong says why" {
   expect parsed(each("edit", "read", "remove")) fails :no_section
   expect parsed("search") fails :no_phrase
   expect parsed("read sick leave") fails :extra_words
+  expect parsed("save leave pay") fails :extra_words
   expect parsed("contents now") fails :extra_words
   expect parsed("heal n1") fails :extra_words
   expect parsed("wait {each("", "5", "-1s", "500us", "99999999999999999999s")}") fails :bad_time
@@ -42,6 +45,8 @@ test "a step is written as it's read" {
     "read a",
     "contents",
     "search a b",
+    "save a",
+    "save",
     "wait 5ms",
     "crash leader n2",
     "restart all",

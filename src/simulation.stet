@@ -3,7 +3,7 @@
 import ./book { Answer, Query, is_answer }
 import ./cluster { Cluster }
 import ./editors { EditNumber, Fate }
-import ./events { Cause, Event, Read, Timed, Wait }
+import ./events { Cause, Event, Read, Save, Timed, Wait }
 import ./ledger { Accepted, Ledger, is_fate }
 import ./messages { Entry, NodeId, Term }
 import ./network { Network }
@@ -15,6 +15,23 @@ part findings, proofs/simulation
 // The rules suit any number of nodes, but simulating them takes memory by the square of it.
 pub type NodeCount = Int where 1 <= it <= 1000
 
+type Request = ask(Read) | save(Save)
+
+// Puts reads and saves in the script's order.
+fn Request.turn(self) -> (Size, Size) {
+  match self {
+    :ask(asked) => (asked.number, 0)
+    :save(asked) => (asked.reads_before, asked.number)
+  }
+}
+
+fn Request.edits_before(self) -> Size {
+  match self {
+    :ask(asked) => asked.edits_before
+    :save(asked) => asked.cover.edits_before
+  }
+}
+
 data Reign { id: NodeId, term: Term }
 
 pub type Simulation {
@@ -22,9 +39,11 @@ pub type Simulation {
   network: Network,
   ledger: Ledger = Ledger.new(),
   reign: Reign? = none,
-  queue: List<Read> = [],           // These are waiting for a leader.
+  queue: List<Request> = [],        // These are waiting for a leader.
   held: Map<Ticket, Read> = Map(),  // The leader is holding these.
+  held_saves: List<Save> = [],      // And these, which are in order.
   read_count: Size = 0,
+  save_count: Size = 0,
   events: List<Timed> = [],
   returned: ProofOnly<List<Timed>> = proof_only([]),  // All the events that came before those.
   queries: ProofOnly<List<Query>> = proof_only([]),   // What each read asked.
@@ -68,7 +87,12 @@ pub fn Simulation.play(edit self, take step: Step) -> List<Timed> {
     :ask(query) => {
       @read_count += 1
       @queries = proof_only(@queries + [query])
-      @submit(Read { number: @read_count, query, edits_before: @written() })
+      @submit(:ask(Read { number: @read_count, query, edits_before: @written() }))
+    }
+    :save(section) => {
+      @save_count += 1
+      cover = @ledger.editors.cover(section)
+      @submit(:save(Save { number: @save_count, cover, reads_before: @read_count }))
     }
     :wait(ms) => for _ in 0..ms { @tick() }
     :crash(targets) => {
@@ -95,12 +119,12 @@ pub fn Simulation.play(edit self, take step: Step) -> List<Timed> {
   @hand_over()
 }
 
-// Mends every fault, and runs on until each read is answered and each edit is durable or lost.
+// Mends every fault, and runs on until each request is answered and each edit has its fate.
 pub fn Simulation.finish(edit self) -> List<Timed> {
   claim @returned == old @returned + result
 
-  // By now, the fate of every edit has been told, and no read is held.
-  claim told_of(@returned) == @ledger.edits, @held.is_empty()
+  // By now, the fate of every edit has been told, and no read or save is held.
+  claim told_of(@returned) == @ledger.edits, @held.is_empty(), @held_saves.is_empty()
 
   @tell(:script_ended)
   _ = @restart([:all])
@@ -122,7 +146,7 @@ fn Simulation.hand_over(edit self) -> List<Timed> {
 }
 
 fn Simulation.is_at_rest(self) -> Bool {
-  @reign is not none and @ledger.is_settled() and @held.is_empty()
+  @reign is not none and @ledger.is_settled() and @held.is_empty() and @held_saves.is_empty()
 }
 
 fn Simulation.tick(edit self) {
@@ -142,7 +166,7 @@ fn Simulation.observe(edit self) {
 fn Simulation.settle(edit self, id: NodeId) {
   replica = @cluster.nodes[id].replica
   decided = @ledger.settle(replica.log[..replica.durable])
-  if decided.is_empty() { return }  // Every held read waits for an edit, so none can be ready.
+  if decided.is_empty() { return }  // All that is held waits for an edit, so none can be ready.
 
   // These don't go through `tell`, which can't be called while the events lag behind the ledger.
   for done, (accepted, fate) in decided {
@@ -151,23 +175,34 @@ fn Simulation.settle(edit self, id: NodeId) {
     @events.push(Timed { at: @cluster.now, event: :settled(accepted, fate) })
   }
 
-  @answer_held_reads(id)
+  @answer_held(id)
 }
 
-fn Simulation.answer_held_reads(edit self, id: NodeId) {
+// Answers the reads and saves that are ready, in one order.
+fn Simulation.answer_held(edit self, id: NodeId) {
   // Each reader gets the very answer that the leader held for it.
   spec leader = (old @cluster).nodes[id]
   spec ready = leader.held().filter(reply => reply.as_of <= leader.replica.durable)
   claim passes_on(@events[(old @events).size..], ready)
 
+  saves = @held_saves.filter(each => @ledger.editors.awaited(each.cover) is none)
+  @held_saves.retain(each => @ledger.editors.awaited(each.cover) is not none)
+  var next = 0
   for done, reply in @cluster.release(id) {
     invariant passes_on(@events[(old @events).size..], ready[..done])
+
+    while next < saves.size and saves[next].reads_before < reply.ticket {
+      @answer_save(saves[next])
+      next += 1
+    }
 
     asked = @held.swap_remove(reply.ticket) else panic("the leader answers each read once")
     prove asked.query == reply.query
     prove @cluster.has_made_durable(@cluster.nodes[id].replica.log[..reply.as_of])
     @tell(:answered(asked, reply.answer))
   }
+
+  for asked in saves[next..] { @answer_save(asked) }
 }
 
 // A takeover decides the fate of all that earlier leaders accepted.
@@ -177,26 +212,30 @@ fn Simulation.begin_reign(edit self, reign: Reign) {
   @settle(reign.id)
   for request in replace(edit @queue, []) {
     @submit(request)
-    @settle(reign.id)  // A lone node is its own majority, so a read can settle edits at once.
+    @settle(reign.id)  // A lone node is its own majority, so a copy can settle edits at once.
   }
 
   @send_edits(through: @written())
 }
 
-// Readers whom the old leader left waiting have seen nothing, and ask the next one again.
+// Those whom the old leader left waiting have been told nothing, and ask the next one again.
 fn Simulation.end_reign(edit self) {
   ended = @reign.take() else return
   @tell(:stopped_leading(ended.id))
-  for asked in replace(edit @held, Map()).values().sorted_by(each => each.number) { @submit(asked) }
+  reads = replace(edit @held, Map()).values().map(asked => Request.ask(asked))
+  saves = replace(edit @held_saves, []).map(asked => Request.save(asked))
+  for request in (reads + saves).sorted_by(each => each.turn()) { @submit(request) }
 }
 
-fn Simulation.submit(edit self, take asked: Read) {
-  proved require is_asked(@queries, asked.number, asked.query)
+fn Simulation.submit(edit self, take request: Request) {
+  proved require is_known(@queries, request)
 
-  @send_edits(through: asked.edits_before)
-  match @reign {
-    some(reign) => @ask(reign, asked)
-    none => @queue.push(@kept_waiting(asked, :no_leader))
+  @send_edits(through: request.edits_before())
+  match (@reign, request) {
+    (some(reign), :ask(asked)) => @ask(reign, asked)
+    (some(reign), :save(asked)) => @save(reign, asked)
+    (none, :ask(asked)) => @queue.push(:ask(@kept_waiting(asked, :no_leader)))
+    (none, :save(asked)) => @queue.push(:save(@save_kept_waiting(asked, :no_leader)))
   }
 }
 
@@ -263,6 +302,27 @@ fn Simulation.kept_waiting(edit self, take asked: Read, cause: Cause) -> Read {
   claim result.number == asked.number, result.query == asked.query
 
   @tell(:waiting(asked.number, asked.query, cause))
+  asked.waits.push(Wait { cause, since: @cluster.now })
+  asked
+}
+
+fn Simulation.save(edit self, reign: Reign, take asked: Save) {
+  match @ledger.awaited(asked.cover) {
+    none => @answer_save(asked)
+    some(needed) => {
+      @cluster.copy_through(reign.id, needed.position)
+      @held_saves.push(@save_kept_waiting(asked, :copying(needed.number)))
+    }
+  }
+}
+
+fn Simulation.answer_save(edit self, take asked: Save) {
+  verdict = @ledger.verdict(asked.cover)
+  @tell(:save_answered(asked, verdict))
+}
+
+fn Simulation.save_kept_waiting(edit self, take asked: Save, cause: Cause) -> Save {
+  @tell(:save_waiting(asked.number, asked.cover.section, cause))
   asked.waits.push(Wait { cause, since: @cluster.now })
   asked
 }

@@ -1,10 +1,15 @@
 import random
 import ./audit { Audit }
 import ./book { Edit }
+import ./editors { Verdict }
 import ./script { parse_line }
 import ./workload { Workload }
 
-data Outcome { lost: List<EditNumber> = [], reads: List<(Answer, List<Cause>)> = [] }
+data Outcome {
+  lost: List<EditNumber> = [],
+  reads: List<(Answer, List<Cause>)> = [],
+  saves: List<(Verdict, List<Cause>)> = [],
+}
 
 // Plays steps that are separated by semicolons.
 fn outcome_of(script: Str, size: NodeCount = 3) -> Outcome {
@@ -18,6 +23,10 @@ fn outcome_of(script: Str, size: NodeCount = 3) -> Outcome {
     if event is :settled(accepted, :lost) { outcome.lost.push(accepted.number) }
     if event is :answered(asked, answer) {
       outcome.reads.push((answer, asked.waits.map(wait => wait.cause)))
+    }
+
+    if event is :save_answered(asked, verdict) {
+      outcome.saves.push((verdict, asked.waits.map(wait => wait.cause)))
     }
   }
 
@@ -126,6 +135,40 @@ test "what's left when a script ends is copied at once, however long the delay" 
   _ = simulation.play(:write(Edit { section: "a", text: "1" }))
   [ended, settled] = simulation.finish() else panic("the script ends, and its edit is settled")
   expect settled.event is :settled(_, :durable) and settled.at - ended.at <= 21
+}
+
+test "a save keeps its edit and the earlier ones from a crash, and no later one" {
+  script = "edit a 1; edit b 2; edit c 3; save b; wait 50ms; crash leader; save a; save c; save d"
+  expect outcome_of(script, each(3, 4, 5)) == Outcome {
+    lost: [3],
+    saves: [
+      (:saved, [:copying(2)]),
+      (:saved, [:no_leader]),
+      (:lost(["c"]), [:no_leader]),
+      (:nothing_to_save, [:no_leader]),
+    ],
+  }
+}
+
+test "a save that needn't wait starts no copy" {
+  script = "edit a 1; wait 600ms; edit b 2; save a; save c; wait 50ms; crash leader"
+  expect outcome_of(script) == Outcome { lost: [2], saves: [(:saved, []), (:nothing_to_save, [])] }
+}
+
+test "a save waits for an autosave that changed nothing, and can lose it" {
+  expect outcome_of("edit a 1; wait 600ms; edit a 1; save {each("a", "")}; crash leader; wait 1s")
+    == Outcome { lost: [2], saves: [(:lost(["a"]), [:copying(2), :no_leader])] }
+}
+
+test "a save that's asked again doesn't cover the edits that came after it" {
+  script = "edit a 1; save {each("a", "")}; wait 4ms; edit a 2; edit b 3; crash leader; wait 1s"
+  expect outcome_of(script)
+    == Outcome { lost: [2, 3], saves: [(:saved, [:copying(1), :no_leader])] }
+}
+
+test "a save covers an edit that's still waiting for a leader" {
+  expect outcome_of("crash all; save a; remove a; save a; edit a 1", each(1, 3))
+    == Outcome { saves: [(:nothing_to_save, [:no_leader]), (:saved, [:no_leader, :copying(1)])] }
 }
 
 type AuditSize = Int where 1 <= it <= 5

@@ -1,7 +1,8 @@
 // Words each event as a line of the timeline.
 import printf
 import ./book { Answer, Edit, Query }
-import ./events { Cause, Event, Timed }
+import ./editors { Verdict }
+import ./events { Cause, Event, Save, Timed, Wait }
 import ./messages { NodeId, Time, node_name }
 import ./script { Step }
 
@@ -11,10 +12,22 @@ pub fn line(timed: Timed) -> Text {
 
 pub fn clock(at: Time) -> Text { "{at / 1000}.{(at % 1000).zero_pad(3)}s" }
 
-// An edit or a query is shown as the script gave it.
+// An edit, a query or a save is shown as the script gave it.
 pub fn edit_words(change: Edit) -> Text { printf.replace_control_chars(Step.write(change).line()) }
 
 pub fn query_words(query: Query) -> Text { printf.replace_control_chars(Step.ask(query).line()) }
+
+fn save_words(section: Text?) -> Text { printf.replace_control_chars(Step.save(section).line()) }
+
+pub fn verdict_words(asked: Save, verdict: Verdict) -> Text {
+  outcome: Text = match verdict {
+    :saved => "saved"
+    :nothing_to_save => "nothing to save"
+    :lost(sections) => "lost {answer_words(:names(sections))}"
+  }
+
+  "{save_words(asked.cover.section)} => {outcome}"
+}
 
 pub fn cause_words(cause: Cause) -> Text {
   match cause {
@@ -32,14 +45,13 @@ fn describe(event: Event, now: Time) -> Text {
     :settled(each, :lost) => "e{each.number} is LOST"
     :waiting(number, query, cause) => "r{number} waits {cause_words(cause)}: {query_words(query)}"
     :answered(asked, answer) => {
-      delay = if asked.waits.first() is some(wait) {
-        "after {now - wait.since}ms"
-      } else {
-        "at once"
-      }
-
+      delay = delay_words(asked.waits, now)
       "r{asked.number} answered {delay}: {query_words(asked.query)} => {answer_words(answer)}"
     }
+    :save_waiting(number, section, cause) =>
+      "s{number} waits {cause_words(cause)}: {save_words(section)}"
+    :save_answered(asked, verdict) =>
+      "s{asked.number} answered {delay_words(asked.waits, now)}: {verdict_words(asked, verdict)}"
     :crashed(ids) => "crashed {node_names(ids)}"
     :restarted(ids) => "restarted {node_names(ids)}"
     :isolated(ids) => "isolated {node_names(ids)}"
@@ -47,6 +59,10 @@ fn describe(event: Event, now: Time) -> Text {
     :loss(percent) => "the network loses {percent}% of messages"
     :script_ended => "the script ends: any faults are mended, and what's left is copied"
   }
+}
+
+fn delay_words(waits: [Wait], now: Time) -> Text {
+  if waits.first() is some(wait) { "after {now - wait.since}ms" } else { "at once" }
 }
 
 fn answer_words(answer: Answer) -> Text {

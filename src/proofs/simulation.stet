@@ -22,14 +22,18 @@ spec fn is_asked(queries: [Query], number: Ticket, query: Query) -> Bool {
   1 <= number <= queries.size and queries[number - 1] == query
 }
 
+spec fn is_known(queries: [Query], request: Request) -> Bool {
+  if request is :ask(asked) { is_asked(queries, asked.number, asked.query) } else { true }
+}
+
 // The simulator and the nodes agree on what each waiting read asked.
 spec fn agree_on_reads(
   queries: [Query],
-  queue: [Read],
+  queue: [Request],
   held: Map<Ticket, Read>,
   cluster: Cluster,
 ) -> Bool {
-  (every asked in queue { is_asked(queries, asked.number, asked.query) })
+  (every request in queue { is_known(queries, request) })
     and (every number, asked in held {
       asked.number == number and is_asked(queries, number, asked.query)
     })
