@@ -1,21 +1,26 @@
-// The report that ends a run: which edits were lost, and which reads had to wait.
+// The report that ends a run: the edits that were lost, reads that waited and saves that failed.
 import unicode
-import ./events { Read, Timed }
+import ./editors { Verdict }
+import ./events { Read, Save, Timed }
 import ./ledger { Accepted }
 import ./messages { Time, node_name }
-import ./timeline { cause_words, clock, edit_words, query_words }
+import ./timeline { cause_words, clock, edit_words, query_words, verdict_words }
 
 // A query that's wider than this overruns its column, so that it doesn't widen every other line.
 const max_query_columns = 40
 
 data Delayed { asked: Read, answered_at: Time }
 
+data Failed { asked: Save, verdict: Verdict }
+
 pub type Report {
   edit_count: Size = 0,
   read_count: Size = 0,
+  save_count: Size = 0,
   election_count: Size = 0,
   lost: List<Accepted> = [],
   delayed: List<Delayed> = [],
+  failed: List<Failed> = [],
 }
 
 pub fn Report.new() -> Report { Report {} }
@@ -31,6 +36,15 @@ pub fn Report.note(edit self, timed: Timed) {
         []
       }
 
+  // And likewise each save that was told of a loss.
+  claim @failed
+    == old @failed
+      + if timed.event is :save_answered(asked, verdict) and verdict is :lost(_) {
+        [Failed { asked, verdict }]
+      } else {
+        []
+      }
+
   match timed.event {
     :elected(_, _) => @election_count += 1
     :accepted(_) => @edit_count += 1
@@ -38,6 +52,10 @@ pub fn Report.note(edit self, timed: Timed) {
     :answered(asked, _) => {
       @read_count += 1
       if not asked.waits.is_empty() { @delayed.push(Delayed { asked, answered_at: timed.at }) }
+    }
+    :save_answered(asked, verdict) => {
+      @save_count += 1
+      if verdict is :lost(_) { @failed.push(Failed { asked, verdict }) }
     }
     else => {}
   }
@@ -64,7 +82,16 @@ pub fn Report.text(self) -> Text {
   text.add("Reads that had to wait: {@delayed.size} of {@read_count}")
   text.add(" ({for_copying} for copying, {@delayed.size - for_copying} only for a leader)\n")
   text.add(unicode.format_table(read_rows, []))
+  if @save_count > 0 { text.add(@saves_text()) }
   text
+}
+
+fn Report.saves_text(self) -> Text {
+  rows: List<List<Text>> = @failed
+    .sorted_by(each => each.asked.number)
+    .map(each => ["  s{each.asked.number}", verdict_words(each.asked, each.verdict)])
+
+  "Saves that failed: {@failed.size} of {@save_count}\n{unicode.format_table(rows, [])}"
 }
 
 fn Delayed.wait_words(self) -> Text {

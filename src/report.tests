@@ -1,4 +1,5 @@
 import ./book { Edit, Query }
+import ./editors { Cover }
 import ./events { Wait }
 
 test "reads are listed in the order they were asked, with the length of each wait" {
@@ -65,4 +66,26 @@ test "each line of a report is little longer than the request that it lists" (si
   listed = printed.lines().filter(line => line.starts_with("  "))
   expect listed.size == 2 * texts.size
   for index, line in listed { expect line.size <= texts[index % texts.size].size + 80 }
+}
+
+test "the saves that failed are listed by number, which is padded" {
+  var report = report_of_waits([])
+  verdicts: List<(Size, Verdict)> = [
+    (10, :lost(["pay"])),
+    (2, :saved),
+    (9, :lost(["dress", "pay"])),
+    (1, :nothing_to_save),
+  ]
+  for (number, verdict) in verdicts {
+    asked = Save { number, cover: Cover { section: none, edits_before: 2, last: 2 } }
+    report.note(Timed { at: 5, event: :save_answered(asked, verdict) })
+  }
+
+  expect report.text().ends_with("""
+    Reads that had to wait: 0 of 0 (0 for copying, 0 only for a leader)
+    Saves that failed: 2 of 4
+      s9   save => lost [dress pay]
+      s10  save => lost [pay]
+
+    """)
 }
