@@ -1,10 +1,10 @@
 // Checks a run's events against its script and each other, as someone who only had those could.
 import ./book { Answer, Edit, Query }
-import ./editors { EditNumber, Fate }
-import ./events { Event, Read, Timed, Wait }
+import ./editors { EditNumber, Fate, Verdict }
+import ./events { Cause, Event, Read, Save, SaveNumber, Timed, Wait }
 import ./ledger { Accepted }
 import ./messages { NodeId, Term, Time }
-import ./model { needed_prefix, replayed }
+import ./model { covered_edits, needed_prefix, replayed, verdict_of }
 import ./node { Ticket }
 import ./report { Report }
 import ./script { Percent, Step, Target }
@@ -26,10 +26,12 @@ data Faults {
   since: Time = 0,
 }
 
-type Request = write(Edit) | ask(Ticket)
+type Request = write(Edit) | ask(Ticket) | save(SaveNumber)
 
-// What a held read waits for, and has to return.
-data Held { number: Ticket, needed: EditNumber, answer: Answer }
+// What a held read or save waits for, and what a read has to return.
+data Held { request: Request, needed: EditNumber, answer: Answer? = none }
+
+data Saving { section: Text?, covered: List<EditNumber>, waits: List<Wait> = [] }
 
 pub type Audit {
   size: Size,
@@ -46,9 +48,12 @@ pub type Audit {
   pub readonly survivors: List<Edit?> = [],
   pending: List<Accepted> = [],  // These have no fate yet.
   lost: List<Accepted> = [],
+  fates: List<Fate> = [],
 
   reads: List<Read> = [],  // Every read in the script, with the waits that have been told of.
-  held: List<Held> = [],   // These are in the order that they were asked.
+  saves: List<Saving> = [],
+  failed: List<SaveNumber> = [],
+  held: List<Held> = [],  // These are in the order that they were asked.
 
   report: Report = Report.new(),
 }
@@ -73,6 +78,11 @@ pub fn Audit.play(edit self, step: Step, events: [Timed]) {
     @queue.push(:ask(@reads.size))
   }
 
+  if step is :save(section) {
+    @saves.push(Saving { section, covered: covered_edits(@written, section) })
+    @queue.push(:save(@saves.size))
+  }
+
   if @apply_fault(step) is some(told) { expect events.first()?.event == told }
   @check_all(events, if step is :wait(ms) { @now + ms } else { @now })
   @check_faults()
@@ -81,6 +91,7 @@ pub fn Audit.play(edit self, step: Step, events: [Timed]) {
   if @leader is not none { expect @queue.is_empty() }
   for request in @queue {
     if request is :ask(number) { expect @reads[number - 1].waits.last()?.cause == :no_leader }
+    if request is :save(number) { expect @saves[number - 1].waits.last()?.cause == :no_leader }
   }
 }
 
@@ -89,14 +100,17 @@ pub fn Audit.finish(edit self, events: [Timed]) {
   @check_all(events, events[events.size - 1].at)
   expect @queue.is_empty() and @pending.is_empty() and @held.is_empty()
 
-  // The report lists each edit that was lost and each read that waited, and no others.
+  // The report lists each lost edit, each read that waited and each failed save, and no others.
   waited = @reads.filter(asked => not asked.waits.is_empty())
   text = @report.text()
   listed = text.lines().filter_map(line => line.strip_prefix("  ")?.words().first())
-  expect listed.join(" ")
-    == (@lost.map(each => "e{each.number}") + waited.map(each => "r{each.number}")).join(" ")
+  names = @lost.map(each => "e{each.number}")
+    + waited.map(each => "r{each.number}")
+    + @failed.sorted().map(number => "s{number}")
+  expect listed.join(" ") == names.join(" ")
   expect text.contains("were lost: {@lost.size} of {@edit_count}\n")
   expect text.contains("had to wait: {waited.size} of {@reads.size} (")
+  expect text.contains("Saves that failed: {@failed.size} of {@saves.size}\n") == (@saves.size > 0)
 }
 
 // Returns the event that has to tell of this step, if it starts or ends a fault.
@@ -185,7 +199,7 @@ fn Audit.check(edit self, timed: Timed) {
     }
     :stopped_leading(id) => {
       expect @leader.take() == id
-      for held in replace(edit @held, []) { @queue.push(:ask(held.number)) }
+      for held in replace(edit @held, []) { @queue.push(held.request) }
     }
     :accepted(each) => {
       @edit_count += 1
@@ -201,15 +215,18 @@ fn Audit.check(edit self, timed: Timed) {
       :copying(needed) = cause else return
       expect @queue.remove(0) == :ask(number)
       expect @dependency(query) == needed
-      @held.push(Held { number, needed, answer: replayed(@book(), query) })
+      @held.push(Held { request: :ask(number), needed, answer: replayed(@book(), query) })
     }
     :answered(asked, answer) => @answer(asked, answer)
+    :save_waiting(number, section, cause) => @hold_save(number, section, cause)
+    :save_answered(asked, verdict) => @answer_save(asked, verdict)
     else => {}
   }
 }
 
 fn Audit.settle(edit self, accepted: Accepted, fate: Fate) {
   expect @pending.remove(0) == accepted
+  @fates.push(fate)
   if fate == :lost {
     expect accepted.term < @term
     @lost.push(accepted)
@@ -221,14 +238,38 @@ fn Audit.settle(edit self, accepted: Accepted, fate: Fate) {
 
 fn Audit.answer(edit self, asked: Read, answer: Answer) {
   expect @leader is not none and asked == @reads[asked.number - 1]
-  if @held.find_where(held => held.number == asked.number) is some(at) {
-    held = @held.remove(at)
-    expect not @is_pending(held.needed) and @lost.all(each => each.number != held.needed)
-    expect answer == held.answer
+  if @release(:ask(asked.number)) is some(held) {
+    expect held.answer == answer
   } else {
     expect @queue.remove(0) == :ask(asked.number)
     expect @dependency(asked.query) is none and answer == replayed(@survivors, asked.query)
   }
+}
+
+fn Audit.hold_save(edit self, number: SaveNumber, section: Text?, cause: Cause) {
+  expect section == @saves[number - 1].section and (@leader is none) == (cause == :no_leader)
+  @saves[number - 1].waits.push(Wait { cause, since: @now })
+  :copying(needed) = cause else return
+  expect @queue.remove(0) == :save(number)
+  expect @saves[number - 1].covered.filter(each => @is_pending(each)).last() == needed
+  @held.push(Held { request: :save(number), needed })
+}
+
+fn Audit.answer_save(edit self, asked: Save, verdict: Verdict) {
+  if @release(:save(asked.number)) is none { expect @queue.remove(0) == :save(asked.number) }
+  saving = @saves[asked.number - 1]
+  expect @leader is not none
+    and (asked.cover.section, asked.waits) == (saving.section, saving.waits)
+  expect verdict == verdict_of(saving.covered, @written, @fates)
+  if verdict is :lost(_) { @failed.push(asked.number) }
+}
+
+// A held request is answered once its edit is durable, and after any earlier one that's ready.
+fn Audit.release(edit self, request: Request) -> Held? {
+  at = try @held.find_where(held => held.request == request)
+  expect @held.find_where(held => not @is_pending(held.needed)) == at
+  expect @fates[@held[at].needed - 1] == :durable
+  @held.remove(at)
 }
 
 // The handbook as it would be if no more edits were lost.

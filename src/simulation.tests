@@ -219,3 +219,19 @@ test "a script whose faults overlap keeps every rule" (seed: Int, size: AuditSiz
   steps = List.filled_by(150, _ => unruly_step(edit rng, size))
   audit_run(steps, size, [0, 40, 500, 60_000][rng.below(4)], seed)
 }
+
+// Some saves are of every section, and some of one that's never edited.
+fn step_or_save(edit rng: random.Rng, size: NodeCount) -> Step {
+  match rng.below(20) {
+    0 => :save(none)
+    1 | 2 => :save("s{rng.below(4)}")
+    else => unruly_step(edit rng, size)
+  }
+}
+
+test "saves keep every rule, among reads and faults that overlap" (seed: Int, size: AuditSize) {
+  set_time_limit(120s)
+  var rng = random.new(seed)
+  steps = List.filled_by(150, _ => step_or_save(edit rng, size))
+  audit_run(steps, size, [0, 40, 500, 60_000][rng.below(4)], seed)
+}
