@@ -2,7 +2,7 @@
 import ./book { Answer, Edit, Query }
 import ./editors { EditNumber, Fate, Verdict }
 import ./events { Cause, Event, Read, Save, SaveNumber, Timed, Wait }
-import ./ledger { Accepted }
+import ./ledger { Accepted, Try }
 import ./messages { NodeId, Term, Time }
 import ./model { covered_edits, needed_prefix, replayed, verdict_of }
 import ./node { Ticket }
@@ -29,7 +29,7 @@ data Faults {
 type Request = write(Edit) | ask(Ticket) | save(SaveNumber)
 
 // What a held read or save waits for, and what a read has to return.
-data Held { request: Request, needed: EditNumber, answer: Answer? = none }
+data Held { request: Request, needed: Try, answer: Answer? = none }
 
 data Saving { section: Text?, covered: List<EditNumber>, waits: List<Wait> = [] }
 
@@ -187,9 +187,7 @@ fn Audit.check_all(edit self, events: [Timed], end: Time) {
 // No time passes between an edit's becoming durable and the answers that were waiting for it.
 fn Audit.check_held(self) { expect @held.all(held => @is_pending(held.needed)) }
 
-fn Audit.is_pending(self, number: EditNumber) -> Bool {
-  @pending.any(each => each.number == number)
-}
+fn Audit.is_pending(self, name: Try) -> Bool { @pending.any(each => each.name() == name) }
 
 fn Audit.check(edit self, timed: Timed) {
   match timed.event {
@@ -251,7 +249,7 @@ fn Audit.hold_save(edit self, number: SaveNumber, section: Text?, cause: Cause) 
   @saves[number - 1].waits.push(Wait { cause, since: @now })
   :copying(needed) = cause else return
   expect @queue.remove(0) == :save(number)
-  expect @saves[number - 1].covered.filter(each => @is_pending(each)).last() == needed
+  expect @pending.last_where(each => @saves[number - 1].covered.has(each.number))?.name() == needed
   @held.push(Held { request: :save(number), needed })
 }
 
@@ -268,7 +266,7 @@ fn Audit.answer_save(edit self, asked: Save, verdict: Verdict) {
 fn Audit.release(edit self, request: Request) -> Held? {
   at = try @held.find_where(held => held.request == request)
   expect @held.find_where(held => not @is_pending(held.needed)) == at
-  expect @fates[@held[at].needed - 1] == :durable
+  expect @fates[@held[at].needed.number - 1] == :durable
   @held.remove(at)
 }
 
@@ -280,7 +278,7 @@ fn Audit.book(self) -> List<Edit?> {
 }
 
 // The edit with no fate that this query's answer depends on.
-fn Audit.dependency(self, query: Query) -> EditNumber? {
+fn Audit.dependency(self, query: Query) -> Try? {
   needed = needed_prefix(@book(), query)
-  if needed > @survivors.size { @pending[needed - @survivors.size - 1].number } else { none }
+  if needed > @survivors.size { @pending[needed - @survivors.size - 1].name() } else { none }
 }

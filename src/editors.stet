@@ -17,7 +17,7 @@ pub type Verdict = saved | nothing_to_save | lost(sections: List<Text>)
 
 pub type Editors {
   pub readonly edits: List<Edit> = [],  // The script's so far, even those that no leader has taken.
-  pub readonly fates: List<Fate> = [],  // Edits meet their fates in order.
+  pub readonly fates: List<Fate> = [],  // In order. An edit that's to be sent again has none yet.
   last_edit: Map<Text, EditNumber> = Map(),
   // The sections whose last edit among the first `tallied` was lost. Each save of every section
   // carries this on from the one before, so that it needn't look through the whole handbook.

@@ -1,12 +1,12 @@
 // What a simulation tells of as it runs.
 import ./book { Answer, Query }
-import ./editors { Cover, EditNumber, Fate, Verdict }
-import ./ledger { Accepted }
+import ./editors { Cover, Fate, Verdict }
+import ./ledger { Accepted, Try }
 import ./messages { NodeId, Term, Time }
 import ./node { Ticket }
 import ./script { Percent }
 
-pub type Cause = copying(EditNumber) | no_leader
+pub type Cause = copying(Try) | no_leader
 
 // A wait lasts until the next wait of its read or save, or until the answer.
 pub data Wait { cause: Cause, since: Time }

@@ -3,14 +3,20 @@ import ./book { Edit, Position }
 import ./editors { Cover, EditNumber, Editors, Fate, Verdict }
 import ./messages { Entry, NodeId, Term, Time }
 
+// An edit that's sent again keeps its number, and each of its tries has a fate of its own.
+pub data Try { number: EditNumber, attempt: Size = 1 }
+
 pub data Accepted {
   number: EditNumber,
+  attempt: Size = 1,
   change: Edit,
   by: NodeId,
   at: Time,
   term: Term,
   position: Position,
 }
+
+pub fn Accepted.name(self) -> Try { Try { number: @number, attempt: @attempt } }
 
 pub spec fn Accepted.entry(self) -> Entry { Entry { term: @term, change: @change } }
 
@@ -33,23 +39,39 @@ pub spec fn is_fate(fate: Fate, accepted: Accepted, durable: [Entry]) -> Bool {
 }
 
 pub type Ledger {
+  pub readonly resend: Bool,  // Whether the editors send each lost edit again.
   pub readonly editors: Editors = Editors.new(),
   // There's one leader at a time, so these are in order of term, and then of position.
   pub readonly edits: List<Accepted> = [],
   pub readonly settled: Size = 0,  // How many of them have a fate.
+  // For each of the script's edits, the index of its last try.
+  pub readonly latest: List<Size> = [],
 }
   claim @settled <= @edits.size
-  claim every index, accepted in @edits { accepted.number == index + 1 }
+  claim every index, accepted in @edits { @resend or accepted.number == index + 1 }
 
-pub fn Ledger.new() -> Ledger { Ledger {} }
+pub fn Ledger.new(resend: Bool) -> Ledger { Ledger { resend } }
 
 // Adds the script's next edit, which then waits its turn to be accepted.
 pub fn Ledger.write(edit self, take change: Edit) { @editors.write(change) }
 
-pub fn Ledger.next_number(self) -> EditNumber { @edits.size + 1 }
+// Returns the try that's next to be accepted. Edits that are to be sent again have no last fate and
+// no try under way, so this goes back to the first of them.
+pub fn Ledger.next_try(self) -> Try {
+  number = @editors.fates.size + (@edits.size - @settled) + 1
+  Try { number, attempt: if number > @latest.size { 1 } else { @last_try(number).attempt + 1 } }
+}
+
+pub fn Ledger.last_try(self, number: EditNumber) -> read Accepted { @edits[@latest[number - 1]] }
 
 pub fn Ledger.record(edit self, take accepted: Accepted) {
-  require accepted.number == @next_number()
+  require accepted.name() == @next_try()
+
+  if accepted.number > @latest.size {
+    @latest.push(@edits.size)
+  } else {
+    @latest[accepted.number - 1] = @edits.size
+  }
 
   @edits.push(accepted)
 }
@@ -72,24 +94,21 @@ pub fn Ledger.settle(edit self, durable: [Entry]) -> List<(Accepted, Fate)> {
   while @edits.get(@settled) is some(accepted) and fate_of(accepted, durable) is some(fate) {
     decided.push((accepted, fate))
     @settled += 1
-    @editors.learn(fate)
+    if fate == :durable or not @resend { @editors.learn(fate) }
   }
 
   decided
 }
 
-// Returns the edit that a save has to wait for, if there is one.
-pub fn Ledger.awaited(self, cover: Cover) -> Accepted? {
-  number = try @editors.awaited(cover)
-  @edits[number - 1]
-}
+// Returns the try that a save has to wait for, if there is one.
+pub fn Ledger.awaited(self, cover: Cover) -> Accepted? { @last_try(try @editors.awaited(cover)) }
 
 pub fn Ledger.verdict(edit self, cover: Cover) -> Verdict { @editors.verdict(cover) }
 
-// Returns the number of the edit at this position of a log.
-pub fn Ledger.number_at(self, log: [Entry], position: Position) -> EditNumber {
+// Returns the try at this position of a log.
+pub fn Ledger.try_at(self, log: [Entry], position: Position) -> Try {
   place = (log[position - 1].term, position)
-  @edits[@edits.partition_point(each => (each.term, each.position) < place)].number
+  @edits[@edits.partition_point(each => (each.term, each.position) < place)].name()
 }
 
 // An edit that a new leader lacks isn't lost yet, since that leader may fail too, and the next may

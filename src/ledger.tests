@@ -1,13 +1,19 @@
 // Two edits from term 1, and one from term 3, whose leader had only the first of those.
 fn sample() -> Ledger {
-  var ledger = Ledger.new()
+  var ledger = Ledger.new(resend: false)
   for (term, position) in [(1, 2), (1, 3), (3, 4)] {
-    change = Edit { section: "leave", text: none }
-    ledger.write(change)
-    ledger.record(Accepted { number: ledger.next_number(), change, by: 0, at: 0, term, position })
+    ledger.write(Edit { section: "leave", text: none })
+    _ = ledger.send(term, position)
   }
 
   ledger
+}
+
+fn Ledger.send(edit self, term: Term, position: Position) -> Try {
+  Try { number, attempt } = @next_try()
+  change = @editors.edits[number - 1]
+  @record(Accepted { number, attempt, change, by: 0, at: 0, term, position })
+  Try { number, attempt }
 }
 
 fn log_of(terms: [Term]) -> List<Entry> { terms.map(term => Entry { term, change: none }) }
@@ -32,6 +38,21 @@ test "a later leader can bring back an edit that another lacked" {
 }
 
 test "an edit is found by its place in a log" {
-  expect sample().number_at(log_of([1, 1, 1]), 3) == 2
-  expect sample().number_at(log_of([1, 1, 3, 3]), 4) == 3
+  expect sample().try_at(log_of([1, 1, 1]), 3) == Try { number: 2 }
+  expect sample().try_at(log_of([1, 1, 3, 3]), 4) == Try { number: 3 }
+}
+
+test "with resending, the next try goes back to the first edit that was lost" {
+  var ledger = Ledger.new(resend: true)
+  for section in ["a", "b", "c", "d"] { ledger.write(Edit { section, text: none }) }
+  for position in 2..=4 {
+    expect ledger.send(1, position) == Try { number: position - 1 }
+  }
+
+  expect ledger.fates([1, 1, 2]) == [(1, :durable), (2, :lost), (3, :lost)]
+  expect ledger.send(2, 4) == Try { number: 2, attempt: 2 }
+  expect ledger.send(2, 5) == Try { number: 3, attempt: 2 }
+  expect ledger.send(2, 6) == Try { number: 4 }
+  expect ledger.fates([1, 1, 2, 2, 3]) == [(2, :durable), (3, :lost), (4, :lost)]
+  expect ledger.next_try() == Try { number: 3, attempt: 3 }
 }

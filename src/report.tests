@@ -1,12 +1,16 @@
 import ./book { Edit, Query }
 import ./editors { Cover }
 import ./events { Wait }
+import ./ledger { Try }
 
 test "reads are listed in the order they were asked, with the length of each wait" {
   retried = Read {
     number: 1,
     query: :contents,
-    waits: [Wait { cause: :copying(4), since: 100 }, Wait { cause: :no_leader, since: 130 }],
+    waits: [
+      Wait { cause: :copying(Try { number: 4 }), since: 100 },
+      Wait { cause: :no_leader, since: 130 },
+    ],
   }
 
   queued = Read {

@@ -4,7 +4,7 @@ import ./book { Answer, Query, is_answer }
 import ./cluster { Cluster }
 import ./editors { EditNumber, Fate }
 import ./events { Cause, Event, Read, Save, Timed, Wait }
-import ./ledger { Accepted, Ledger, is_fate }
+import ./ledger { Accepted, Ledger, Try, is_fate }
 import ./messages { Entry, NodeId, Term }
 import ./network { Network }
 import ./node { Reply, Ticket }
@@ -37,7 +37,7 @@ data Reign { id: NodeId, term: Term }
 pub type Simulation {
   cluster: Cluster,
   network: Network,
-  ledger: Ledger = Ledger.new(),
+  ledger: Ledger,
   reign: Reign? = none,
   queue: List<Request> = [],        // These are waiting for a leader.
   held: Map<Ticket, Read> = Map(),  // The leader is holding these.
@@ -68,9 +68,14 @@ pub type Simulation {
   claim every method except [play] { @queries == old @queries }
 
 // The script starts once there's a leader.
-pub fn Simulation.new(size: NodeCount, copy_delay_ms: Size, seed: Int) -> Simulation {
+pub fn Simulation.new(
+  size: NodeCount,
+  copy_delay_ms: Size,
+  seed: Int,
+  resend: Bool = false,
+) -> Simulation {
   cluster = Cluster.new(size, copy_delay_ms)
-  var simulation = Simulation { cluster, network: Network.new(seed) }
+  var simulation = Simulation { cluster, network: Network.new(seed), ledger: Ledger.new(resend) }
   while not simulation.is_at_rest() { simulation.tick() }
   simulation
 }
@@ -210,6 +215,7 @@ fn Simulation.begin_reign(edit self, reign: Reign) {
   @reign = reign
   @tell(:elected(reign.id, reign.term))
   @settle(reign.id)
+  @send_edits(through: @ledger.latest.size)  // Any that are sent again go before all that waits.
   for request in replace(edit @queue, []) {
     @submit(request)
     @settle(reign.id)  // A lone node is its own majority, so a copy can settle edits at once.
@@ -245,7 +251,7 @@ fn Simulation.written(self) -> Size { @ledger.editors.edits.size }
 // Has the leader, if there is one, accept the edits that are waiting, as far as this one.
 fn Simulation.send_edits(edit self, through: EditNumber) {
   reign = @reign else return
-  while @ledger.next_number() <= through { @write(reign) }
+  while @ledger.next_try().number <= through { @write(reign) }
 }
 
 fn Simulation.write(edit self, reign: Reign) {
@@ -254,11 +260,12 @@ fn Simulation.write(edit self, reign: Reign) {
     and last.change == @ledger.editors.edits[last.number - 1]
     and last.by == reign.id
 
-  number = @ledger.next_number()
+  Try { number, attempt } = @ledger.next_try()
   change = @ledger.editors.edits[number - 1]
   position = @cluster.accept(reign.id, change) catch _ { panic("the reigning node leads") }
   accepted = Accepted {
     number,
+    attempt,
     change,
     by: reign.id,
     at: @cluster.now,
@@ -291,7 +298,7 @@ fn Simulation.ask(edit self, reign: Reign, take asked: Read) {
   match reading {
     :answered(reply) => @tell(:answered(asked, reply.answer))
     :held(dependency) => {
-      needed = @ledger.number_at(@cluster.nodes[reign.id].replica.log, dependency)
+      needed = @ledger.try_at(@cluster.nodes[reign.id].replica.log, dependency)
       waiting = @kept_waiting(asked, :copying(needed))
       @held[waiting.number] = waiting
     }
@@ -311,7 +318,7 @@ fn Simulation.save(edit self, reign: Reign, take asked: Save) {
     none => @answer_save(asked)
     some(needed) => {
       @cluster.copy_through(reign.id, needed.position)
-      @held_saves.push(@save_kept_waiting(asked, :copying(needed.number)))
+      @held_saves.push(@save_kept_waiting(asked, :copying(needed.name())))
     }
   }
 }

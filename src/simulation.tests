@@ -11,9 +11,11 @@ data Outcome {
   saves: List<(Verdict, List<Cause>)> = [],
 }
 
+fn copying(number: EditNumber, attempt: Size = 1) -> Cause { :copying(Try { number, attempt }) }
+
 // Plays steps that are separated by semicolons.
-fn outcome_of(script: Str, size: NodeCount = 3) -> Outcome {
-  var simulation = Simulation.new(size, copy_delay_ms: 500, seed: 1), told = List<Timed>()
+fn outcome_of(script: Str, size: NodeCount = 3, resend: Bool = false) -> Outcome {
+  var simulation = Simulation.new(size, copy_delay_ms: 500, seed: 1, resend), told = List<Timed>()
   for line in script.split(';') {
     told.append(simulation.play(parse_line(line, size) else panic("there's a step")))
   }
@@ -36,18 +38,18 @@ fn outcome_of(script: Str, size: NodeCount = 3) -> Outcome {
 test "a crash loses the unread edits that came after the last one to be read" {
   script = "edit a 1; edit b 2; edit c 3; read b; wait 50ms; crash leader; wait 1s; contents"
   expect outcome_of(script, each(3, 4, 5))
-    == Outcome { lost: [3], reads: [(:text("2"), [:copying(2)]), (:names(["a", "b"]), [])] }
+    == Outcome { lost: [3], reads: [(:text("2"), [copying(2)]), (:names(["a", "b"]), [])] }
 }
 
 test "what was read survives the loss of every node's memory" {
   script = "edit a 1; read a; wait 50ms; edit a 2; crash all; restart all; wait 1s; read a"
   expect outcome_of(script, each(1, 2, 3))
-    == Outcome { lost: [2], reads: [(:text("1"), [:copying(1)]), (:text("1"), [])] }
+    == Outcome { lost: [2], reads: [(:text("1"), [copying(1)]), (:text("1"), [])] }
 }
 
 test "what was durable under one leader isn't waited for again under the next" {
   expect outcome_of("edit a 1; read a; wait {each(7..30)}ms; crash leader; read a; wait 1s")
-    == Outcome { reads: [(:text("1"), [:copying(1)]), (:text("1"), [:no_leader])] }
+    == Outcome { reads: [(:text("1"), [copying(1)]), (:text("1"), [:no_leader])] }
 }
 
 test "an edit that nobody reads is copied in time" {
@@ -63,12 +65,12 @@ test "a steady stream of unread autosaves loses only those since the last copy" 
 test "a leader that's cut off never shows an edit that it can't copy" {
   script = "edit a 1; wait 600ms; isolate leader; edit a 2; read a; contents; wait 1s"
   expect outcome_of(script)
-    == Outcome { lost: [2], reads: [(:names(["a"]), []), (:text("1"), [:copying(2), :no_leader])] }
+    == Outcome { lost: [2], reads: [(:names(["a"]), []), (:text("1"), [copying(2), :no_leader])] }
 }
 
 test "requests wait in order while there's no leader" {
   expect outcome_of("crash all; read a; edit a 1; read a; edit a 2")
-    == Outcome { reads: [(:text(none), [:no_leader]), (:text("1"), [:no_leader, :copying(1)])] }
+    == Outcome { reads: [(:text(none), [:no_leader]), (:text("1"), [:no_leader, copying(1)])] }
 }
 
 test "a lone node's edit is told of as durable before any read of it is answered" {
@@ -102,7 +104,7 @@ test "a crashed node is down until it's restarted" {
 
 test "restarting a node that's up takes nothing from it" {
   expect outcome_of("edit a 1; restart {each("all", "leader")}; read a")
-    == Outcome { reads: [(:text("1"), [:copying(1)])] }
+    == Outcome { reads: [(:text("1"), [copying(1)])] }
 }
 
 test "the reads that a leader was holding are asked again in order, before any that came later" {
@@ -111,9 +113,9 @@ test "the reads that a leader was holding are asked again in order, before any t
   expect outcome_of("{durable}; {held}; crash leader; contents; wait 1s") == Outcome {
     lost: [4, 5, 6],
     reads: [
-      (:text("1"), [:copying(6), :no_leader]),
-      (:text("2"), [:copying(5), :no_leader]),
-      (:text("3"), [:copying(4), :no_leader]),
+      (:text("1"), [copying(6), :no_leader]),
+      (:text("2"), [copying(5), :no_leader]),
+      (:text("3"), [copying(4), :no_leader]),
       (:names(["a", "b", "c"]), [:no_leader]),
     ],
   }
@@ -123,10 +125,10 @@ test "held reads keep their order when an earlier one has been answered" {
   first = "edit a 1; read a; wait 5ms; edit b 2; edit c 3; edit d 4"
   outcome = outcome_of("{first}; read b; read c; read d; wait 2ms; crash leader")
   expect outcome.reads == [
-    (:text("1"), [:copying(1)]),
-    (:text("2"), [:copying(2), :no_leader]),
-    (:text("3"), [:copying(3), :no_leader]),
-    (:text("4"), [:copying(4), :no_leader]),
+    (:text("1"), [copying(1)]),
+    (:text("2"), [copying(2), :no_leader]),
+    (:text("3"), [copying(3), :no_leader]),
+    (:text("4"), [copying(4), :no_leader]),
   ]
 }
 
@@ -142,7 +144,7 @@ test "a save keeps its edit and the earlier ones from a crash, and no later one"
   expect outcome_of(script, each(3, 4, 5)) == Outcome {
     lost: [3],
     saves: [
-      (:saved, [:copying(2)]),
+      (:saved, [copying(2)]),
       (:saved, [:no_leader]),
       (:lost(["c"]), [:no_leader]),
       (:nothing_to_save, [:no_leader]),
@@ -157,18 +159,38 @@ test "a save that needn't wait starts no copy" {
 
 test "a save waits for an autosave that changed nothing, and can lose it" {
   expect outcome_of("edit a 1; wait 600ms; edit a 1; save {each("a", "")}; crash leader; wait 1s")
-    == Outcome { lost: [2], saves: [(:lost(["a"]), [:copying(2), :no_leader])] }
+    == Outcome { lost: [2], saves: [(:lost(["a"]), [copying(2), :no_leader])] }
 }
 
 test "a save that's asked again doesn't cover the edits that came after it" {
   script = "edit a 1; save {each("a", "")}; wait 4ms; edit a 2; edit b 3; crash leader; wait 1s"
-  expect outcome_of(script)
-    == Outcome { lost: [2, 3], saves: [(:saved, [:copying(1), :no_leader])] }
+  expect outcome_of(script) == Outcome { lost: [2, 3], saves: [(:saved, [copying(1), :no_leader])] }
 }
 
 test "a save covers an edit that's still waiting for a leader" {
   expect outcome_of("crash all; save a; remove a; save a; edit a 1", each(1, 3))
-    == Outcome { saves: [(:nothing_to_save, [:no_leader]), (:saved, [:no_leader, :copying(1)])] }
+    == Outcome { saves: [(:nothing_to_save, [:no_leader]), (:saved, [:no_leader, copying(1)])] }
+}
+
+test "lost edits are sent again before a waiting read, and before a waiting edit" {
+  script = "edit a 1; read a; edit a 2; crash leader; read a; edit a 3; read a; wait 1s"
+  expect outcome_of(script, resend: true) == Outcome {
+    lost: [1, 2],
+    reads: [
+      (:text("2"), [copying(1), :no_leader, copying(2, 2)]),
+      (:text("2"), [:no_leader, copying(2, 2)]),
+      (:text("3"), [:no_leader, copying(3)]),
+    ],
+  }
+}
+
+test "an edit is sent again however often it's lost" {
+  crashes = "crash all; restart all; wait 300ms; ".repeat(120)
+  expect outcome_of("edit a 1; {crashes}save; read a", 1, resend: true) == Outcome {
+    lost: List.filled(120, 1),
+    reads: [(:text("1"), [])],
+    saves: [(:saved, [copying(1, 121)])],
+  }
 }
 
 type AuditSize = Int where 1 <= it <= 5

@@ -3,6 +3,7 @@ import printf
 import ./book { Answer, Edit, Query }
 import ./editors { Verdict }
 import ./events { Cause, Event, Save, Timed, Wait }
+import ./ledger { Try }
 import ./messages { NodeId, Time, node_name }
 import ./script { Step }
 
@@ -11,6 +12,10 @@ pub fn line(timed: Timed) -> Text {
 }
 
 pub fn clock(at: Time) -> Text { "{at / 1000}.{(at % 1000).zero_pad(3)}s" }
+
+pub fn try_name(name: Try) -> Text {
+  if name.attempt == 1 { "e{name.number}" } else { "e{name.number}.{name.attempt}" }
+}
 
 // An edit, a query or a save is shown as the script gave it.
 pub fn edit_words(change: Edit) -> Text { printf.replace_control_chars(Step.write(change).line()) }
@@ -31,7 +36,7 @@ pub fn verdict_words(asked: Save, verdict: Verdict) -> Text {
 
 pub fn cause_words(cause: Cause) -> Text {
   match cause {
-    :copying(number) => "for e{number} to be copied"
+    :copying(name) => "for {try_name(name)} to be copied"
     :no_leader => "for a leader"
   }
 }
@@ -40,9 +45,10 @@ fn describe(event: Event, now: Time) -> Text {
   match event {
     :elected(id, term) => "{node_name(id)} leads term {term}"
     :stopped_leading(id) => "{node_name(id)} no longer leads"
-    :accepted(each) => "e{each.number} accepted by {node_name(each.by)}: {edit_words(each.change)}"
-    :settled(each, :durable) => "e{each.number} is durable"
-    :settled(each, :lost) => "e{each.number} is LOST"
+    :accepted(each) =>
+      "{try_name(each.name())} accepted by {node_name(each.by)}: {edit_words(each.change)}"
+    :settled(each, :durable) => "{try_name(each.name())} is durable"
+    :settled(each, :lost) => "{try_name(each.name())} is LOST"
     :waiting(number, query, cause) => "r{number} waits {cause_words(cause)}: {query_words(query)}"
     :answered(asked, answer) => {
       delay = delay_words(asked.waits, now)
