@@ -19,6 +19,7 @@ data RunOptions {
   nodes: NodeCount = 3,              // how many nodes there are
   copy_after: Milliseconds = 500ms,  // how long until copying starts, for an edit that nobody reads
   seed: Int = 1,                     // chooses the network's delays and losses
+  resend: Bool,                      // have editors send each lost edit again
   quiet: Bool,                       // print only the report, without the timeline
 }
 
@@ -64,8 +65,9 @@ fn record(events: [Timed], edit report: Report, quiet: Bool) -> Text {
 
 fn run(options: RunOptions) {
   steps = read_script(options)
-  var simulation = Simulation.new(options.nodes, options.copy_after.ms(), options.seed)
-  var report = Report.new()
+  var simulation =
+    Simulation.new(options.nodes, options.copy_after.ms(), options.seed, options.resend)
+  var report = Report.new(options.resend)
   io.with_stdout(add => {
     for step in steps {
       add(record(simulation.play(step), edit report, options.quiet))

@@ -4,7 +4,7 @@ import ./editors { Verdict }
 import ./events { Read, Save, Timed }
 import ./ledger { Accepted }
 import ./messages { Time, node_name }
-import ./timeline { cause_words, clock, edit_words, query_words, verdict_words }
+import ./timeline { cause_words, clock, edit_words, query_words, try_name, verdict_words }
 
 // A query that's wider than this overruns its column, so that it doesn't widen every other line.
 const max_query_columns = 40
@@ -14,7 +14,8 @@ data Delayed { asked: Read, answered_at: Time }
 data Failed { asked: Save, verdict: Verdict }
 
 pub type Report {
-  edit_count: Size = 0,
+  resend: Bool,
+  edit_count: Size = 0,  // This counts the script's edits, and not their tries.
   read_count: Size = 0,
   save_count: Size = 0,
   election_count: Size = 0,
@@ -23,7 +24,7 @@ pub type Report {
   failed: List<Failed> = [],
 }
 
-pub fn Report.new() -> Report { Report {} }
+pub fn Report.new(resend: Bool = false) -> Report { Report { resend } }
 
 pub fn Report.note(edit self, timed: Timed) {
   // It lists each edit that's said to be lost and each read that waited, and no others.
@@ -47,7 +48,7 @@ pub fn Report.note(edit self, timed: Timed) {
 
   match timed.event {
     :elected(_, _) => @election_count += 1
-    :accepted(_) => @edit_count += 1
+    :accepted(each) => if each.attempt == 1 { @edit_count += 1 }
     :settled(accepted, :lost) => @lost.push(accepted)
     :answered(asked, _) => {
       @read_count += 1
@@ -63,7 +64,7 @@ pub fn Report.note(edit self, timed: Timed) {
 
 pub fn Report.text(self) -> Text {
   lost_rows: List<List<Text>> = @lost.map(each => [
-    "  e{each.number}",
+    "  {try_name(each.name())}",
     "accepted by {node_name(each.by)} at {clock(each.at)}",
     edit_words(each.change),
   ])
@@ -76,8 +77,10 @@ pub fn Report.text(self) -> Text {
   ])
 
   for_copying = @delayed.count(each => each.asked.waits.any(wait => wait.cause is :copying(_)))
+  lost_count = @lost.count(each => each.attempt == 1)
+  outcome = if @resend { "lost and sent again" } else { "lost" }
   var text = "Failovers: {@election_count - 1}\n"
-  text.add("Unread edits that were lost: {@lost.size} of {@edit_count}\n")
+  text.add("Unread edits that were {outcome}: {lost_count} of {@edit_count}\n")
   text.add(unicode.format_table(lost_rows, []))
   text.add("Reads that had to wait: {@delayed.size} of {@read_count}")
   text.add(" ({for_copying} for copying, {@delayed.size - for_copying} only for a leader)\n")
