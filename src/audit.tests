@@ -26,7 +26,7 @@ data Faults {
   since: Time = 0,
 }
 
-type Request = write(Edit) | ask(Ticket) | save(SaveNumber)
+type Request = write(Try) | ask(Ticket) | save(SaveNumber)
 
 // What a held read or save waits for, and what a read has to return.
 data Held { request: Request, needed: Try, answer: Answer? = none }
@@ -36,6 +36,7 @@ data Saving { section: Text?, covered: List<EditNumber>, waits: List<Wait> = [] 
 pub type Audit {
   size: Size,
   copy_delay_ms: Size,
+  resend: Bool,
   faults: Faults = Faults {},
 
   now: Time = 0,
@@ -44,7 +45,6 @@ pub type Audit {
   queue: List<Request> = [],  // No leader has taken these yet.
 
   written: List<Edit> = [],  // Every edit in the script.
-  edit_count: Size = 0,
   pub readonly survivors: List<Edit?> = [],
   pending: List<Accepted> = [],  // These have no fate yet.
   lost: List<Accepted> = [],
@@ -55,13 +55,13 @@ pub type Audit {
   failed: List<SaveNumber> = [],
   held: List<Held> = [],  // These are in the order that they were asked.
 
-  report: Report = Report.new(),
+  report: Report,
 }
 
 // Takes the events that come before the script's first step.
-pub fn Audit.new(size: Size, copy_delay_ms: Size, events: [Timed]) -> Audit {
+pub fn Audit.new(size: Size, copy_delay_ms: Size, resend: Bool, events: [Timed]) -> Audit {
   [first] = events else panic("a script starts with one election")
-  var audit = Audit { size, copy_delay_ms, now: first.at }
+  var audit = Audit { size, copy_delay_ms, resend, now: first.at, report: Report.new(resend) }
   audit.check_all(events, first.at)
   expect audit.leader is not none
   audit
@@ -70,7 +70,7 @@ pub fn Audit.new(size: Size, copy_delay_ms: Size, events: [Timed]) -> Audit {
 pub fn Audit.play(edit self, step: Step, events: [Timed]) {
   if step is :write(change) {
     @written.push(change)
-    @queue.push(:write(change))
+    @queue.push(:write(Try { number: @written.size }))
   }
 
   if step is :ask(query) {
@@ -99,16 +99,21 @@ pub fn Audit.finish(edit self, events: [Timed]) {
   expect events.first() == Timed { at: @now, event: :script_ended }
   @check_all(events, events[events.size - 1].at)
   expect @queue.is_empty() and @pending.is_empty() and @held.is_empty()
+  if @resend { expect @survivors.filter_map(change => change) == @written }
 
   // The report lists each lost edit, each read that waited and each failed save, and no others.
   waited = @reads.filter(asked => not asked.waits.is_empty())
   text = @report.text()
   listed = text.lines().filter_map(line => line.strip_prefix("  ")?.words().first())
-  names = @lost.map(each => "e{each.number}")
+  names = @lost.map(
+    each => "e{each.number}" + if each.attempt > 1 { ".{each.attempt}" } else { "" }
+  )
     + waited.map(each => "r{each.number}")
     + @failed.sorted().map(number => "s{number}")
   expect listed.join(" ") == names.join(" ")
-  expect text.contains("were lost: {@lost.size} of {@edit_count}\n")
+  outcome = if @resend { "lost and sent again" } else { "lost" }
+  lost_count = Set.of(@lost.map(each => each.number)).size
+  expect text.contains("were {outcome}: {lost_count} of {@written.size}\n")
   expect text.contains("had to wait: {waited.size} of {@reads.size} (")
   expect text.contains("Saves that failed: {@failed.size} of {@saves.size}\n") == (@saves.size > 0)
 }
@@ -200,9 +205,9 @@ fn Audit.check(edit self, timed: Timed) {
       for held in replace(edit @held, []) { @queue.push(held.request) }
     }
     :accepted(each) => {
-      @edit_count += 1
-      expect @queue.remove(0) == :write(each.change)
-      expect @leader == each.by and (each.number, each.term, each.at) == (@edit_count, @term, @now)
+      expect @queue.remove(0) == :write(each.name()) and each.change == @written[each.number - 1]
+      expect @leader == each.by and (each.term, each.at) == (@term, @now)
+      expect @pending.all(earlier => earlier.term == @term)  // The old edits' fates come first.
       @pending.push(each)
     }
     :settled(each, fate) => @settle(each, fate)
@@ -224,7 +229,14 @@ fn Audit.check(edit self, timed: Timed) {
 
 fn Audit.settle(edit self, accepted: Accepted, fate: Fate) {
   expect @pending.remove(0) == accepted
-  @fates.push(fate)
+  if fate == :lost and @resend {
+    resent = @queue.count(request => request is :write(name) and name.attempt > 1)
+    @queue.insert(resent, :write(Try { number: accepted.number, attempt: accepted.attempt + 1 }))
+  } else {
+    @fates.push(fate)
+    expect accepted.number == @fates.size
+  }
+
   if fate == :lost {
     expect accepted.term < @term
     @lost.push(accepted)
@@ -236,6 +248,7 @@ fn Audit.settle(edit self, accepted: Accepted, fate: Fate) {
 
 fn Audit.answer(edit self, asked: Read, answer: Answer) {
   expect @leader is not none and asked == @reads[asked.number - 1]
+  if @resend { expect @book().size >= asked.edits_before }  // No earlier edit is left out.
   if @release(:ask(asked.number)) is some(held) {
     expect held.answer == answer
   } else {
@@ -266,7 +279,7 @@ fn Audit.answer_save(edit self, asked: Save, verdict: Verdict) {
 fn Audit.release(edit self, request: Request) -> Held? {
   at = try @held.find_where(held => held.request == request)
   expect @held.find_where(held => not @is_pending(held.needed)) == at
-  expect @fates[@held[at].needed.number - 1] == :durable
+  expect @lost.all(each => each.name() != @held[at].needed)
   @held.remove(at)
 }
 

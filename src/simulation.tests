@@ -195,9 +195,9 @@ test "an edit is sent again however often it's lost" {
 
 type AuditSize = Int where 1 <= it <= 5
 
-fn audit_run(steps: [Step], size: NodeCount, copy_delay_ms: Size, seed: Int) {
-  var simulation = Simulation.new(size, copy_delay_ms, seed)
-  var audit = Audit.new(size, copy_delay_ms, simulation.play(:wait(0)))
+fn audit_run(steps: [Step], size: NodeCount, copy_delay_ms: Size, seed: Int, resend: Bool = false) {
+  var simulation = Simulation.new(size, copy_delay_ms, seed, resend)
+  var audit = Audit.new(size, copy_delay_ms, resend, simulation.play(:wait(0)))
   for step in steps { audit.play(step, simulation.play(step)) }
   audit.finish(simulation.finish())
 
@@ -256,4 +256,14 @@ test "saves keep every rule, among reads and faults that overlap" (seed: Int, si
   var rng = random.new(seed)
   steps = List.filled_by(150, _ => step_or_save(edit rng, size))
   audit_run(steps, size, [0, 40, 500, 60_000][rng.below(4)], seed)
+}
+
+test "resending keeps every rule, among saves and faults that overlap" (
+  seed: Int,
+  size: AuditSize,
+) {
+  set_time_limit(120s)
+  var rng = random.new(seed)
+  steps = List.filled_by(150, _ => step_or_save(edit rng, size))
+  audit_run(steps, size, [0, 40, 500, 60_000][rng.below(4)], seed, resend: true)
 }
