@@ -62,7 +62,7 @@ spec fn lists_matches(names: [Text], edits: [Edit?], phrase: Text) -> Bool {
 }
 
 // Whether names are in byte order, with no repeats.
-spec fn is_rising(names: [Text]) -> Bool {
+pub spec fn is_rising(names: [Text]) -> Bool {
   every i in 1..names.size { names[i - 1] < names[i] }
 }
 

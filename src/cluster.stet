@@ -34,6 +34,10 @@ pub type Cluster {
     if each.copy_due() is some(due) { due <= @now + each.copy_delay_ms }
   }
   claim every method { keeps_copies_due(old @nodes, @nodes) }
+  // No request ends a reign.
+  claim every method except [tick, wake, post_requests, deliver, crash, restart] {
+    @keeps_leader_of(old self)
+  }
 
 // No node changes or gives up anything that it knew to be durable.
 spec fn keeps_durable(before: [Node], later: [Node]) -> Bool {
@@ -60,6 +64,15 @@ pub spec fn Cluster.follows(self, earlier: Cluster) -> Bool {
 pub spec fn Cluster.holds_no_more_than(self, earlier: Cluster) -> Bool {
   @nodes.size == earlier.nodes.size and every id in 0..@nodes.size {
     every reply in @nodes[id].held() { earlier.nodes[id].held().has(reply) }
+  }
+}
+
+// Whether a node that was serving then still is, in the same term.
+pub spec fn Cluster.keeps_leader_of(self, earlier: Cluster) -> Bool {
+  @nodes.size == earlier.nodes.size and every id in 0..@nodes.size {
+    if earlier.nodes[id].serves(earlier.now) {
+      @nodes[id].serves(@now) and @nodes[id].replica.term == earlier.nodes[id].replica.term
+    }
   }
 }
 

@@ -20,16 +20,42 @@ spec fn was_accepted(accepted: Accepted, cluster: Cluster) -> Bool {
   cluster.has_accepted(accepted.position, accepted.entry())
 }
 
+// Whether a save is told the right answer for what it covered when the script asked.
+spec fn is_right_for_save(event: Event, covers: [Cover], editors: Editors) -> Bool {
+  if event is :save_answered(asked, verdict) {
+    has_cover(covers, asked) and editors.is_verdict(verdict, asked.cover)
+  } else {
+    true
+  }
+}
+
+spec fn has_cover(covers: [Cover], asked: Save) -> Bool {
+  1 <= asked.number <= covers.size and covers[asked.number - 1] == asked.cover
+}
+
+// Whether a leader's edits have this one of the script's, in the place of its last try.
+spec fn is_among(edits: [Edit?], ledger: Ledger, number: Int) -> Bool {
+  1 <= number <= ledger.latest.size
+    and 1 <= ledger.last_try(number).position <= edits.size
+    and edits[ledger.last_try(number).position - 1] == ledger.editors.edits[number - 1]
+}
+
+// Between steps, the simulator knows who leads, and that node has been sent every edit so far.
+pub spec fn Simulation.is_caught_up(self) -> Bool { @knows_leader() and @has_sent_all() }
+
 // The edits whose fates these events tell of.
 spec fn told_of(events: [Timed]) -> [Accepted] {
   events.filter_map(timed => if timed.event is :settled(accepted, _) { accepted } else { none })
 }
 
-// Whether these events, apart from the answers to saves, give just these answers to their reads.
+spec fn without_saves(events: [Timed]) -> [Timed] {
+  events.filter(timed => timed.event is not :save_answered(_, _))
+}
+
+// Whether these events give just these answers, each to the read that it's for.
 spec fn passes_on(events: [Timed], replies: [Reply]) -> Bool {
-  given = events.filter(timed => timed.event is not :save_answered(_, _))
-  given.size == replies.size and every i, reply in replies {
-    given[i].event is :answered(asked, answer)
+  events.size == replies.size and every i, reply in replies {
+    events[i].event is :answered(asked, answer)
       and asked.number == reply.ticket
       and answer == reply.answer
   }
@@ -118,4 +144,80 @@ pub proof fn losses_leave_no_gap(simulation: Simulation, earlier: Accepted, late
     // A durable log with the later edit would have the earlier one too, and that's gone.
     earlier_edit_is_in(simulation.cluster, earlier, later, log)
   }
+}
+
+// Once a save is told `saved`, each edit that it covered is on a majority of disks, and in the log
+// of whoever leads. It's told that a section is lost just if that section's covered edit is gone.
+pub proof fn a_save_is_told_the_truth(
+  simulation: Simulation,
+  asked: Save,
+  verdict: Verdict,
+  section: Text,
+) {
+  require any timed in simulation.returned { timed.event == :save_answered(asked, verdict) }
+
+  spec ledger = simulation.ledger
+  spec number = ledger.editors.covered(asked.cover, section)
+  claim if verdict is :lost(sections) and sections.has(section) {
+    number > 0 and is_gone(simulation.cluster, ledger.last_try(number))
+  } else {
+    number == 0 or is_safe(simulation.cluster, ledger.last_try(number))
+  }
+
+  claim number == 0 or ledger.last_try(number).change == ledger.editors.edits[number - 1]
+
+  // With resending, no save fails.
+  claim not ledger.resend or verdict is not :lost(_)
+
+  prove ledger.editors.is_verdict(verdict, asked.cover)
+  prove if verdict is :lost(sections) { sections.has(sections[0]) }
+  if number > 0 { last_fate_is_true(simulation, number) }
+}
+
+spec fn is_safe(cluster: Cluster, accepted: Accepted) -> Bool {
+  2 * cluster.nodes.count(each => accepted.is_in(each.replica.log)) > cluster.nodes.size
+    and every each in cluster.nodes {
+      if each.replica.leads(cluster.now) { accepted.is_in(each.replica.log) }
+    }
+}
+
+// With resending, each edit that has a last fate was called durable. Once a run has ended, that's
+// every edit in the script.
+pub proof fn every_resent_edit_is_durable(simulation: Simulation, number: EditNumber) {
+  require simulation.ledger.resend, simulation.events.is_empty()
+  require 1 <= number <= simulation.ledger.editors.fates.size
+
+  claim simulation.has_told(simulation.ledger.last_try(number), :durable)
+
+  accepted = simulation.ledger.last_try(number)
+  if simulation.has_told(accepted, :lost) { a_lost_edit_is_gone(simulation, accepted) }
+}
+
+// Only an edit's last try is called durable, and it has the script's wording.
+pub proof fn an_edit_is_durable_once(simulation: Simulation, accepted: Accepted) {
+  require simulation.has_told(accepted, :durable)
+
+  spec ledger = simulation.ledger
+  claim ledger.editors.has_fate(accepted.number, :durable)
+  claim accepted == ledger.last_try(accepted.number)
+  claim accepted.change == ledger.editors.edits[accepted.number - 1]
+
+  prove told_of(simulation.returned).has(accepted)
+  if is_fate(:lost, accepted, ledger.known) {
+    lost_edit_is_gone(simulation.cluster, accepted, ledger.known)
+  }
+}
+
+// Old wording never overwrites newer, since durable edits are in the log in the script's order.
+pub proof fn durable_edits_keep_their_order(
+  simulation: Simulation,
+  earlier: Accepted,
+  later: Accepted,
+) {
+  require simulation.has_told(earlier, :durable), simulation.has_told(later, :durable)
+
+  claim (earlier.number < later.number) == (earlier.position < later.position)
+
+  an_edit_is_durable_once(simulation, earlier)
+  an_edit_is_durable_once(simulation, later)
 }

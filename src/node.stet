@@ -28,6 +28,7 @@ pub type Node {
   desk: Desk? = none,
 }
   claim if @desk is some(desk) { @replica.has_taken_over() and desk.matches(@replica) }
+  claim @desk is not none or not @replica.has_taken_over()
   // For as long as it leads, a node drops no edit and changes none.
   claim every pub method except [accept] {
     if old @desk is not none and @replica.role == :leader { @edits() == (old self).edits() }

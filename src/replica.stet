@@ -82,7 +82,7 @@ pub fn Replica.tick(edit self, now: Time) {
 pub fn Replica.propose(edit self, now: Time, changes: [Edit?]) {
   require @role == :leader
   claim is_step(old self, self, none), is_timed_step(old self, self, now, none)
-  claim @role == :leader, @term == old @term
+  claim @role == :leader, @term == old @term, @leads(now) == (old self).leads(now)
   claim @log.size == (old @log).size + changes.size
   claim every i in 0..changes.size { @log[(old @log).size + i].change == changes[i] }
 

@@ -1,8 +1,8 @@
 // Plays a script's steps on a cluster. Its editors and readers always find the leader at once, and
 // if there's none, they wait their turn until there is.
-import ./book { Answer, Query, is_answer }
+import ./book { Answer, Edit, Query, is_answer }
 import ./cluster { Cluster }
-import ./editors { EditNumber, Fate }
+import ./editors { Cover, EditNumber, Editors, Fate, Verdict }
 import ./events { Cause, Event, Read, Save, Timed, Wait }
 import ./ledger { Accepted, Ledger, Try, is_fate }
 import ./messages { Entry, NodeId, Term }
@@ -46,26 +46,35 @@ pub type Simulation {
   save_count: Size = 0,
   events: List<Timed> = [],
   returned: ProofOnly<List<Timed>> = proof_only([]),  // All the events that came before those.
-  queries: ProofOnly<List<Query>> = proof_only([]),   // What each read asked.
+  reads: ProofOnly<List<Read>> = proof_only([]),      // Each read, as the script asked it.
+  covers: ProofOnly<List<Cover>> = proof_only([]),    // What each save covered.
 }
   // All that has been told of an edit or an answer is still true. See findings.stet.
   claim every timed in @returned { is_borne_out(timed.event, @cluster) }
   claim every timed in @events { is_borne_out(timed.event, @cluster) }
   claim every accepted in @ledger.edits { was_accepted(accepted, @cluster) }
-  // A leader's edits take their places in the order that it accepted them.
-  claim every later in @ledger.edits {
-    every earlier in @ledger.edits {
-      if earlier.term == later.term and earlier.number < later.number {
-        earlier.position < later.position
-      }
-    }
-  }
+  claim @cluster.has_made_durable(@ledger.known)
   // Each edit's fate is told once, in order, as soon as the ledger has it.
   claim told_of(@returned) + told_of(@events) == @ledger.edits[..@ledger.settled]
   claim every method except [play, finish, hand_over] { @returned == old @returned }
   // An answer goes to the read that asked for it.
-  claim @queries.size == @read_count and agree_on_reads(@queries, @queue, @held, @cluster)
-  claim every method except [play] { @queries == old @queries }
+  claim @reads.size == @read_count and agree_on_reads(@reads, @queue, @held, @cluster)
+  claim every method except [play] { @reads == old @reads and @covers == old @covers }
+  // A save keeps the cover that it had in the script, and its answer is right for that.
+  claim @covers.size == @save_count and agree_on_saves(@covers, @queue, @held_saves)
+  claim every cover in @covers { @ledger.editors.is_cover(cover) }
+  claim every timed in @returned { is_right_for_save(timed.event, @covers, @ledger.editors) }
+  claim every timed in @events { is_right_for_save(timed.event, @covers, @ledger.editors) }
+  claim every method except [play] { @ledger.editors.edits == old @ledger.editors.edits }
+  claim every method { @ledger.resend == old @ledger.resend }
+  // Serving requests doesn't change who leads, and only settling shows the ledger a new log.
+  claim every method except [play, finish, tick, restart] { @cluster.keeps_leader_of(old @cluster) }
+  claim every method except [play, finish, tick, observe, begin_reign, end_reign] {
+    @reign == old @reign
+  }
+  claim every method except [play, finish, tick, observe, begin_reign, settle] {
+    @ledger.known == old @ledger.known
+  }
 
 // The script starts once there's a leader.
 pub fn Simulation.new(
@@ -74,6 +83,8 @@ pub fn Simulation.new(
   seed: Int,
   resend: Bool = false,
 ) -> Simulation {
+  claim result.is_caught_up(), result.ledger.resend == resend
+
   cluster = Cluster.new(size, copy_delay_ms)
   var simulation = Simulation { cluster, network: Network.new(seed), ledger: Ledger.new(resend) }
   while not simulation.is_at_rest() { simulation.tick() }
@@ -82,7 +93,27 @@ pub fn Simulation.new(
 
 // Takes one step, and returns what has happened since the last. Only a wait takes any time.
 pub fn Simulation.play(edit self, take step: Step) -> List<Timed> {
+  proved require @is_caught_up()
+
+  claim @is_caught_up()
   claim @returned == old @returned + result
+
+  // The editors have just the script's edits, and a read or save comes after all those so far.
+  spec written = old @ledger.editors.edits
+  claim @ledger.editors.edits == written + if old step is :write(change) { [change] } else { [] }
+  claim if old step is :ask(query) {
+    @reads == old @reads + [Read { number: @read_count, query, edits_before: written.size }]
+  } else {
+    @reads == old @reads
+  }
+
+  claim if old step is :save(section) {
+    @covers.last() is some(cover)
+      and @covers == old @covers + [cover]
+      and (cover.section, cover.edits_before) == (section, written.size)
+  } else {
+    @covers == old @covers
+  }
 
   match take step {
     :write(change) => {
@@ -90,13 +121,15 @@ pub fn Simulation.play(edit self, take step: Step) -> List<Timed> {
       @send_edits(through: @written())
     }
     :ask(query) => {
+      asked = Read { number: @read_count + 1, query, edits_before: @written() }
       @read_count += 1
-      @queries = proof_only(@queries + [query])
-      @submit(:ask(Read { number: @read_count, query, edits_before: @written() }))
+      @reads = proof_only(@reads + [asked])
+      @submit(:ask(asked))
     }
     :save(section) => {
       @save_count += 1
       cover = @ledger.editors.cover(section)
+      @covers = proof_only(@covers + [cover])
       @submit(:save(Save { number: @save_count, cover, reads_before: @read_count }))
     }
     :wait(ms) => for _ in 0..ms { @tick() }
@@ -126,10 +159,13 @@ pub fn Simulation.play(edit self, take step: Step) -> List<Timed> {
 
 // Mends every fault, and runs on until each request is answered and each edit has its fate.
 pub fn Simulation.finish(edit self) -> List<Timed> {
+  proved require @is_caught_up()
+
   claim @returned == old @returned + result
 
   // By now, the fate of every edit has been told, and no read or save is held.
   claim told_of(@returned) == @ledger.edits, @held.is_empty(), @held_saves.is_empty()
+  claim @ledger.editors.fates.size == @ledger.editors.edits.size, @events.is_empty()
 
   @tell(:script_ended)
   _ = @restart([:all])
@@ -155,6 +191,10 @@ fn Simulation.is_at_rest(self) -> Bool {
 }
 
 fn Simulation.tick(edit self) {
+  proved require @has_sent_all()
+
+  claim @is_caught_up()
+
   @cluster.tick()
   @network.carry(edit @cluster)
   @observe()
@@ -162,6 +202,10 @@ fn Simulation.tick(edit self) {
 
 // Notices a change of leader, edits that have met their fate, and answers that are ready.
 fn Simulation.observe(edit self) {
+  proved require @has_sent_all()
+
+  claim @is_caught_up()
+
   reign = @cluster.leader().map(id => Reign { id, term: @cluster.nodes[id].replica.term })
   if reign != @reign { @end_reign() }
   current = reign else return
@@ -169,6 +213,18 @@ fn Simulation.observe(edit self) {
 }
 
 fn Simulation.settle(edit self, id: NodeId) {
+  proved require id < @cluster.nodes.size and @cluster.nodes[id].serves(@cluster.now)
+
+  claim last_term(@ledger.known) == (old @cluster).nodes[id].replica.term
+  claim if last_term(@ledger.known) == last_term(old @ledger.known) {
+    @ledger.sent() == (old @ledger).sent()
+  }
+
+  proof {
+    the_leader_is_up_to_date(@cluster, id)
+    terms_never_fall(@cluster)
+  }
+
   replica = @cluster.nodes[id].replica
   decided = @ledger.settle(replica.log[..replica.durable])
   if decided.is_empty() { return }  // All that is held waits for an edit, so none can be ready.
@@ -188,15 +244,19 @@ fn Simulation.answer_held(edit self, id: NodeId) {
   // Each reader gets the very answer that the leader held for it.
   spec leader = (old @cluster).nodes[id]
   spec ready = leader.held().filter(reply => reply.as_of <= leader.replica.durable)
-  claim passes_on(@events[(old @events).size..], ready)
+  spec told = without_saves(old @events).size
+  claim passes_on(without_saves(@events)[told..], ready)
+  claim @ledger.sent() == (old @ledger).sent()
 
   saves = @held_saves.filter(each => @ledger.editors.awaited(each.cover) is none)
   @held_saves.retain(each => @ledger.editors.awaited(each.cover) is not none)
   var next = 0
   for done, reply in @cluster.release(id) {
-    invariant passes_on(@events[(old @events).size..], ready[..done])
+    invariant passes_on(without_saves(@events)[told..], ready[..done])
 
     while next < saves.size and saves[next].reads_before < reply.ticket {
+      invariant passes_on(without_saves(@events)[told..], ready[..done])
+
       @answer_save(saves[next])
       next += 1
     }
@@ -207,11 +267,19 @@ fn Simulation.answer_held(edit self, id: NodeId) {
     @tell(:answered(asked, reply.answer))
   }
 
-  for asked in saves[next..] { @answer_save(asked) }
+  for asked in saves[next..] {
+    invariant passes_on(without_saves(@events)[told..], ready)
+
+    @answer_save(asked)
+  }
 }
 
 // A takeover decides the fate of all that earlier leaders accepted.
 fn Simulation.begin_reign(edit self, reign: Reign) {
+  proved require is_serving(@cluster, reign)
+
+  claim @is_caught_up()
+
   @reign = reign
   @tell(:elected(reign.id, reign.term))
   @settle(reign.id)
@@ -226,6 +294,8 @@ fn Simulation.begin_reign(edit self, reign: Reign) {
 
 // Those whom the old leader left waiting have been told nothing, and ask the next one again.
 fn Simulation.end_reign(edit self) {
+  claim @reign is none
+
   ended = @reign.take() else return
   @tell(:stopped_leading(ended.id))
   reads = replace(edit @held, Map()).values().map(asked => Request.ask(asked))
@@ -234,7 +304,10 @@ fn Simulation.end_reign(edit self) {
 }
 
 fn Simulation.submit(edit self, take request: Request) {
-  proved require is_known(@queries, request)
+  proved require is_known(@reads, request), is_covered(@covers, request), @knows_leader()
+
+  claim @ledger.sent() >= (old @ledger).sent()
+  claim if @reign is none { @ledger.sent() == (old @ledger).sent() }
 
   @send_edits(through: request.edits_before())
   match (@reign, request) {
@@ -250,11 +323,19 @@ fn Simulation.written(self) -> Size { @ledger.editors.edits.size }
 
 // Has the leader, if there is one, accept the edits that are waiting, as far as this one.
 fn Simulation.send_edits(edit self, through: EditNumber) {
+  proved require @knows_leader()
+
+  claim @ledger.sent()
+    == if @reign is none { (old @ledger).sent() } else { max((old @ledger).sent(), through) }
+
   reign = @reign else return
   while @ledger.next_try().number <= through { @write(reign) }
 }
 
 fn Simulation.write(edit self, reign: Reign) {
+  proved require @reign == reign, @knows_leader()
+
+  claim @ledger.sent() == (old @ledger).sent() + 1
   claim @ledger.edits.last() is some(last)
     and @ledger.edits == old @ledger.edits + [last]
     and last.change == @ledger.editors.edits[last.number - 1]
@@ -262,6 +343,7 @@ fn Simulation.write(edit self, reign: Reign) {
 
   Try { number, attempt } = @ledger.next_try()
   change = @ledger.editors.edits[number - 1]
+  proof the_leader_is_up_to_date(@cluster, reign.id)
   position = @cluster.accept(reign.id, change) catch _ { panic("the reigning node leads") }
   accepted = Accepted {
     number,
@@ -278,7 +360,8 @@ fn Simulation.write(edit self, reign: Reign) {
 }
 
 fn Simulation.ask(edit self, reign: Reign, take asked: Read) {
-  proved require is_asked(@queries, asked.number, asked.query)
+  proved require @reign == reign, @knows_leader()
+  proved require is_as_asked(@reads, asked), asked.edits_before <= @ledger.sent()
 
   // The reader gets an answer from the leader's latest edits, or else the leader holds one for it.
   spec leader = (old @cluster).nodes[reign.id]
@@ -289,6 +372,19 @@ fn Simulation.ask(edit self, reign: Reign, take asked: Read) {
       and reply.ticket == number
       and is_answer(reply.answer, leader.edits(), query)
     else => false
+  }
+
+  // With resending, those take in every edit that's before the read in the script.
+  claim if @ledger.resend {
+    every number in 1..=@reads[(old asked).number - 1].edits_before {
+      is_among(leader.edits(), old @ledger, number)
+    }
+  }
+
+  prove if @ledger.resend {
+    every number in 1..=asked.edits_before { is_among(leader.edits(), @ledger, number) }
+  } by {
+    the_leader_has_all_that_was_sent(self, reign)
   }
 
   reading = @cluster.read(reign.id, asked.number, asked.query) catch _ {
@@ -306,7 +402,7 @@ fn Simulation.ask(edit self, reign: Reign, take asked: Read) {
 }
 
 fn Simulation.kept_waiting(edit self, take asked: Read, cause: Cause) -> Read {
-  claim result.number == asked.number, result.query == asked.query
+  claim result == Read { ..old asked, waits: result.waits }
 
   @tell(:waiting(asked.number, asked.query, cause))
   asked.waits.push(Wait { cause, since: @cluster.now })
@@ -314,6 +410,22 @@ fn Simulation.kept_waiting(edit self, take asked: Read, cause: Cause) -> Read {
 }
 
 fn Simulation.save(edit self, reign: Reign, take asked: Save) {
+  proved require has_cover(@covers, asked)
+
+  // A save waits just while a covered edit has no fate, and the log is copied as far as the last
+  // such edit. Any other is answered at once, and starts no copy.
+  spec ledger = old @ledger
+  spec log_size = (old @cluster).nodes[reign.id].replica.log.size
+  claim @events.last() is some(timed) and @events == old @events + [timed] and match timed.event {
+    :save_answered(answered, _) => answered == old asked and identical(@cluster, old @cluster)
+    :save_waiting(number, _, :copying(name)) => number == (old asked).number
+      and name.number == ledger.editors.awaited((old asked).cover)
+      and name == ledger.last_try(name.number).name()
+      and @cluster.nodes[reign.id].replica.log.size
+        == max(log_size, ledger.last_try(name.number).position)
+    else => false
+  }
+
   match @ledger.awaited(asked.cover) {
     none => @answer_save(asked)
     some(needed) => {
@@ -324,11 +436,22 @@ fn Simulation.save(edit self, reign: Reign, take asked: Save) {
 }
 
 fn Simulation.answer_save(edit self, take asked: Save) {
+  proved require has_cover(@covers, asked)
+
+  claim @events.last() is some(timed)
+    and @events == old @events + [timed]
+    and timed.event is :save_answered(answered, _)
+    and answered == old asked
+  claim without_saves(@events) == without_saves(old @events)
+  claim identical(@cluster, old @cluster), identical(@held, old @held)
+
   verdict = @ledger.verdict(asked.cover)
   @tell(:save_answered(asked, verdict))
 }
 
 fn Simulation.save_kept_waiting(edit self, take asked: Save, cause: Cause) -> Save {
+  claim result.number == asked.number, result.cover == asked.cover
+
   @tell(:save_waiting(asked.number, asked.cover.section, cause))
   asked.waits.push(Wait { cause, since: @cluster.now })
   asked
@@ -355,6 +478,9 @@ fn Simulation.chosen(self, targets: [Target]) -> List<NodeId> {
 
 fn Simulation.tell(edit self, take event: Event) {
   proved require is_borne_out(event, @cluster) and event is not :settled(_, _)
+  proved require is_right_for_save(event, @covers, @ledger.editors)
+
+  claim @events == old @events + [Timed { at: @cluster.now, event: old event }]
 
   @events.push(Timed { at: @cluster.now, event })
 }

@@ -16,6 +16,14 @@ waited=$(count ' answered after ')
 grep -qx "Unread edits that were lost: $lost of $edits" out
 grep -q "^Reads that had to wait: $waited of $reads " out
 
+# The same with --resend, and a save after each edit. Each edit becomes durable once, in order.
+awk '{ print } /^(edit|remove) / { print "save" }' script | "$PROGRAM" run --nodes 5 --resend > out
+seq "$edits" > numbers
+sed -nE 's/^ *[0-9.]+s  e([0-9]+)(\.[0-9]+)? is durable$/\1/p' out | cmp - numbers
+resent=$(grep -cE ' e[0-9]+ is LOST$' out)
+grep -qx "Unread edits that were lost and sent again: $resent of $edits" out
+grep -qx "Saves that failed: 0 of $edits" out
+
 # A burst of 100,000 sections. The read in the middle saves the first half of them from the crash.
 {
   seq 100000 | sed 's/.*/edit s& text &/'
@@ -28,6 +36,23 @@ grep -q 'read s50001 => no such section' out
 # 100,000 reads that are all held at the same time. Each gets the text that it asked for.
 seq 100000 | awk '{ print "edit s " $1; print "read s" }' | "$PROGRAM" run > out
 [ "$(grep -cE ' r([0-9]+) answered after .* => "\1"$' out)" -eq 100000 ]
+
+# 100,000 saves of every section that are all held through a failover, and follow their edits.
+{
+  seq 100000 | awk '{ print "edit s" $1 " text"; print "save" }'
+  printf 'crash leader\nwait 1s\n'
+} | "$PROGRAM" run --resend > out
+[ "$(count ' answered after .*: save => saved$')" -eq 100000 ]
+grep -qx 'Unread edits that were lost and sent again: 100000 of 100000' out
+
+# 100,000 sections are lost, and all but one are written again. A save needn't look at each.
+{
+  seq 100000 | sed 's/.*/edit s& old/'
+  echo 'crash leader'
+  seq 2 100000 | sed 's/.*/edit s& new/'
+  seq 100000 | sed 's/.*/save/'
+} | "$PROGRAM" run --quiet > out
+[ "$(count ' save => lost \[s1\]$')" -eq 100000 ]
 
 # The largest cluster that's allowed gets through a failover.
 printf 'edit a 1\nread a\nwait 50ms\nedit a 2\ncrash leader\nread a\n' | "$PROGRAM" run --nodes 1000 > out

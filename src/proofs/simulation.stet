@@ -1,6 +1,31 @@
 part of simulation
 
-import /src/cluster { terms_never_fall, what_is_durable_is_kept }
+import /src/cluster { terms_never_fall, the_leader_is_up_to_date, what_is_durable_is_kept }
+import ./history { last_term }
+
+spec fn is_serving(cluster: Cluster, reign: Reign) -> Bool {
+  reign.id < cluster.nodes.size
+    and cluster.nodes[reign.id].serves(cluster.now)
+    and cluster.nodes[reign.id].replica.term == reign.term
+}
+
+// Whether the reigning node, if there is one, still serves, and its takeover is in the ledger.
+spec fn Simulation.knows_leader(self) -> Bool {
+  if @reign is some(reign) {
+    is_serving(@cluster, reign) and reign.term == last_term(@ledger.known)
+  } else {
+    true
+  }
+}
+
+// Whether no edit waits to be sent to the reigning node, even if that has since stopped.
+spec fn Simulation.has_sent_all(self) -> Bool {
+  if @reign is some(reign) {
+    reign.term == last_term(@ledger.known) and @ledger.sent() == @ledger.editors.edits.size
+  } else {
+    true
+  }
+}
 
 // A durable log that has a place for one edit has that very edit, and its leader's earlier ones.
 proof fn earlier_edit_is_in(cluster: Cluster, earlier: Accepted, later: Accepted, log: [Entry]) {
@@ -18,26 +43,92 @@ proof fn lost_edit_is_gone(cluster: Cluster, accepted: Accepted, passed: [Entry]
 }
 
 // Whether this is what the read with this number asked.
-spec fn is_asked(queries: [Query], number: Ticket, query: Query) -> Bool {
-  1 <= number <= queries.size and queries[number - 1] == query
+spec fn is_asked(reads: [Read], number: Ticket, query: Query) -> Bool {
+  1 <= number <= reads.size and reads[number - 1].query == query
 }
 
-spec fn is_known(queries: [Query], request: Request) -> Bool {
-  if request is :ask(asked) { is_asked(queries, asked.number, asked.query) } else { true }
+spec fn is_as_asked(reads: [Read], asked: Read) -> Bool {
+  is_asked(reads, asked.number, asked.query)
+    and reads[asked.number - 1].edits_before == asked.edits_before
+}
+
+spec fn is_known(reads: [Read], request: Request) -> Bool {
+  if request is :ask(asked) { is_as_asked(reads, asked) } else { true }
 }
 
 // The simulator and the nodes agree on what each waiting read asked.
 spec fn agree_on_reads(
-  queries: [Query],
+  reads: [Read],
   queue: [Request],
   held: Map<Ticket, Read>,
   cluster: Cluster,
 ) -> Bool {
-  (every request in queue { is_known(queries, request) })
-    and (every number, asked in held {
-      asked.number == number and is_asked(queries, number, asked.query)
-    })
+  (every request in queue { is_known(reads, request) })
+    and (every number, asked in held { asked.number == number and is_as_asked(reads, asked) })
     and every each in cluster.nodes {
-      every reply in each.held() { is_asked(queries, reply.ticket, reply.query) }
+      every reply in each.held() { is_asked(reads, reply.ticket, reply.query) }
     }
+}
+
+spec fn is_covered(covers: [Cover], request: Request) -> Bool {
+  if request is :save(asked) { has_cover(covers, asked) } else { true }
+}
+
+spec fn agree_on_saves(covers: [Cover], queue: [Request], held: [Save]) -> Bool {
+  (every request in queue { is_covered(covers, request) })
+    and every asked in held { has_cover(covers, asked) }
+}
+
+proof fn last_fate_is_true(simulation: Simulation, number: EditNumber) {
+  require 1 <= number <= simulation.ledger.editors.fates.size
+
+  spec accepted = simulation.ledger.last_try(number)
+  spec known = simulation.ledger.known
+  claim accepted.change == simulation.ledger.editors.edits[number - 1]
+  claim match simulation.ledger.editors.fates[number - 1] {
+    :durable => accepted.is_in(known) and is_safe(simulation.cluster, accepted)
+    :lost => is_gone(simulation.cluster, accepted)
+  }
+
+  if simulation.ledger.editors.fates[number - 1] == :lost {
+    lost_edit_is_gone(simulation.cluster, accepted, known)
+  } else {
+    what_is_durable_is_kept(simulation.cluster, known)
+    earlier_edit_is_in(simulation.cluster, accepted, accepted, known)
+  }
+}
+
+proof fn the_leader_has_all_that_was_sent(simulation: Simulation, reign: Reign) {
+  require simulation.ledger.resend, simulation.reign == reign, simulation.knows_leader()
+
+  spec edits = simulation.cluster.nodes[reign.id].edits()
+  claim every number in 1..=simulation.ledger.sent() { is_among(edits, simulation.ledger, number) }
+
+  prove every number in 1..=simulation.ledger.sent() {
+    is_among(edits, simulation.ledger, number)
+  } by {
+    the_leader_has(simulation, reign, number)
+  }
+}
+
+// The edit is either durable, or under way with this very leader.
+proof fn the_leader_has(simulation: Simulation, reign: Reign, number: Int) {
+  require simulation.ledger.resend, simulation.reign == reign, simulation.knows_leader()
+  require 1 <= number <= simulation.ledger.sent()
+  claim is_among(simulation.cluster.nodes[reign.id].edits(), simulation.ledger, number)
+
+  ledger = simulation.ledger
+  leader = simulation.cluster.nodes[reign.id]
+  accepted = ledger.last_try(number)
+  if number <= ledger.editors.fates.size {
+    last_fate_is_true(simulation, number)
+    prove accepted.is_in(leader.replica.log)
+    prove leader.edits()[accepted.position - 1] == accepted.change
+  } else {
+    index = ledger.settled + number - 1 - ledger.editors.fates.size
+    prove ledger.edits[index].number == number
+    prove ledger.edits[index] == accepted
+    prove accepted.term == reign.term
+    prove was_accepted(accepted, simulation.cluster)
+  }
 }
