@@ -410,7 +410,7 @@ fn Simulation.kept_waiting(edit self, take asked: Read, cause: Cause) -> Read {
 }
 
 fn Simulation.save(edit self, reign: Reign, take asked: Save) {
-  proved require has_cover(@covers, asked)
+  proved require has_cover(@covers, asked), asked.cover.edits_before <= @ledger.sent()
 
   // A save waits just while a covered edit has no fate, and the log is copied as far as the last
   // such edit. Any other is answered at once, and starts no copy.
@@ -421,6 +421,7 @@ fn Simulation.save(edit self, reign: Reign, take asked: Save) {
     :save_waiting(number, _, :copying(name)) => number == (old asked).number
       and name.number == ledger.editors.awaited((old asked).cover)
       and name == ledger.last_try(name.number).name()
+      and ledger.latest[name.number - 1] >= ledger.settled
       and @cluster.nodes[reign.id].replica.log.size
         == max(log_size, ledger.last_try(name.number).position)
     else => false
@@ -429,6 +430,10 @@ fn Simulation.save(edit self, reign: Reign, take asked: Save) {
   match @ledger.awaited(asked.cover) {
     none => @answer_save(asked)
     some(needed) => {
+      // The tries under way are those of the next edits after the ones with a fate.
+      prove @ledger.edits[@ledger.settled + needed.number - 1 - @ledger.editors.fates.size].number
+        == needed.number
+
       @cluster.copy_through(reign.id, needed.position)
       @held_saves.push(@save_kept_waiting(asked, :copying(needed.name())))
     }
