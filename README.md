@@ -3,6 +3,8 @@
 A simulator of a replicated handbook. The leader acknowledges an edit at once and copies it later,
 but a read first makes the edits that it depends on durable on a majority of nodes. You crash
 leaders from a script, and it reports which unread edits were lost and which reads had to wait.
+Editors can `save` to learn whether their work is safe, and with `--resend` they send lost edits
+again.
 
 ## Running it
 
@@ -30,14 +32,26 @@ edit within 500ms unless you give `--copy-after`. The same script, options and `
 the same output. It exits with 1 for a mistake in the script, and with 2 for a wrong option, a file
 that it can't read or output that it can't write.
 
+With `run --resend`, a new leader first accepts again the edits that were just lost. The second try
+of e4 is e4.2. The report then lists each lost try, and no save fails. If the script has a save, the
+report ends with those that failed:
+
+```
+$ printf 'edit pay Weekly.\ncrash leader\nsave\n' | tmp/main run --quiet | tail -2
+Saves that failed: 1 of 1
+  s1  save => lost [pay]
+```
+
 | A script's line | What it does |
 |-|-|
 | `edit leave Staff get 25 days.` | Sets a section's text. A section's name is one word. |
 | `remove leave` | Removes a section. |
+| `save leave` | Waits for the section's last edit or removal, and answers `saved`, `lost [leave]` or `nothing to save`. |
+| `save` | Does the same for every section. |
 | `read leave` | Reads a section. |
 | `contents` | Lists the sections. |
 | `search 25 days` | Lists the sections whose text has this phrase, in any case. |
-| `wait 50ms` | Lets time pass. No other line takes any, so wait after a read to let it finish. |
+| `wait 50ms` | Lets time pass. No other line takes any, so wait after a read or a save to let it finish. |
 | `crash leader` | Stops nodes, which keep only their disks. Name `leader`, `all` or some, as in `n1 n2`. |
 | `restart all` | Starts those of the named nodes that are down. |
 | `isolate n1 n2` | Splits the named nodes from the rest, until `heal` or the next `isolate`. |
@@ -55,18 +69,21 @@ that it can't read or output that it can't write.
   so that a read needs no round trip.
 - [cluster.stet](src/cluster.stet) joins the nodes, and [simulation.stet](src/simulation.stet)
   drives them over a simulated network.
+- [ledger.stet](src/ledger.stet) follows each try of an edit to its fate, and
+  [editors.stet](src/editors.stet) works out what a save covers and how it's answered.
 
 Logs are never compacted, and each new leader replays its own. A generated hour, with 60,000 edits
-and 900 failovers, takes about 4 seconds, and each doubling takes four times as long. A search or a
-contents list looks back through the edits that aren't yet durable, so 20,000 edits and as many
-searches with no wait between them take about 20 seconds. Even a wait is played a millisecond at a
-time, at about 6 seconds for a day.
+and 900 failovers, takes about 4 seconds with or without `--resend`, and each doubling takes four
+times as long. A search or a contents list looks back through the edits that aren't yet durable, so
+20,000 edits and as many searches with no wait between them take about 20 seconds. Even a wait is
+played a millisecond at a time, at about 6 seconds for a day.
 
 ## What's proved
 
 These hold for any number of nodes, whichever of them crash, and however messages are delayed,
 reordered, repeated or lost. They take it that a write to a disk is whole and is kept, and that all
 nodes share one clock, as they do here. Real clocks that drift would need a margin on the lease.
+They hold with saves and with `--resend`, taking each try as an edit.
 
 **Of the nodes,** in [cluster.stet](src/cluster.stet) and [guarantees.stet](src/guarantees.stet):
 
@@ -94,21 +111,38 @@ nodes share one clock, as they do here. Real clocks that drift would need a marg
 - **No edit is called lost if a later one of the same leader's is called durable.**
 - **Once a run has ended, each edit that it recorded has had its fate told, once.**
 
+**Of saves and resending,** in the same file and [simulation.stet](src/simulation.stet):
+
+- **What was saved stays.** After `saved`, each edit that the save covered is on a majority of
+  disks, and whoever leads has it. A section is called lost just if its covered edit is gone, and
+  `nothing to save` means that the save covered none.
+- **A leader holds a save only for a covered edit whose fate hasn't been told,** and copies no
+  further than the last of those. It answers any other save at once, and starts no copy.
+- **With `--resend`, once a run has ended, each of the script's edits has been called durable.**
+  Just one of its tries was, with the script's wording, and those tries are in the log in the
+  script's order. No save is told of a loss.
+- **With `--resend`, the leader that takes a read has every edit that's before it in the script.**
+
 When the simulator hands a read to the leader, the reader gets an answer from the leader's latest
 edits, or the leader holds one. Each that the leader releases goes to its reader unchanged.
 
-Of the events that it's given, the report keeps just the lost edits and the reads that waited. The
-contents have every section, and a list of names is in order, with no repeats.
+Of the events that it's given, the report keeps just the lost edits, the reads that waited and the
+saves that failed. The contents have every section, and a list of names is in order, with no
+repeats.
 
 ## What's only tested
 
 The proofs say what can't happen. They don't say that a run gets anywhere, and they stop at the
 events. These are tested:
 
-- That a leader is elected, keeps serving, sends its copies, and answers every read, whenever a
-  majority can talk, and so that a run ends.
+- That a leader is elected, keeps serving, sends its copies, and answers every read and save,
+  whenever a majority can talk, and so that a run ends.
 - That the simulator hands each request to the leader at once, or else queues it in order, and
   passes on the leader's answer as soon as it's ready, and that it answers a read in no other way.
+- That saves are answered in one order with reads, and that lost edits are sent again before any
+  request that waits.
+- That a log has no edit besides those that the run tells of.
+- The numbers of tries, and the report's totals.
 - The waits that are told of: that there was one, its cause and its length.
 - That `crash`, `restart`, `isolate`, `heal` and `loss` do what they say, and a message's delay.
 - Which texts match a search. The claims use the code's own test for that.
@@ -120,4 +154,5 @@ with faults that overlap, against their scripts, their reports and a slow model 
 ## What's checked at run time
 
 The program stops if the simulator gives a request to a node that isn't serving, or gets an answer
-for a read that isn't waiting. It also checks the indexes and arithmetic that aren't proved safe.
+for a read that isn't waiting, or answers a plain `save` after one that covers later edits. It also
+checks the indexes and arithmetic that aren't proved safe.
