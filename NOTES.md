@@ -2,13 +2,12 @@
 
 ## Open questions about the spec
 
-- **Does "prints the same bytes as today" cover the message for an unknown step?** Here it doesn't.
-  That message lists the steps, so it now has `save` among them. The script is refused as before.
+None.
 
 ## Rules that must always hold
 
-1. Nothing that I have read is ever lost in a failover, whether it was a section, the contents or a
-   search result.
+1. Nothing that I have read is ever lost in a failover, whether it was a section, a suggestion, the
+   contents or a search result.
 2. My read waits for copying only if its answer depends on an edit that isn't yet durable.
 3. If one of a leader's edits survives, so do all that it accepted before, in the same order.
 4. While there's a leader, my edit is acknowledged at once, without waiting for any copy.
@@ -19,6 +18,8 @@
 8. With `--resend`, whatever the faults, each of the script's edits becomes durable exactly once, in
    the script's order. So old wording never overwrites newer, and a read takes in every edit that's
    before it in the script.
+9. A read of a section that exists gives its text, and never a suggestion.
+10. Otherwise I'm offered a section whenever one fits, and it's the best of those that do.
 
 Rules 1 to 6 hold with saves and with `--resend`, taking each try as an edit.
 
@@ -32,6 +33,13 @@ Rules 1 to 6 hold with saves and with `--resend`, taking each try as an edit.
   list doesn't wait for a change of wording, and no read waits for an autosave that changed nothing.
   A search does wait for the edit that took a match away, and a read waits for an undo, even one
   that puts the durable text back.
+- A section fits a read if its name starts with the name that was asked for, or is that name,
+  ignoring case as a search does. A blank section can fit, and a removed one can't. The best has the
+  fewest bytes in its name as it's written, and then is first in the contents.
+- A suggestion, or the lack of one, is part of the answer. So a read of a missing section waits for
+  the edit that added the suggested section, and for the removal of the section that was asked for
+  or of one that would have been suggested instead. It doesn't wait for a change of wording, or for
+  a worse fit to come or go.
 - A cluster has 1 to 1,000 nodes.
 - A run has to be quick for an hour or two of simulated time, and about as quick with `--resend`.
 - Even with `--copy-after 0ms`, an edit is acknowledged before it's copied. The copy starts in the
