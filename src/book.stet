@@ -12,8 +12,10 @@ pub data Edit { section: Text, text: Text? }
 
 pub type Query = section(Text) | contents | search(Text)
 
-// A section's text, or the names of some sections in order.
-pub type Answer = text(Text?) | names(List<Text>)
+pub type Answer =
+  | text(Text?)        // It's none if the section is missing, and there's nothing to suggest.
+  | suggestion(Text)   // The section is missing, and this one may have been meant.
+  | names(List<Text>)  // These are in order.
 
 pub type Book {
   // An entry that's none holds a place in the log, and changes nothing.
@@ -23,8 +25,13 @@ pub type Book {
   last_touch: Map<Text, Position> = Map(),
   // For each entry, where its section had last changed before it.
   earlier_touch: List<Position> = [],
+  // Where each section was last added or removed. A suggestion depends on no other edits.
+  came_or_went: Map<Text, Position> = Map(),
 }
   claim every name: Text { (@last_touch.get(name) else 0) == last_change(@edits, name) }
+  claim every name: Text {
+    (@came_or_went.get(name) else 0) == last_coming_or_going(@edits, name)
+  }
   claim @earlier_touch.size == @edits.size
   claim every index in 0..@edits.size {
     if @edits[index] is some(change) {
@@ -44,7 +51,12 @@ pub spec fn text_after(edits: [Edit?], name: Text) -> Text? {
 // Whether this is the right answer for the handbook that these edits leave.
 pub spec fn is_answer(answer: Answer, edits: [Edit?], query: Query) -> Bool {
   match query {
-    :section(name) => answer is :text(text) and text == text_after(edits, name)
+    :section(name) => match answer {
+      :text(some(text)) => text_after(edits, name) == text
+      :text(none) => not has_section(edits, name) and is_best_fit(none, edits, name)
+      :suggestion(best) => not has_section(edits, name) and is_best_fit(best, edits, name)
+      :names(_) => false
+    }
     :contents => answer is :names(names) and lists_matches(names, edits, "")
     :search(phrase) => answer is :names(names) and lists_matches(names, edits, phrase)
   }
@@ -53,6 +65,22 @@ pub spec fn is_answer(answer: Answer, edits: [Edit?], query: Query) -> Bool {
 // Whether this is the right answer however many of the edits after a position are lost.
 pub spec fn outlasts_losses(answer: Answer, edits: [Edit?], after: Position, query: Query) -> Bool {
   every kept in after..=edits.size { is_answer(answer, edits[..kept], query) }
+}
+
+spec fn has_section(edits: [Edit?], name: Text) -> Bool { text_after(edits, name) is not none }
+
+// Whether this is the section to suggest, or is none and no section fits.
+spec fn is_best_fit(offer: Text?, edits: [Edit?], asked: Text) -> Bool {
+  best = offer else return every name: Text { not (has_section(edits, name) and fits(name, asked)) }
+  has_section(edits, best) and fits(best, asked) and every name: Text {
+    if has_section(edits, name) and fits(name, asked) {
+      best.size < name.size or (best.size == name.size and best <= name)
+    }
+  }
+}
+
+spec fn fits(name: Text, asked: Text) -> Bool {
+  folded(name) returns _ and folded(asked) returns _ and folded(name).starts_with(folded(asked))
 }
 
 spec fn lists_matches(names: [Text], edits: [Edit?], phrase: Text) -> Bool {
@@ -75,9 +103,14 @@ spec fn has_phrase(text: Text?, phrase: Text) -> Bool {
 pub spec fn look_alike(a: [Edit?], b: [Edit?], query: Query) -> Bool {
   match query {
     :section(name) => text_after(a, name) == text_after(b, name)
+      and (has_section(a, name) or suggest_alike(a, b, name))
     :contents => match_alike(a, b, "")
     :search(phrase) => match_alike(a, b, phrase)
   }
+}
+
+spec fn suggest_alike(a: [Edit?], b: [Edit?], asked: Text) -> Bool {
+  every offer: Text? { is_best_fit(offer, a, asked) == is_best_fit(offer, b, asked) }
 }
 
 spec fn match_alike(a: [Edit?], b: [Edit?], phrase: Text) -> Bool {
@@ -98,7 +131,9 @@ pub fn Book.add(edit self, take entry: Edit?) {
   var earlier: Position = 0
   if entry is some(change) {
     earlier = @touch_of(change.section)
-    if change.text != @text_at(earlier) { @last_touch[change.section] = @edits.size + 1 }
+    text = @text_at(earlier)
+    if change.text != text { @last_touch[change.section] = @edits.size + 1 }
+    if (change.text is none) != (text is none) { @came_or_went[change.section] = @edits.size + 1 }
   }
 
   @earlier_touch.push(earlier)
@@ -109,7 +144,10 @@ pub fn Book.answer(self, query: Query) -> Answer {
   claim is_answer(result, @edits, query)
 
   match query {
-    :section(name) => :text(@text_at(@touch_of(name)))
+    :section(name) => {
+      text = @text_at(@touch_of(name))
+      if text is none and @best_fit(name) is some(best) { :suggestion(best) } else { :text(text) }
+    }
     :contents => :names(@names_with(""))
     :search(phrase) => :names(@names_with(phrase))
   }
@@ -130,12 +168,24 @@ pub fn Book.dependency(self, query: Query, durable: Position) -> Position? {
 
   match query {
     :section(name) => {
-      touch = @touch_of(name)
+      touch = if @has(name) { @touch_of(name) } else { @last_change_of_suggestion(name) }
       if touch > durable { touch } else { none }
     }
     :contents => @last_change_of_matches("", durable)
     :search(phrase) => @last_change_of_matches(phrase, durable)
   }
+}
+
+// The last edit that removed this missing section, added the one to suggest, or removed a better.
+fn Book.last_change_of_suggestion(self, asked: Text) -> Position {
+  best = @best_fit(asked)
+  var last = @touch_of(asked)
+  for name in @names_that_fit(asked) {
+    if best is some(offer) and is_better(offer, name) { continue }
+    last = max(last, @came_or_went[name])
+  }
+
+  last
 }
 
 // A list of names changes only when a section starts or stops matching. Most autosaves do neither.
@@ -167,6 +217,31 @@ fn Book.text_at(self, position: Position) -> Text? {
 
 fn Book.touch_of(self, name: Str) -> Position { @last_touch.get(name) else 0 }
 
+fn Book.has(self, name: Str) -> Bool {
+  touch = @touch_of(name)
+  touch > 0 and @edits[touch - 1] is some(change) and change.text is not none
+}
+
+fn Book.best_fit(self, asked: Text) -> Text? {
+  claim is_best_fit(result, @edits, asked)
+
+  var best: Text? = none
+  for name in @names_that_fit(asked) {
+    if best is some(offer) and is_better(offer, name) { continue }
+    if @has(name) { best = name }
+  }
+
+  best
+}
+
+// These include the sections that have been removed.
+fn Book.names_that_fit(self, asked: Text) -> List<Text> {
+  prefix = folded(asked)
+  @came_or_went.keys().filter(name => folded(name).starts_with(prefix))
+}
+
+fn is_better(a: Str, b: Str) -> Bool { (a.size, a) < (b.size, b) }
+
 fn Book.names_with(self, phrase: Text) -> List<Text> {
   claim lists_matches(result, @edits, phrase)
 
@@ -188,6 +263,8 @@ fn Book.names_with(self, phrase: Text) -> List<Text> {
 fn is_match(text: Text?, phrase: Str) -> Bool {
   claim if phrase.is_empty() or text is none { result == (text is not none) }
 
-  text is some(words)
-    and (phrase.is_empty() or unicode.fold_full(words).contains(unicode.fold_full(phrase)))
+  text is some(words) and (phrase.is_empty() or folded(words).contains(folded(phrase)))
 }
+
+// Searches and suggestions ignore case in the same way.
+fn folded(text: Str) -> Text { unicode.fold_full(text) }

@@ -61,6 +61,55 @@ test "a search that finds nothing depends on the edit that took the match away" 
   expect book.dependency(:search("pension"), 0) is none
 }
 
+fn book_with(sections: [Text]) -> Book { book_of(sections.map(section => put(section, "words"))) }
+
+test "the suggestion has the fewest bytes, and then is first in the contents" {
+  book = book_with(["payroll", "Payslips", "pay", "par", "Pat", "cué", "cuts"])
+  expect book.answer(:section("PAY")) == :suggestion("pay")
+  expect book.answer(:section("pa")) == :suggestion("Pat")
+  expect book.answer(:section("cu")) == :suggestion("cuts")
+  expect book.answer(:section(each("ay", "payrolls", "words"))) == :text(none)
+}
+
+test "a name's bytes are counted as it's written, and not with its case ignored" {
+  // The Kelvin sign has three bytes, and is a capital k.
+  book = book_with(["\u{212a}m", "kms"])
+  expect book.answer(:section("KM")) == :suggestion("kms")
+  expect book_with(["ßa"]).answer(:section(each("s", "SSA"))) == :suggestion("ßa")
+}
+
+test "a suggestion depends on the edit that added its section, and not on its wording" {
+  book = book_of([put("pay", "weekly"), put("pay", "monthly"), put("payroll", "Fridays")])
+  expect book.dependency(:section("pa"), 0) == 1
+  expect book.dependency(:section("pa"), 1) is none
+}
+
+test "a suggestion depends on the removal of a better fit, and not of a worse one" {
+  var book = book_with(["pay", "pays", "payroll"])
+  for section in ["pay", "payroll", "pax"] { book.add(remove(section)) }
+  expect book.answer(:section("pa")) == :suggestion("pays")
+  expect book.dependency(:section("pa"), 3) == 4
+  expect book.dependency(:section("pa"), 4) is none
+}
+
+test "a read with nothing to suggest depends on the removal of the last section that fitted" {
+  book = book_of([put("leave", "25 days"), remove("leave")])
+  expect book.answer(:section("lea")) == :text(none)
+  expect book.dependency(:section("lea"), 1) == 2
+}
+
+test "a read depends on its own section's removal, even if another fits better" {
+  book = book_of([put("Pay", "monthly"), put("pay", "weekly"), remove("pay")])
+  expect book.answer(:section("pay")) == :suggestion("Pay")
+  expect book.dependency(:section("pay"), 2) == 3
+}
+
+test "a section that exists doesn't depend on those that would fit" {
+  book = book_of([put("pay", ""), put("Pay", "monthly")])
+  expect book.answer(:section("pay")) == :text("")
+  expect book.dependency(:section("pay"), 1) is none
+}
+
 // With so few names and texts, generated edits often meet.
 type Name = a | b | c
 type Wording = tea | cake | tea_and_cake
@@ -74,8 +123,33 @@ test "answers and dependencies agree with replaying every prefix" (drafts: List<
     :placeholder => none
   })
 
-  book = book_of(edits)
   queries: List<Query> = [:section("a"), :section("b"), :contents, :search("tea"), :search("and")]
+  compare_with_model(edits, queries)
+}
+
+// These differ in case, tie in size, and start one another.
+table Similar | spelling: Str {
+  short       | "s"
+  double      | "ss"
+  capitals    | "SS"
+  sharp       | "ß"
+  tied        | "st"
+  long        | "Sst"
+  other       | "t"
+}
+
+test "so do those for sections with similar names" (drafts: List<(Similar, Wording?)>) {
+  edits = drafts.map(((name, wording)) => match wording {
+    some(words) => put(name.spelling, words.name)
+    none => remove(name.spelling)
+  })
+
+  queries: List<Query> = Similar.all.map(name => Query.section(name.spelling))
+  compare_with_model(edits, queries + [:section("S"), :section("sS"), :section("")])
+}
+
+fn compare_with_model(edits: [Edit?], queries: [Query]) {
+  book = book_of(edits)
   for query in queries {
     expect book.answer(query) == replayed(edits, query)
 

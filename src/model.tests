@@ -1,4 +1,5 @@
 // A slow and obvious handbook, for tests to compare with. Its searches mind the case.
+import unicode
 import ./book { Answer, Edit, Query }
 import ./editors { EditNumber, Fate, Verdict }
 
@@ -10,12 +11,20 @@ pub fn replayed(edits: [Edit?], query: Query) -> Answer {
   }
 
   phrase = match query {
-    :section(name) => return :text(if texts.has(name) { texts[name] } else { none })
+    :section(name) => return section_answer(texts, name)
     :contents => ""
     :search(words) => words
   }
 
   :names(texts.keys().sorted().filter(name => texts[name] is some(text) and text.contains(phrase)))
+}
+
+fn section_answer(texts: Map<Text, Text?>, asked: Text) -> Answer {
+  if texts.has(asked) and texts[asked] is some(text) { return :text(text) }
+  contents = texts.keys().sorted().filter(name => texts[name] is not none)
+  fitting = contents.filter(name => unicode.fold_full(name).starts_with(unicode.fold_full(asked)))
+  if fitting.sorted_by(name => name.size).first() is some(best) { return :suggestion(best) }
+  :text(none)
 }
 
 // How many of these edits have to survive for the answer to stay as it is.

@@ -75,6 +75,7 @@ fn answer_words(answer: Answer) -> Text {
   printf.replace_control_chars(match answer {
     :text(some(text)) => "\"{text}\""
     :text(none) => "no such section"
+    :suggestion(name) => "no such section (did you mean {name}?)"
     :names(names) => "[{names.join(" ")}]"
   })
 }
