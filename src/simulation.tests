@@ -47,6 +47,25 @@ test "what was read survives the loss of every node's memory" {
     == Outcome { lost: [2], reads: [(:text("1"), [copying(1)]), (:text("1"), [])] }
 }
 
+test "a section that was suggested survives a crash, though its later wording may not" {
+  script = "edit pay 1; edit pay 2; read PA; wait 50ms; crash leader; wait 1s; read pay"
+  expect outcome_of(script)
+    == Outcome { lost: [2], reads: [(:suggestion("pay"), [copying(1)]), (:text("1"), [])] }
+}
+
+test "a section that a reader found no trace of doesn't come back after a crash" {
+  script = "edit pay 1; wait 600ms; remove pay; read pa; wait 50ms; crash leader; wait 1s; read pa"
+  expect outcome_of(script) == Outcome { reads: [(:text(none), [copying(2)]), (:text(none), [])] }
+}
+
+test "a leader that's cut off never suggests a section that it can't copy" {
+  script = "edit payroll 1; wait 600ms; isolate leader; edit pay 2; read pa; read payr; wait 1s"
+  expect outcome_of(script) == Outcome {
+    lost: [2],
+    reads: [(:suggestion("payroll"), []), (:suggestion("payroll"), [copying(2), :no_leader])],
+  }
+}
+
 test "what was durable under one leader isn't waited for again under the next" {
   expect outcome_of("edit a 1; read a; wait {each(7..30)}ms; crash leader; read a; wait 1s")
     == Outcome { reads: [(:text("1"), [copying(1)]), (:text("1"), [:no_leader])] }
@@ -266,4 +285,26 @@ test "resending keeps every rule, among saves and faults that overlap" (
   var rng = random.new(seed)
   steps = List.filled_by(150, _ => step_or_save(edit rng, size))
   audit_run(steps, size, [0, 40, 500, 60_000][rng.below(4)], seed, resend: true)
+}
+
+// Most reads here miss, and several sections may fit them.
+fn step_with_similar_names(edit rng: random.Rng, size: NodeCount) -> Step {
+  names: List<Text> = ["pay", "Pay", "par", "payroll", "p", "PA", "PAY", "payr"]
+  match step_or_save(edit rng, size) {
+    :write(change) => :write(Edit { ..change, section: names[rng.below(4)] })
+    :save(some(_)) => :save(names[rng.below(names.size)])
+    :ask(_) => :ask(:section(names[rng.below(names.size)]))
+    other => other
+  }
+}
+
+test "suggestions keep every rule, among saves and faults that overlap" (
+  seed: Int,
+  size: AuditSize,
+  resend: Bool,
+) {
+  set_time_limit(120s)
+  var rng = random.new(seed)
+  steps = List.filled_by(150, _ => step_with_similar_names(edit rng, size))
+  audit_run(steps, size, [0, 40, 500, 60_000][rng.below(4)], seed, resend)
 }
