@@ -25,17 +25,15 @@ pub type Book {
   last_touch: Map<Text, Position> = Map(),
   // For each entry, where its section had last changed before it.
   earlier_touch: List<Position> = [],
-  // Where each section was last added or removed. A suggestion depends on no other edits.
-  came_or_went: Map<Text, Position> = Map(),
+  // For each entry, where its section was last added or removed, which may be at that entry.
+  came_or_went: List<Position> = [],
 }
   claim every name: Text { (@last_touch.get(name) else 0) == last_change(@edits, name) }
-  claim every name: Text {
-    (@came_or_went.get(name) else 0) == last_coming_or_going(@edits, name)
-  }
-  claim @earlier_touch.size == @edits.size
+  claim @earlier_touch.size == @edits.size, @came_or_went.size == @edits.size
   claim every index in 0..@edits.size {
     if @edits[index] is some(change) {
       @earlier_touch[index] == last_change(@edits[..index], change.section)
+        and @came_or_went[index] == last_coming_or_going(@edits[..index + 1], change.section)
     }
   }
 
@@ -128,15 +126,17 @@ pub fn Book.new() -> Book {
 pub fn Book.add(edit self, take entry: Edit?) {
   claim @edits == old @edits + [old entry]
 
-  var earlier: Position = 0
+  var earlier: Position = 0, came_or_went: Position = 0
   if entry is some(change) {
     earlier = @touch_of(change.section)
     text = @text_at(earlier)
     if change.text != text { @last_touch[change.section] = @edits.size + 1 }
-    if (change.text is none) != (text is none) { @came_or_went[change.section] = @edits.size + 1 }
+    comes_or_goes = (change.text is none) != (text is none)
+    came_or_went = if comes_or_goes { @edits.size + 1 } else { @came_or_went_at(earlier) }
   }
 
   @earlier_touch.push(earlier)
+  @came_or_went.push(came_or_went)
   @edits.push(entry)
 }
 
@@ -168,7 +168,8 @@ pub fn Book.dependency(self, query: Query, durable: Position) -> Position? {
 
   match query {
     :section(name) => {
-      touch = if @has(name) { @touch_of(name) } else { @last_change_of_suggestion(name) }
+      touch = @touch_of(name)
+      if not @has_text_at(touch) { return @last_change_of_suggestion(name, durable) }
       if touch > durable { touch } else { none }
     }
     :contents => @last_change_of_matches("", durable)
@@ -177,15 +178,17 @@ pub fn Book.dependency(self, query: Query, durable: Position) -> Position? {
 }
 
 // The last edit that removed this missing section, added the one to suggest, or removed a better.
-fn Book.last_change_of_suggestion(self, asked: Text) -> Position {
+fn Book.last_change_of_suggestion(self, asked: Text, durable: Position) -> Position? {
   best = @best_fit(asked)
-  var last = @touch_of(asked)
-  for name in @names_that_fit(asked) {
-    if best is some(offer) and is_better(offer, name) { continue }
-    last = max(last, @came_or_went[name])
+  prefix = folded(asked)
+  var last = max(durable, @touch_of(asked))
+  for name, touch in @last_touch {
+    position = @came_or_went_at(touch)
+    if position <= last or (best is some(offer) and is_better(offer, name)) { continue }
+    if folded(name).starts_with(prefix) { last = position }
   }
 
-  last
+  if last > durable { last } else { none }
 }
 
 // A list of names changes only when a section starts or stops matching. Most autosaves do neither.
@@ -215,29 +218,27 @@ fn Book.text_at(self, position: Position) -> Text? {
   if position == 0 { none } else { @edits[position - 1]?.text }
 }
 
+fn Book.came_or_went_at(self, position: Position) -> Position {
+  if position == 0 { 0 } else { @came_or_went[position - 1] }
+}
+
 fn Book.touch_of(self, name: Str) -> Position { @last_touch.get(name) else 0 }
 
-fn Book.has(self, name: Str) -> Bool {
-  touch = @touch_of(name)
-  touch > 0 and @edits[touch - 1] is some(change) and change.text is not none
+fn Book.has_text_at(self, position: Position) -> Bool {
+  position > 0 and @edits[position - 1] is some(change) and change.text is not none
 }
 
 fn Book.best_fit(self, asked: Text) -> Text? {
   claim is_best_fit(result, @edits, asked)
 
+  prefix = folded(asked)
   var best: Text? = none
-  for name in @names_that_fit(asked) {
+  for name, touch in @last_touch {
     if best is some(offer) and is_better(offer, name) { continue }
-    if @has(name) { best = name }
+    if folded(name).starts_with(prefix) and @has_text_at(touch) { best = name }
   }
 
   best
-}
-
-// These include the sections that have been removed.
-fn Book.names_that_fit(self, asked: Text) -> List<Text> {
-  prefix = folded(asked)
-  @came_or_went.keys().filter(name => folded(name).starts_with(prefix))
 }
 
 fn is_better(a: Str, b: Str) -> Bool { (a.size, a) < (b.size, b) }

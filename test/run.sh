@@ -37,6 +37,19 @@ grep -q 'read s50001 => no such section' out
 seq 100000 | awk '{ print "edit s " $1; print "read s" }' | "$PROGRAM" run > out
 [ "$(grep -cE ' r([0-9]+) answered after .* => "\1"$' out)" -eq 100000 ]
 
+# 100,000 misses that are all held for the edit that added their section, and for no later wording.
+seq 100000 | awk '{ print "edit pay " $1; print "read PA" }' | "$PROGRAM" run > out
+[ "$(count ' waits for e1 to be copied: read PA$')" -eq 100000 ]
+[ "$(count ' => no such section (did you mean pay?)$')" -eq 100000 ]
+
+# 100 misses among 100,000 sections that aren't durable. Each waits only for the one it's offered.
+{
+  seq 100000 | sed 's/.*/edit s& text/'
+  seq 100 | sed 's/.*/read S&/'
+} | "$PROGRAM" run > out
+[ "$(grep -cE ' waits for e([0-9]+) to be copied: read S\1$' out)" -eq 100 ]
+[ "$(grep -cE ' read S([0-9]+) => no such section \(did you mean s\1\?\)$' out)" -eq 100 ]
+
 # 100,000 saves of every section that are all held through a failover, and follow their edits.
 {
   seq 100000 | awk '{ print "edit s" $1 " text"; print "save" }'
