@@ -78,7 +78,9 @@ spec fn is_best_fit(offer: Text?, edits: [Edit?], asked: Text) -> Bool {
 }
 
 spec fn fits(name: Text, asked: Text) -> Bool {
-  folded(name) returns _ and folded(asked) returns _ and folded(name).starts_with(folded(asked))
+  unicode.fold_full(name) returns _
+    and unicode.fold_full(asked) returns _
+    and unicode.fold_full(name).starts_with(unicode.fold_full(asked))
 }
 
 spec fn lists_matches(names: [Text], edits: [Edit?], phrase: Text) -> Bool {
@@ -130,9 +132,9 @@ pub fn Book.add(edit self, take entry: Edit?) {
   if entry is some(change) {
     earlier = @touch_of(change.section)
     text = @text_at(earlier)
-    if change.text != text { @last_touch[change.section] = @edits.size + 1 }
     comes_or_goes = (change.text is none) != (text is none)
     came_or_went = if comes_or_goes { @edits.size + 1 } else { @came_or_went_at(earlier) }
+    if change.text != text { @last_touch[change.section] = @edits.size + 1 }
   }
 
   @earlier_touch.push(earlier)
@@ -179,13 +181,37 @@ pub fn Book.dependency(self, query: Query, durable: Position) -> Position? {
 
 // The last edit that removed this missing section, added the one to suggest, or removed a better.
 fn Book.last_change_of_suggestion(self, asked: Text, durable: Position) -> Position? {
+  proved require not has_section(@edits, asked)
+  claim every kept in (result else durable)..=@edits.size {
+    look_alike(@edits[..kept], @edits, :section(asked))
+  }
+
+  claim if result is some(needed) {
+    durable < needed <= @edits.size
+      and not look_alike(@edits[..needed - 1], @edits, :section(asked))
+  }
+
   best = @best_fit(asked)
   prefix = folded(asked)
   var last = max(durable, @touch_of(asked))
   for name, touch in @last_touch {
+    invariant max(durable, last_change(@edits, asked)) <= last
+    invariant last == durable
+      or (0 < last <= @edits.size and not look_alike(@edits[..last - 1], @edits, :section(asked)))
+    invariant every other: Text {
+      _rest.has(other)
+        or not rivals(other, best, asked)
+        or last_coming_or_going(@edits, other) <= last
+    }
+
     position = @came_or_went_at(touch)
+    prove position == last_coming_or_going(@edits, name)
     if position <= last or (best is some(offer) and is_better(offer, name)) { continue }
     if folded(name).starts_with(prefix) { last = position }
+  }
+
+  prove every kept in last..=@edits.size { suggest_alike(@edits[..kept], @edits, asked) } by {
+    only_rivals_matter(@edits[..kept], @edits, best, asked)
   }
 
   if last > durable { last } else { none }
@@ -234,6 +260,14 @@ fn Book.best_fit(self, asked: Text) -> Text? {
   prefix = folded(asked)
   var best: Text? = none
   for name, touch in @last_touch {
+    invariant if best is some(offer) { has_section(@edits, offer) and fits(offer, asked) }
+    invariant every other: Text {
+      _rest.has(other)
+        or not has_section(@edits, other)
+        or not rivals(other, best, asked)
+        or best == other
+    }
+
     if best is some(offer) and is_better(offer, name) { continue }
     if folded(name).starts_with(prefix) and @has_text_at(touch) { best = name }
   }

@@ -34,3 +34,21 @@ spec fn last_coming_or_going(edits: [Edit?], name: Text) -> Int {
   if has_section(earlier, name) != has_section(edits, name) { return edits.size }
   last_coming_or_going(earlier, name)
 }
+
+// Whether a section with this name would be suggested, if `best` were the only other.
+spec fn rivals(name: Text, best: Text?, asked: Text) -> Bool {
+  offer = best else return fits(name, asked)
+  fits(name, asked) and (name.size < offer.size or (name.size == offer.size and name <= offer))
+}
+
+// A suggestion is the same whichever of the worse fits there are.
+proof fn only_rivals_matter(a: [Edit?], b: [Edit?], best: Text?, asked: Text) {
+  require is_best_fit(best, b, asked)
+  require every name: Text {
+    if rivals(name, best, asked) { has_section(a, name) == has_section(b, name) }
+  }
+
+  claim suggest_alike(a, b, asked)
+
+  prove is_best_fit(best, a, asked)
+}
