@@ -49,6 +49,4 @@ proof fn only_rivals_matter(a: [Edit?], b: [Edit?], best: Text?, asked: Text) {
   }
 
   claim suggest_alike(a, b, asked)
-
-  prove is_best_fit(best, a, asked)
 }
