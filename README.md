@@ -42,13 +42,23 @@ Saves that failed: 1 of 1
   s1  save => lost [pay]
 ```
 
+A read of a section that isn't there suggests one whose name starts with what was asked for, in any
+case. If several do, it's the one with the fewest bytes in its name, and then the first in the
+contents. If none does, the answer is just `no such section`. The hint is part of the answer, so the
+read waits for any edit that it depends on:
+
+```
+$ printf 'edit expenses Keep receipts.\nread exp\n' | tmp/main run | grep answered
+  0.289s  r1 answered after 6ms: read exp => no such section (did you mean expenses?)
+```
+
 | A script's line | What it does |
 |-|-|
 | `edit leave Staff get 25 days.` | Sets a section's text. A section's name is one word. |
 | `remove leave` | Removes a section. |
 | `save leave` | Waits for the section's last edit or removal, and answers `saved`, `lost [leave]` or `nothing to save`. |
 | `save` | Does the same for every section. |
-| `read leave` | Reads a section. |
+| `read leave` | Reads a section, or suggests one if it isn't there. |
 | `contents` | Lists the sections. |
 | `search 25 days` | Lists the sections whose text has this phrase, in any case. |
 | `wait 50ms` | Lets time pass. No other line takes any, so wait after a read or a save to let it finish. |
@@ -75,8 +85,10 @@ Saves that failed: 1 of 1
 Logs are never compacted, and each new leader replays its own. A generated hour, with 60,000 edits
 and 900 failovers, takes about 4 seconds with or without `--resend`, and each doubling takes four
 times as long. A search or a contents list looks back through the edits that aren't yet durable, so
-20,000 edits and as many searches with no wait between them take about 20 seconds. Even a wait is
-played a millisecond at a time, at about 6 seconds for a day.
+20,000 edits and as many searches with no wait between them take about 20 seconds. A read of a
+missing section looks at every name, as a contents list does, so 20,000 of them among 20,000
+sections take about 10 seconds. Even a wait is played a millisecond at a time, at about 6 seconds
+for a day.
 
 ## What's proved
 
@@ -97,6 +109,10 @@ They hold with saves and with `--resend`, taking each try as an edit.
 - **A leader holds a read only if it must.** It does so only for an edit that no node knows to be
   durable, and without which the answer would differ. It copies no further than that edit. Any other
   read is answered at once, from its latest edits, and starts no copy.
+- **A read of a section that exists gives its text,** and never a suggestion.
+- **Any other read of a section is offered the best fit, whenever one fits.** The rules above take
+  the suggestion, or the lack of one, as part of the answer. Case is ignored by the library's
+  Unicode case folding, which the claims use too.
 - **Survivors are an unbroken prefix.** A node that has one of a leader's edits has all that the
   leader accepted before it, unchanged and in order.
 - **A leader that's serving accepts every edit,** without touching a disk or the network.
