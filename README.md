@@ -95,24 +95,24 @@ for a day.
 These hold for any number of nodes, whichever of them crash, and however messages are delayed,
 reordered, repeated or lost. They take it that a write to a disk is whole and is kept, and that all
 nodes share one clock, as they do here. Real clocks that drift would need a margin on the lease.
-They hold with saves and with `--resend`, taking each try as an edit.
+They hold with saves and with `--resend`, taking each try as an edit. None of them says that a
+leader is ever elected, or covers what's printed: see [what's only tested](#whats-only-tested).
 
 **Of the nodes,** in [cluster.stet](src/cluster.stet) and [guarantees.stet](src/guarantees.stet):
 
-- **Nothing that a reader has seen is lost.** Every answer is right for a durable part of the log.
-  That part is on a majority of disks, and a node that knows it to be durable never changes it.
-  Whoever leads that node's term or a later one has it. The answer stays right however many of the
-  edits that the leader had accepted before the read survive with that part.
-- **No read goes back in time.** Only one node at a time has a running lease, and only that one
-  takes reads. Its answer takes in all that any node knew to be durable when it took the read, and
-  so all that anyone had been shown.
+- **Nothing that a reader has seen is lost.** Every answer comes from a part of the log that's on a
+  majority of disks, and that every later leader has. If a failover loses other edits that came
+  before the read, the answer is still right.
+- **No read goes back in time.** Only one node at a time takes reads. Its answer takes in all that
+  any node knew to be durable when it took the read, and so all that anyone had been shown.
 - **A leader holds a read only if it must.** It does so only for an edit that no node knows to be
-  durable, and without which the answer would differ. It copies no further than that edit. Any other
-  read is answered at once, from its latest edits, and starts no copy.
+  durable, and only if losing the log from that edit on would change the answer. It copies no
+  further than that edit. Any other read is answered at once, from its latest edits, and starts no
+  copy.
 - **A read of a section that exists gives its text,** and never a suggestion.
 - **Any other read of a section is offered the best fit, whenever one fits.** The rules above take
-  the suggestion, or the lack of one, as part of the answer. Case is ignored by the library's
-  Unicode case folding, which the claims use too.
+  the suggestion, or the lack of one, as part of the answer. The proof trusts Stet's Unicode library
+  to say which letters differ only in case.
 - **Survivors are an unbroken prefix.** A node that has one of a leader's edits has all that the
   leader accepted before it, unchanged and in order.
 - **A leader that's serving accepts every edit,** without touching a disk or the network.
@@ -130,8 +130,8 @@ They hold with saves and with `--resend`, taking each try as an edit.
 **Of saves and resending,** in the same file and [simulation.stet](src/simulation.stet):
 
 - **What was saved stays.** After `saved`, each edit that the save covered is on a majority of
-  disks, and whoever leads has it. A section is called lost just if its covered edit is gone, and
-  `nothing to save` means that the save covered none.
+  disks, and whoever leads has it. A section is called lost exactly when its covered edit is gone,
+  and `nothing to save` means that the save covered none.
 - **A leader holds a save only for a covered edit whose fate hasn't been told,** and copies no
   further than the last of those. It answers any other save at once, and starts no copy.
 - **With `--resend`, once a run has ended, each of the script's edits has been called durable.**
@@ -139,12 +139,14 @@ They hold with saves and with `--resend`, taking each try as an edit.
   script's order. No save is told of a loss.
 - **With `--resend`, the leader that takes a read has every edit that's before it in the script.**
 
-When the simulator hands a read to the leader, the reader gets an answer from the leader's latest
-edits, or the leader holds one. Each that the leader releases goes to its reader unchanged.
+**Of answers and the report,** in [book.stet](src/book.stet), [simulation.stet](src/simulation.stet)
+and [report.stet](src/report.stet):
 
-Of the events that it's given, the report keeps just the lost edits, the reads that waited and the
-saves that failed. The contents have every section, and a list of names is in order, with no
-repeats.
+- **A leader's answer is passed to its reader unchanged,** even if it was held. It comes from the
+  edits that the leader had when it took the read.
+- **The contents have every section,** and a list of names is in order, with no repeats.
+- **The report picks out the lost edits, the reads that waited and the saves that failed,** and no
+  others. That it's given every event, and prints all that it picks, is only tested.
 
 ## What's only tested
 
@@ -152,7 +154,9 @@ The proofs say what can't happen. They don't say that a run gets anywhere, and t
 events. These are tested:
 
 - That a leader is elected, keeps serving, sends its copies, and answers every read and save,
-  whenever a majority can talk, and so that a run ends.
+  whenever a majority can talk, and so that a run ends. The random tests have at most five nodes.
+  With dozens, a bare majority can go without a leader for minutes or more, which is
+  [a known bug](REVIEWS.md).
 - That the simulator hands each request to the leader at once, or else queues it in order, and
   passes on the leader's answer as soon as it's ready, and that it answers a read in no other way.
 - That saves are answered in one order with reads, and that lost edits are sent again before any
@@ -162,7 +166,8 @@ events. These are tested:
 - The waits that are told of: that there was one, its cause and its length.
 - That `crash`, `restart`, `isolate`, `heal` and `loss` do what they say, and a message's delay.
 - Which texts match a search. The claims use the code's own test for that.
-- The script language, the options, and the wording of the timeline and the report.
+- The script language, the options, and the wording of the timeline and the report. A tab, any other
+  control character or a direction mark is printed as `�`, even in an answer or a suggestion.
 
 The tests drive clusters through a hostile network. They also [audit](src/audit.tests) whole runs,
 with faults that overlap, against their scripts, their reports and a slow model of the handbook.
