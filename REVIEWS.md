@@ -66,3 +66,60 @@ README.md now warns of this under "What's only tested". That sentence can go onc
   of range, a link, a folder, a full disk, and the program's output piped back into it.
 - Generated runs of one and two hours, with and without `--resend`. They're as quick as README.md
   says.
+
+## 2027-01-08, at 47dc033
+
+A second look at the same code, where the review above didn't go. Its bug 1 is still open.
+
+### Bugs
+
+**2. An hour's outage takes four minutes to play, if readers search for something that isn't there.**
+Take a generated hour, give each section 2 KB of ordinary text, and have two of the three nodes down
+throughout:
+
+```sh
+text=$(printf ' Staff need their manager’s approval.%.0s' $(seq 55))
+tmp/main generate --length 1h | grep -vE '^(crash|restart|isolate|heal|loss)' |
+  sed "/^edit/s/\$/$text/; s/^search.*/search pension/" > tmp/hour
+{ echo 'crash n1 n2'; cat tmp/hour; } | tmp/main run --quiet
+```
+
+*The right answer:* the report, within seconds. NOTES.md says that a run has to be quick for an hour
+or two of simulated time. This one has 60,706 edits, 2,659 searches and one failover, and it takes
+0.6 seconds without either the `crash` line or the searches.
+
+*What it did:* it took over 4 minutes. With a plain `'` for the `’` it took 70 seconds. With the
+generator's own short texts it took 15, and 40 for two hours. An outage of only ten minutes took 7.
+README.md does say that a search looks back through edits, but it warns only of 20 seconds, for
+20,000 searches with no wait between them.
+
+### For the owner to decide
+
+- **Should a run be quick with sections of a real length?** README.md's timings hold for texts of
+  about 30 bytes. With 2 KB in each edit, the generated hour took 17 seconds and 0.9 GB, and two
+  hours took 69 seconds and 1.7 GB.
+- **Should `--resend` be "about as quick" when leaders fail sooner than they copy?** Each new leader
+  starts the delay afresh, so unread edits are lost and sent again over and over. The generated hour
+  with no reads and `--copy-after 10s` took 0.3 seconds and 54 MB, and with `--resend` 8 seconds and
+  3.2 GB. The report has to list every lost try, so the rules as they stand ask for this.
+- **Should a large cluster get a leader under heavy loss?** After `loss 60%` and `crash leader`, a
+  read waited under 5 seconds at 3 or 5 nodes. At 101 it waited 35 seconds at best, and for four of
+  six seeds there was no leader in the script's whole minute. Try it again once bug 1 is fixed.
+- **Should case be ignored in Turkish too?** `read İZİN` and `read izin` don't suggest `İzin`, and
+  `search YILLIK` doesn't find "Yıllık". That's Unicode's default, which README.md says it trusts.
+- **Should a lone carriage return end a line?** A script with only those is taken as one line. If it
+  starts with a comment or an edit, the rest isn't played, and the run exits with 0.
+
+### What I tried
+
+- 30,000 scripts of 1 to 7 nodes, each grown a step at a time so that its faults land within
+  milliseconds of a takeover or a copy. A checker of my own went through 430,000 answers, the order
+  and time at which each request was taken, and every line of each report, with 40,000 reads that
+  waited three times or more. Nothing differed. Each script ended with a bare majority, which always
+  answered within 2 seconds.
+- Every Unicode character, in a lost edit and in a search that waited. The timeline and the report
+  show the edit alike. Besides those that README.md names, U+2028, U+2029 and the private U+10FE80
+  to U+10FEFF are printed as `�`.
+- An hour at 50% to 80% loss, with and without `--resend`, and 50 of 101 nodes catching up on 30,000
+  edits. 1,000 searches of 200 long sections, in English and Russian. Each took under 7 seconds.
+- Odd forms of times, nodes, percentages and options, UTF-16, and a closed input or output.
