@@ -725,3 +725,48 @@ test "a suggested name is written as the contents write it" with scenarios {
     expect not printed.contains("\u{1b}")
   })
 }
+
+fn nodes_from(first: Int, last: Int) -> Text {
+  List.filled_by(last - first + 1, index => "n{first + index}").join(" ")
+}
+
+const one_edit_and_no_wait = """
+  Failovers: 2
+  Unread edits that were lost: 0 of 1
+  Reads that had to wait: 0 of 1 (0 for copying, 0 only for a leader)
+
+  """
+
+test "a bare majority of 101 nodes gets a leader, though only one has the edit" with scenarios {
+  set_time_limit(120s)
+  script = """
+    crash {nodes_from(1, 50)}
+    edit pay Weekly.
+    wait 15s
+    restart all
+    crash {nodes_from(51, 100)}
+    wait 15s
+    read pay
+    """
+  with_tool(() => {
+    expect run_command("run --quiet --nodes 101", input: script)
+      == CommandResult { stdout: one_edit_and_no_wait }
+  })
+}
+
+test "so does a bare majority of 51 nodes that a split leaves" with scenarios {
+  set_time_limit(120s)
+  script = """
+    isolate {nodes_from(1, 25)}
+    wait 10s
+    edit pay Weekly.
+    wait 10s
+    isolate {nodes_from(26, 50)}
+    wait 10s
+    read pay
+    """
+  with_tool(() => {
+    expect run_command("run --quiet --nodes 51", input: script)
+      == CommandResult { stdout: one_edit_and_no_wait }
+  })
+}
