@@ -20,6 +20,9 @@ None.
    before it in the script.
 9. A read of a section that exists gives its text, and never a suggestion.
 10. Otherwise I'm offered a section whenever one fits, and it's the best of those that do.
+11. Whenever a majority is up and can talk without loss, I soon get a leader and my answer, whatever
+    the cluster's size and its earlier faults. The leader comes within 2 seconds plus 100ms for each
+    node.
 
 Rules 1 to 6 hold with saves and with `--resend`, taking each try as an edit.
 

@@ -12,8 +12,11 @@ import ./script { Percent, Step, Target }
 // A leader stops within this long of losing its majority, as NOTES.md says.
 const lease_ms = 200
 
-// Up to five nodes that can talk have a leader after this long, even if an election ties.
-const election_ms = 1500
+// A majority that can talk has a leader after this long, even if an election ties. Up to five nodes
+// are quicker than NOTES.md asks.
+pub fn election_ms(size: Size) -> Size {
+  if size <= 5 { 1500 } else { 2000 + 100 * size }
+}
 
 // A copy that has started is durable after this long, even if its messages overtake each other.
 const copy_ms = 100
@@ -157,7 +160,7 @@ fn Audit.check_faults(self) {
     if @now >= @faults.since + lease_ms { expect @has_majority(id) }
   }
 
-  settled_at = @faults.since + election_ms
+  settled_at = @faults.since + election_ms(@size)
   if @now < settled_at or @faults.loss > 0 or not any id in 0..@size { @has_majority(id) } {
     return
   }

@@ -1,5 +1,5 @@
 import random
-import ./audit { Audit }
+import ./audit { Audit, election_ms }
 import ./book { Edit }
 import ./editors { Verdict }
 import ./script { parse_line }
@@ -307,4 +307,47 @@ test "suggestions keep every rule, among saves and faults that overlap" (
   var rng = random.new(seed)
   steps = List.filled_by(150, _ => step_with_similar_names(edit rng, size))
   audit_run(steps, size, [0, 40, 500, 60_000][rng.below(4)], seed, resend)
+}
+
+// Leaves just this many nodes able to talk, which are random ones or else the most patient.
+fn faults_that_spare(count: Size, edit rng: random.Rng, size: NodeCount) -> List<Step> {
+  var others = List.filled_by(size, id => Target.node(id))
+  if rng.below(3) > 0 { rng.shuffle(edit others) }
+  others.truncate(size - count)
+  down = [0, others.size, rng.below(others.size + 1)][rng.below(3)]
+  [:restart([:all]), :crash(others[..down]), :isolate(others[down..])]
+}
+
+// These leave the nodes with different logs and terms, and some in the middle of an election.
+fn earlier_faults(edit rng: random.Rng, size: NodeCount) -> List<Step> {
+  var steps = List<Step>()
+  for round in 0..rng.below(5) {
+    steps.append(faults_that_spare(rng.between(size / 2, size), edit rng, size))
+    steps.push(:loss([0, 0, 0, 40, 100][rng.below(5)]))
+    steps.push(:write(Edit { section: "pay", text: "{round}" }))
+    steps.push(:ask(:section("pay")))
+    steps.push(:wait(rng.below([30, 400, 400 + 40 * size][rng.below(3)])))
+  }
+
+  steps
+}
+
+type LargeSize = Int where 1 <= it <= 31
+
+test "a majority soon has a leader and answers, whatever its size and its earlier faults" (
+  seed: Int,
+  size: LargeSize,
+) {
+  set_time_limit(120s)
+  var rng = random.new(seed), steps = List<Step>()
+  for _ in 0..3 {
+    steps.append(earlier_faults(edit rng, size))
+    majority = size / 2 + 1
+    spared = if rng.below(3) == 0 { rng.between(majority, size) } else { majority }
+    steps.append(faults_that_spare(spared, edit rng, size))
+    steps.append([:loss(0), :write(Edit { section: "pay", text: "{steps.size}" })])
+    steps.append([:ask(:section("pay")), :wait(election_ms(size)), :wait(200)])
+  }
+
+  audit_run(steps, size, 40, seed)
 }
