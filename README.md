@@ -154,9 +154,8 @@ The proofs say what can't happen. They don't say that a run gets anywhere, and t
 events. These are tested:
 
 - That a leader is elected, keeps serving, sends its copies, and answers every read and save,
-  whenever a majority can talk, and so that a run ends. The random tests have at most five nodes.
-  With dozens, a bare majority can go without a leader for minutes or more, which is
-  [a known bug](REVIEWS.md).
+  whenever a majority can talk, and so that a run ends. Without loss, the leader comes within 2
+  seconds plus 100ms for each node. The random tests have up to 31 nodes, and fixed ones have more.
 - That the simulator hands each request to the leader at once, or else queues it in order, and
   passes on the leader's answer as soon as it's ready, and that it answers a read in no other way.
 - That saves are answered in one order with reads, and that lost edits are sent again before any

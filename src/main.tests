@@ -770,3 +770,29 @@ test "so does a bare majority of 51 nodes that a split leaves" with scenarios {
       == CommandResult { stdout: one_edit_and_no_wait }
   })
 }
+
+// With this seed the first election ties, and n99 votes in it late.
+test "an election that ties in a large cluster doesn't tie again" with scenarios {
+  set_time_limit(120s)
+  script = """
+    crash {nodes_from(49, 98)}
+    edit a 1
+    read a
+    wait 100ms
+    crash all
+    restart n101
+    wait 38ms
+    restart n100
+    wait 56ms
+    restart n99
+    wait 43ms
+    restart {nodes_from(51, 98)}
+    wait 12100ms
+    contents
+    """
+  with_tool(() => {
+    printed = run_command("run --nodes 101 --seed 55", input: script).stdout
+    expect printed.contains("n99 leads term 3\n")
+    expect printed.contains("r2 answered at once: contents => [a]\n")
+  })
+}

@@ -32,6 +32,7 @@ pub type Replica {
 
   // These are on the disk. A change to them is synced before any message is sent.
   pub readonly term: Term = 0,
+  pub readonly voted_in: Term = 0,  // The last term in which it voted, for itself or another.
   pub readonly log: List<Entry> = [],
   pub readonly durable: Position = 0,  // How much of the log is known to be safe on a majority.
 
@@ -41,6 +42,7 @@ pub type Replica {
   pub readonly promised_until: Time = 0,
   pub readonly stand_at: Time,
   send_at: Time = 0,
+  heard_of_term_at: Time = 0,
 }
 
 pub fn Replica.new(id: NodeId, size: ClusterSize) -> Replica {
@@ -56,6 +58,7 @@ pub fn Replica.restart(edit self, now: Time) {
   claim @role == :follower
 
   @follow(now)
+  @heard_of_term_at = now
 }
 
 // Whether this node is the leader, and can be sure that no other has been elected since.
@@ -133,14 +136,19 @@ fn Replica.respond(edit self, now: Time, message: Message) -> Body? {
   if is_new_term {
     @term = message.term
     @role = :follower
+    @heard_of_term_at = now
   }
 
   match message.body {
     :poll(theirs) => if is_up_to_date(theirs, @prefix(@log.size)) { return :willing }
-    // A node votes only as it enters a term, so it can't vote twice in one.
-    :ask_vote(theirs) => if is_new_term and is_up_to_date(theirs, @prefix(@log.size)) {
-      @follow(now)
-      return :vote
+    :ask_vote(theirs) => {
+      // A node often hears of a term from others, before the candidate's request arrives. It then
+      // votes when it's asked again, which happens only if the candidate still needs it.
+      is_needed = is_new_term or message.asked_at > @heard_of_term_at
+      if is_needed and @voted_in < @term and is_up_to_date(theirs, @prefix(@log.size)) {
+        @vote(now)
+        return :vote
+      }
     }
     :append(batch) => {
       @follow(now)
@@ -210,6 +218,15 @@ fn Replica.follow(edit self, now: Time) {
   @stand_at = now + patience_ms(@id)
 }
 
+// Patience runs from the start of the term, however late the vote. So if this election ties, the
+// nodes stand well apart in the next.
+fn Replica.vote(edit self, now: Time) {
+  @voted_in = @term
+  @promised_until = now + lease_ms
+  @role = :follower
+  @stand_at = max(@promised_until, @heard_of_term_at + patience_ms(@id))
+}
+
 fn Replica.begin_round(edit self, role: Role, now: Time) {
   @role = role
   @peers = List.filled(@peers.size, Peer { sent: @log.size })
@@ -228,6 +245,7 @@ fn Replica.note_backing(edit self, reply: Message, now: Time) {
 fn Replica.count_backers(edit self, now: Time) {
   if @role == :polling and @is_backed(now) {
     @term += 1
+    @voted_in = @term
     @begin_round(:candidate, now)
   }
 

@@ -73,6 +73,30 @@ test "a node votes once in a term, even if it restarts" {
   expect voter.receive(1000, ask_vote(2, 2))?.body == :vote
 }
 
+test "a node that heard of a term from another still has a vote in it, and only one" {
+  var voter = Replica.new(0, 3)
+  _ = voter.receive(10, Message { from: 2, to: 0, term: 1, asked_at: 5, body: :outdated })
+  expect voter.receive(35, Message { ..ask_vote(1, 1), asked_at: 30 })?.body == :vote
+  if each(false, true) { voter.restart(40) }
+  expect voter.receive(1000, Message { ..ask_vote(2, 1), asked_at: 995 }) is none
+}
+
+test "a candidate doesn't vote for its rival" {
+  var candidate = Replica.new(0, 3)
+  candidate.tick(250)
+  _ = candidate.receive(255, Message { from: 1, to: 0, term: 0, asked_at: 250, body: :willing })
+  expect candidate.role == :candidate
+  expect candidate.receive(265, Message { ..ask_vote(2, 1), asked_at: 260 }) is none
+}
+
+test "a vote that comes late doesn't put off its node's turn to stand" {
+  var early = Replica.new(0, 3), late = Replica.new(0, 3)
+  expect early.receive(10, ask_vote(1, 1))?.body == :vote
+  _ = late.receive(10, Message { from: 2, to: 0, term: 1, asked_at: 5, body: :outdated })
+  expect late.receive(35, Message { ..ask_vote(1, 1), asked_at: 30 })?.body == :vote
+  expect late.stand_at == early.stand_at and late.promised_until == 35 + lease_ms
+}
+
 test "a node that has just restarted keeps the promise that it may have made" {
   var voter = Replica.new(0, 3)
   voter.restart(1000)

@@ -26,6 +26,10 @@ pub spec fn agrees(history: History, replica: Replica) -> Bool {
     and replica.peers.size == history.traces.size
     and history.traces[replica.id].term == replica.term
     and history.traces[replica.id].log == replica.log
+    and replica.voted_in <= replica.term
+    and (every term: Term {
+      if history.traces[replica.id].votes.has(term) { term <= replica.voted_in }
+    })
     and is_durable(history, replica.log, replica.durable, replica.term)
     and match replica.role {
       :follower | :polling => true

@@ -69,9 +69,9 @@ pub spec fn is_allowed(history: History, move: Move) -> Bool {
     }
 }
 
-// A node votes as it enters a term, for one whose log reaches its own.
+// A node votes once in a term, for one whose log reaches its own.
 pub spec fn may_vote(history: History, trace: Trace, term: Term, choice: NodeId) -> Bool {
-  term > trace.term
+  not trace.votes.has(term)
     and choice < history.traces.size
     and reaches(history.traces[choice].log, last_term(trace.log), trace.log.size)
 }

@@ -13,11 +13,22 @@ pub spec fn is_step(before: Replica, later: Replica, heard: Message?) -> Bool {
   later.id == before.id
     and later.peers.size == before.peers.size
     and later.term >= before.term
+    and keeps_track_of_votes(before, later)
     and match later.role {
       :follower | :polling => is_unchanged or stores(before, later, heard)
       :candidate =>
         is_unchanged and stands(before, later, heard) and counts_confirmations(before, later, heard)
       :leader => leads(before, later, heard)
+    }
+}
+
+// A node doesn't forget that it has voted, and one that stands has voted for itself.
+spec fn keeps_track_of_votes(before: Replica, later: Replica) -> Bool {
+  (later.voted_in == before.voted_in or later.voted_in == later.term)
+    and if later.term > before.term and later.role is :candidate | :leader {
+      later.voted_in == later.term
+    } else {
+      true
     }
 }
 
@@ -92,7 +103,8 @@ pub spec fn is_reply(before: Replica, later: Replica, heard: Message, reply: Mes
     and reply.term == later.term
     and match reply.body {
       :vote => heard.body is :ask_vote(theirs)
-        and later.term > before.term
+        and before.voted_in < later.term
+        and later.voted_in == later.term
         and later.role == :follower
         and (theirs.term > last_term(before.log)
           or (theirs.term == last_term(before.log) and theirs.size >= before.log.size))
