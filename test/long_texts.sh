@@ -3,25 +3,38 @@
 set -eu
 export LC_ALL=C
 
-# Runs the program, and prints how many milliseconds of the processor's time that took.
-cost() {
+# Plays a script, and saves how many milliseconds of the processor's time that took.
+measure() {
   local TIMEFORMAT='%U %S'
-  { time "$PROGRAM" run "$@" > out; } 2> times
-  grep -q '^Failovers: [1-9][0-9][0-9]' out
-  awk '{ print int(1000 * ($1 + $2)) }' times
+  { time "$PROGRAM" run "$@" > "$1.out"; } 2> "$1.times"
+  grep -q '^Failovers: [1-9][0-9][0-9]' "$1.out"
+  awk '{ print int(1000 * ($1 + $2)) }' "$1.times" > "$1.ms"
 }
-shopt -s inherit_errexit
 
-# Takes what the short script cost, the edit for sed that lengthens it, and any options.
+# Takes an edit for sed that lengthens the texts, and the run's options. Other work on the machine
+# can double a time, so the two scripts are played side by side, and the best of three counts.
 check() {
-  sed -E "$2" short > long
-  long_ms=$(cost "${@:3}" long)
-  echo "$1ms with short texts, and ${long_ms}ms after ${2:0:60}"
-  [ "$long_ms" -le $((2 * $1)) ]
+  sed -E "$1" short > long
+  for _ in 1 2 3; do
+    measure short "${@:2}" &
+    (measure long "${@:2}")  # In a shell of its own, or its time would take in the other's.
+    wait $!
+    echo "$(< short.ms)ms with short texts, and $(< long.ms)ms after ${1:0:30}"
+    if [ "$(< long.ms)" -le $((2 * $(< short.ms))) ]; then return; fi
+  done
+  false
 }
 
 english=$(printf ' Staff need their manager’s approval.%.0s' $(seq 55))
+russian=$(printf ' Сотрудникам нужно согласие руководителя.%.0s' $(seq 27))
 
 "$PROGRAM" generate --length 1h > short
-short_ms=$(cost --quiet short)
-check "$short_ms" "/^edit/s/\$/$english/" --quiet
+check "/^edit/s/\$/$english/" --quiet
+
+# It's the same if revisions differ only at their ends, if they don't differ, and in any alphabet.
+check "s/^edit [a-z]+/&$english/" --quiet
+check "s/^(edit [a-z]+).*/\\1$english/" --quiet
+check "/^edit/s/\$/$russian/" --quiet
+
+# And with the timeline, and lost edits that are sent again.
+check "/^edit/s/\$/$english/" --resend
