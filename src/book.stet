@@ -7,8 +7,16 @@ part proofs/book
 // prefix that ends there, and 0 means "before any entry".
 pub type Position = Size
 
-// Gives a section a new text, or removes the section if there's none.
-pub data Edit { section: Text, text: Text? }
+// A section's text.
+pub data Wording { text: Text }
+
+// Gives a section a new wording, or removes the section if there's none. Every log, message and
+// book has its own copy of an edit, so they share the wording, which may be long.
+pub data Edit { section: Text, wording: Frozen<Wording>? }
+
+pub fn Edit.new(section: Str, text: Str?) -> Edit {
+  Edit { section, wording: text.map(words => Frozen.of(Wording { text: words })) }
+}
 
 pub type Query = section(Text) | contents | search(Text)
 
@@ -20,6 +28,9 @@ pub type Answer =
 pub type Book {
   // An entry that's none holds a place in the log, and changes nothing.
   pub readonly edits: List<Edit?> = [],
+  // How many of them are durable from the start. No read waits for one of those, so each is taken
+  // as a change, and a new leader needn't compare their texts.
+  pub readonly inherited: Position,
   // Where each section last changed. A removed section stays here, since a reader who finds it
   // gone depends on its removal.
   last_touch: Map<Text, Position> = Map(),
@@ -28,11 +39,13 @@ pub type Book {
   // For each entry, where its section was last added or removed, which may be at that entry.
   came_or_went: List<Position> = [],
 }
-  claim every name: Text { (@last_touch.get(name) else 0) == last_change(@edits, name) }
+  claim every name: Text {
+    (@last_touch.get(name) else 0) == last_change(@edits, name, @inherited)
+  }
   claim @earlier_touch.size == @edits.size, @came_or_went.size == @edits.size
   claim every index in 0..@edits.size {
     if @edits[index] is some(change) {
-      @earlier_touch[index] == last_change(@edits[..index], change.section)
+      @earlier_touch[index] == last_change(@edits[..index], change.section, @inherited)
         and @came_or_went[index] == last_coming_or_going(@edits[..index + 1], change.section)
     }
   }
@@ -42,7 +55,10 @@ pub spec fn text_after(edits: [Edit?], name: Text) -> Text? {
   claim if result is some(text) { text.size <= Size.max_items() }
 
   if edits.size == 0 { return none }
-  if edits[edits.size - 1] is some(change) and change.section == name { return change.text }
+  if edits[edits.size - 1] is some(change) and change.section == name {
+    return change.wording?.text
+  }
+
   text_after(edits[..edits.size - 1], name)
 }
 
@@ -119,22 +135,23 @@ spec fn match_alike(a: [Edit?], b: [Edit?], phrase: Text) -> Bool {
   }
 }
 
-pub fn Book.new() -> Book {
-  claim result.edits.is_empty()
+pub fn Book.new(inherited: Position = 0) -> Book {
+  claim result.edits.is_empty(), result.inherited == inherited
 
-  Book {}
+  Book { inherited }
 }
 
 pub fn Book.add(edit self, take entry: Edit?) {
-  claim @edits == old @edits + [old entry]
+  claim @edits == old @edits + [old entry], @inherited == old @inherited
 
   var earlier: Position = 0, came_or_went: Position = 0
   if entry is some(change) {
     earlier = @touch_of(change.section)
-    text = @text_at(earlier)
-    comes_or_goes = (change.text is none) != (text is none)
+    comes_or_goes = (change.wording is not none) != @has_text_at(earlier)
     came_or_went = if comes_or_goes { @edits.size + 1 } else { @came_or_went_at(earlier) }
-    if change.text != text { @last_touch[change.section] = @edits.size + 1 }
+    if @edits.size < @inherited or change.wording?.text != @text_at(earlier) {
+      @last_touch[change.section] = @edits.size + 1
+    }
   }
 
   @earlier_touch.push(earlier)
@@ -158,6 +175,8 @@ pub fn Book.answer(self, query: Query) -> Answer {
 // Returns the last edit after `durable` that changed this query's answer. Once the log is durable
 // up to there, no failover can take the answer back.
 pub fn Book.dependency(self, query: Query, durable: Position) -> Position? {
+  proved require durable >= @inherited
+
   // Whatever is lost after the dependency, the answer stays the same.
   claim every kept in (result else durable)..=@edits.size {
     look_alike(@edits[..kept], @edits, query)
@@ -181,7 +200,7 @@ pub fn Book.dependency(self, query: Query, durable: Position) -> Position? {
 
 // The last edit that removed this missing section, added the one to suggest, or removed a better.
 fn Book.last_change_of_suggestion(self, asked: Text, durable: Position) -> Position? {
-  proved require not has_section(@edits, asked)
+  proved require not has_section(@edits, asked), durable >= @inherited
   claim every kept in (result else durable)..=@edits.size {
     look_alike(@edits[..kept], @edits, :section(asked))
   }
@@ -195,7 +214,7 @@ fn Book.last_change_of_suggestion(self, asked: Text, durable: Position) -> Posit
   prefix = folded(asked)
   var last = max(durable, @touch_of(asked))
   for name, touch in @last_touch {
-    invariant max(durable, last_change(@edits, asked)) <= last
+    invariant max(durable, last_change(@edits, asked, @inherited)) <= last
     invariant last == durable
       or (0 < last <= @edits.size and not look_alike(@edits[..last - 1], @edits, :section(asked)))
     invariant every other: Text {
@@ -232,7 +251,7 @@ fn Book.last_change_of_matches(self, phrase: Text, durable: Position) -> Positio
 
     if @edits[index] is some(change) {
       matched = is_match(@text_at(@earlier_touch[index]), phrase)
-      if matched != is_match(change.text, phrase) { return index + 1 }
+      if matched != is_match(change.wording?.text, phrase) { return index + 1 }
     }
   }
 
@@ -240,8 +259,8 @@ fn Book.last_change_of_matches(self, phrase: Text, durable: Position) -> Positio
 }
 
 // The text that the edit at this position left in its section.
-fn Book.text_at(self, position: Position) -> Text? {
-  if position == 0 { none } else { @edits[position - 1]?.text }
+fn Book.text_at(self, position: Position) -> Str? {
+  if position == 0 { none } else { @edits[position - 1]?.wording?.text }
 }
 
 fn Book.came_or_went_at(self, position: Position) -> Position {
@@ -251,7 +270,7 @@ fn Book.came_or_went_at(self, position: Position) -> Position {
 fn Book.touch_of(self, name: Str) -> Position { @last_touch.get(name) else 0 }
 
 fn Book.has_text_at(self, position: Position) -> Bool {
-  position > 0 and @edits[position - 1] is some(change) and change.text is not none
+  position > 0 and @edits[position - 1] is some(change) and change.wording is not none
 }
 
 fn Book.best_fit(self, asked: Text) -> Text? {

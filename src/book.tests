@@ -1,11 +1,11 @@
 import ./model { needed_prefix, replayed }
 
-fn put(section: Str, text: Str) -> Edit? { Edit { section, text } }
+fn put(section: Str, text: Str) -> Edit? { Edit(section, text) }
 
-fn remove(section: Str) -> Edit? { Edit { section, text: none } }
+fn remove(section: Str) -> Edit? { Edit(section, none) }
 
-fn book_of(edits: [Edit?]) -> Book {
-  var book = Book.new()
+fn book_of(edits: [Edit?], inherited: Position = 0) -> Book {
+  var book = Book.new(inherited)
   for entry in edits { book.add(entry) }
   book
 }
@@ -112,13 +112,13 @@ test "a section that exists doesn't depend on those that would fit" {
 
 // With so few names and texts, generated edits often meet.
 type Name = a | b | c
-type Wording = tea | cake | tea_and_cake
+type Topic = tea | cake | tea_and_cake
 
-type Draft = written(Name, Wording) | removed(Name) | placeholder
+type Draft = written(Name, Topic) | removed(Name) | placeholder
 
 test "answers and dependencies agree with replaying every prefix" (drafts: List<Draft>) {
   edits = drafts.map(draft => match draft {
-    :written(name, wording) => put(name.name, wording.name)
+    :written(name, topic) => put(name.name, topic.name)
     :removed(name) => remove(name.name)
     :placeholder => none
   })
@@ -138,8 +138,8 @@ table Similar | spelling: Str {
   other       | "t"
 }
 
-test "so do those for sections with similar names" (drafts: List<(Similar, Wording?)>) {
-  edits = drafts.map(((name, wording)) => match wording {
+test "so do those for sections with similar names" (drafts: List<(Similar, Topic?)>) {
+  edits = drafts.map(((name, topic)) => match topic {
     some(words) => put(name.spelling, words.name)
     none => remove(name.spelling)
   })
@@ -149,12 +149,13 @@ test "so do those for sections with similar names" (drafts: List<(Similar, Wordi
 }
 
 fn compare_with_model(edits: [Edit?], queries: [Query]) {
-  book = book_of(edits)
+  inherited = each(0, edits.size / 2)
+  book = book_of(edits, inherited)
   for query in queries {
     expect book.answer(query) == replayed(edits, query)
 
     needed = needed_prefix(edits, query)
-    for durable in 0..=edits.size {
+    for durable in inherited..=edits.size {
       expect book.dependency(query, durable) == if needed > durable { needed } else { none }
     }
   }

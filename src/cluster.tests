@@ -61,7 +61,7 @@ fn Trial.carry_messages(edit self) {
 fn Trial.write(edit self) {
   id = @cluster.leader() else return
   text = @rng.choice<Text?>([none, "tea", "cake", "tea and cake"]) else panic("there's a choice")
-  change = Edit { section: "s{@rng.below(3)}", text }
+  change = Edit("s{@rng.below(3)}", text)
   term = @cluster.nodes[id].replica.term
   @books[term].push(Entry { term, change })
   expect @cluster.accept(id, change) == @books[term].size

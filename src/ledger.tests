@@ -2,7 +2,7 @@
 fn sample() -> Ledger {
   var ledger = Ledger.new(resend: false)
   for (term, position) in [(1, 2), (1, 3), (3, 4)] {
-    ledger.write(Edit { section: "leave", text: none })
+    ledger.write(Edit("leave", none))
     _ = ledger.send(term, position)
   }
 
@@ -44,7 +44,7 @@ test "an edit is found by its place in a log" {
 
 test "with resending, the next try goes back to the first edit that was lost" {
   var ledger = Ledger.new(resend: true)
-  for section in ["a", "b", "c", "d"] { ledger.write(Edit { section, text: none }) }
+  for section in ["a", "b", "c", "d"] { ledger.write(Edit(section, none)) }
   for position in 2..=4 {
     expect ledger.send(1, position) == Try { number: position - 1 }
   }

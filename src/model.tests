@@ -7,7 +7,7 @@ import ./editors { EditNumber, Fate, Verdict }
 pub fn replayed(edits: [Edit?], query: Query) -> Answer {
   var texts = Map<Text, Text?>()
   for entry in edits {
-    if entry is some(change) { texts[change.section] = change.text }
+    if entry is some(change) { texts[change.section] = change.wording?.text }
   }
 
   phrase = match query {

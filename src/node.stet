@@ -46,6 +46,7 @@ pub type Node {
 // A leader's log is an unbroken prefix of its book, and has all that its held answers rest on.
 spec fn Desk.matches(self, replica: Replica) -> Bool {
   replica.log.size <= @book.edits.size
+    and @book.inherited <= replica.durable
     and (every i in 0..replica.log.size { replica.log[i].change == @book.edits[i] })
     and every reply in @held {
       reply.as_of <= replica.log.size
@@ -241,7 +242,7 @@ fn match_role(edit desk: Desk?, replica: Replica) {
   if not replica.has_taken_over() {
     desk = none
   } else if desk is none {
-    var book = Book.new()
+    var book = Book.new(inherited: replica.durable)
     for entry in replica.log { book.add(entry.change) }
     desk = Desk { book }
   }

@@ -22,7 +22,7 @@ fn Node.hear(edit self, body: Body) {
   expect @receive(elected_at, message) is none
 }
 
-fn Node.put(edit self, section: Str, text: Str) { _ = @accept(elected_at, Edit { section, text }) }
+fn Node.put(edit self, section: Str, text: Str) { _ = @accept(elected_at, Edit(section, text)) }
 
 fn Node.ask(edit self, query: Query) -> Reading { @read(elected_at, 7, query) }
 
@@ -36,7 +36,7 @@ test "a new leader serves nobody until its opening entry is durable" {
 
 test "an edit is accepted at once, and copied only after the delay" {
   var node = leader()
-  expect node.accept(elected_at, Edit { section: "leave", text: "25 days" }) == 2
+  expect node.accept(elected_at, Edit("leave", "25 days")) == 2
   node.tick(elected_at + 99)
   expect node.replica.log.size == 1
   node.tick(elected_at + 100)
@@ -46,7 +46,7 @@ test "an edit is accepted at once, and copied only after the delay" {
 test "a stream of autosaves doesn't put off the copy of the first" {
   var node = leader()
   for ms in 0..100 {
-    _ = node.accept(elected_at + ms, Edit { section: "leave", text: "{ms} days" })
+    _ = node.accept(elected_at + ms, Edit("leave", "{ms} days"))
     node.tick(elected_at + ms)
   }
 
@@ -116,5 +116,5 @@ test "a leader whose lease has run out refuses, even before its next tick" {
   var node = leader()
   expect node.read(elected_at + 199, 1, :contents) succeeds
   expect node.read(elected_at + 200, 1, :contents) fails NotLeader {}
-  expect node.accept(elected_at + 200, Edit { section: "pay", text: none }) fails NotLeader {}
+  expect node.accept(elected_at + 200, Edit("pay", none)) fails NotLeader {}
 }

@@ -130,9 +130,9 @@ test "a node doesn't vote for one whose log is behind its own" {
   expect voter.receive(0, ask_vote(1, 5, Prefix { size: 2, term: 2 }))?.body == :vote
 }
 
-fn put(text: Str) -> Edit? { Edit { section: "leave", text } }
+fn put(text: Str) -> Edit? { Edit("leave", text) }
 
-fn Replica.texts(self) -> List<Text> { @log.filter_map(entry => entry.change?.text) }
+fn Replica.texts(self) -> List<Text> { @log.filter_map(entry => entry.change?.wording?.text) }
 
 test "an entry is durable once a majority has it, and the others catch up later" {
   var group = Group.new(5)

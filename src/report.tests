@@ -61,7 +61,7 @@ test "each line of a report is little longer than the request that it lists" (si
   texts = sizes.map(size => "x".repeat(size))
   var report = report_of_waits(texts.map(text => Query.search(text)))
   for index, text in texts {
-    change = Edit { section: "pay", text }
+    change = Edit("pay", text)
     accepted = Accepted { number: index + 1, change, by: 0, at: 0, term: 1, position: index + 1 }
     report.note(Timed { at: 5, event: :settled(accepted, :lost) })
   }

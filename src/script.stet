@@ -39,10 +39,10 @@ pub fn parse_line(line: [u8], size: ClusterSize) -> Step? {
 
   match word {
     "edit" => {
-      (section, wording) = first_word(rest)
-      :write(Edit { section: parse_section(section), text: wording })
+      (section, words) = first_word(rest)
+      :write(Edit(parse_section(section), words))
     }
-    "remove" => :write(Edit { section: parse_section(rest), text: none })
+    "remove" => :write(Edit(parse_section(rest), none))
     "save" => :save(if rest.is_empty() { none } else { parse_section(rest) })
     "read" => :ask(:section(parse_section(rest)))
     "contents" => if rest.is_empty() { :ask(:contents) } else { fail Problem.extra_words }
@@ -66,8 +66,8 @@ pub fn whole_ms(length: Duration) -> Size {
 // Returns the line that `parse_line` reads as this step.
 pub fn Step.line(self) -> Text {
   match self {
-    :write(Edit { section, text: some(text) }) => "edit {section} {text}"
-    :write(Edit { section, text: none }) => "remove {section}"
+    :write(Edit { section, wording: some(wording) }) => "edit {section} {wording.text}"
+    :write(Edit { section, wording: none }) => "remove {section}"
     :ask(:section(name)) => "read {name}"
     :ask(:contents) => "contents"
     :ask(:search(phrase)) => "search {phrase}"

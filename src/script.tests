@@ -1,10 +1,10 @@
 fn parsed(line: Str) -> Step? { parse_line(line, 3) }
 
 test parsed {
-  "edit leave Staff get  25 days." => :write(Edit { section: "leave", text: "Staff get  25 days." })
-  "  edit\tcongé  #1 "             => :write(Edit { section: "congé", text: "#1" })
-  "edit leave"                     => :write(Edit { section: "leave", text: "" })
-  "remove leave"                   => :write(Edit { section: "leave", text: none })
+  "edit leave Staff get  25 days." => :write(Edit("leave", "Staff get  25 days."))
+  "  edit\tcongé  #1 "             => :write(Edit("congé", "#1"))
+  "edit leave"                     => :write(Edit("leave", ""))
+  "remove leave"                   => :write(Edit("leave", none))
   "read leave"                     => :ask(:section("leave"))
   "contents"                       => :ask(:contents)
   "search 25 days"                 => :ask(:search("25 days"))
@@ -60,12 +60,12 @@ test "a step is written as it's read" {
 test "a section's name ends at any whitespace, as it does at the end of a line" {
   space = each("\r", "\u{c}")
   expect parsed("read pay{space}") == :ask(:section("pay"))
-  expect parsed("edit pay{space} Weekly") == :write(Edit { section: "pay", text: "Weekly" })
+  expect parsed("edit pay{space} Weekly") == :write(Edit("pay", "Weekly"))
 }
 
 test "whatever follows a name, an edit, a read and a removal agree on the section" {
   name = "pay{Char(u8(each(0..=255)))}"
   some(:write(change)) = parsed("edit {name} Weekly") else panic("it's an edit")
   expect parsed("read {name}") == :ask(:section(change.section))
-  expect parsed("remove {name}") == :write(Edit { section: change.section, text: none })
+  expect parsed("remove {name}") == :write(Edit(change.section, none))
 }

@@ -94,7 +94,7 @@ test "requests wait in order while there's no leader" {
 
 test "a lone node's edit is told of as durable before any read of it is answered" {
   var simulation = Simulation.new(1, copy_delay_ms: 500, seed: 1)
-  steps: List<Step> = [:crash([:all]), :write(Edit { section: "a", text: "1" }), :ask(:contents)]
+  steps: List<Step> = [:crash([:all]), :write(Edit("a", "1")), :ask(:contents)]
   for step in steps { _ = simulation.play(step) }
   _ = simulation.play(:ask(:contents))
   told = simulation.finish().map(timed => timed.event)
@@ -153,7 +153,7 @@ test "held reads keep their order when an earlier one has been answered" {
 
 test "what's left when a script ends is copied at once, however long the delay" {
   var simulation = Simulation.new(3, copy_delay_ms: 60_000, seed: 1)
-  _ = simulation.play(:write(Edit { section: "a", text: "1" }))
+  _ = simulation.play(:write(Edit("a", "1")))
   [ended, settled] = simulation.finish() else panic("the script ends, and its edit is settled")
   expect settled.event is :settled(_, :durable) and settled.at - ended.at <= 21
 }
@@ -239,8 +239,8 @@ fn unruly_step(edit rng: random.Rng, size: NodeCount) -> Step {
   section = "s{rng.below(3)}"
   target: Target = if rng.below(2) == 0 { :leader } else { :node(rng.below(size)) }
   match rng.below(40) {
-    0..=9 => :write(Edit { section, text: ["tea", "cake", "tea and cake"][rng.below(3)] })
-    10 | 11 => :write(Edit { section, text: none })
+    0..=9 => :write(Edit(section, ["tea", "cake", "tea and cake"][rng.below(3)]))
+    10 | 11 => :write(Edit(section, none))
     12..=16 => :ask(:section(section))
     17 | 18 => :ask(:contents)
     19 | 20 => :ask(:search("tea"))
@@ -324,7 +324,7 @@ fn earlier_faults(edit rng: random.Rng, size: NodeCount) -> List<Step> {
   for round in 0..rng.below(5) {
     steps.append(faults_that_spare(rng.between(size / 2, size), edit rng, size))
     steps.push(:loss([0, 0, 0, 40, 100][rng.below(5)]))
-    steps.push(:write(Edit { section: "pay", text: "{round}" }))
+    steps.push(:write(Edit("pay", "{round}")))
     steps.push(:ask(:section("pay")))
     steps.push(:wait(rng.below([30, 400, 400 + 40 * size][rng.below(3)])))
   }
@@ -345,7 +345,7 @@ test "a majority soon has a leader and answers, whatever its size and its earlie
     majority = size / 2 + 1
     spared = if rng.below(3) == 0 { rng.between(majority, size) } else { majority }
     steps.append(faults_that_spare(spared, edit rng, size))
-    steps.append([:loss(0), :write(Edit { section: "pay", text: "{steps.size}" })])
+    steps.append([:loss(0), :write(Edit("pay", "{steps.size}"))])
     steps.append([:ask(:section("pay")), :wait(election_ms(size)), :wait(200)])
   }
 

@@ -45,16 +45,13 @@ pub fn Workload.generate<E>(edit self, length_ms: Size, play: fn(Step) fails E) 
 fn Workload.autosave(edit self) -> Step {
   edit draft = @drafts[@rng.below(editor_count)]
   match @rng.below(100) {
-    0 | 1 => return :write(Edit { section: draft.section, text: none })
+    0 | 1 => return :write(Edit(draft.section, none))
     2..=9 => draft = new_draft(edit @rng)
     10..=24 => {}  // The editor saves the same text again.
     else => draft.revision += 1
   }
 
-  :write(Edit {
-    section: draft.section,
-    text: "Rules on {draft.topic}, revision {draft.revision}.",
-  })
+  :write(Edit(draft.section, "Rules on {draft.topic}, revision {draft.revision}."))
 }
 
 fn Workload.reading(edit self) -> Step {

@@ -1,21 +1,23 @@
 part of book
 
-// The position of the last edit that changed a section's text, or 0 if none did.
-spec fn last_change(edits: [Edit?], name: Text) -> Int {
+// The position of the last edit that changed a section's text, or 0 if none did. Each of its
+// edits among the first `inherited` counts as a change.
+spec fn last_change(edits: [Edit?], name: Text, inherited: Position) -> Int {
   claim 0 <= result <= edits.size
-  claim text_after(edits, name) == if result == 0 { none } else { edits[result - 1]?.text }
+  claim text_after(edits, name) == if result == 0 { none } else { edits[result - 1]?.wording?.text }
   claim every kept in result..=edits.size {
     text_after(edits[..kept], name) == text_after(edits, name)
   }
 
-  claim if result > 0 {
+  claim if result > inherited {
     text_after(edits[..result - 1], name) != text_after(edits, name)
   }
 
   if edits.size == 0 { return 0 }
   earlier = edits[..edits.size - 1]
+  if edits.size <= inherited and edits[edits.size - 1]?.section == name { return edits.size }
   if text_after(earlier, name) != text_after(edits, name) { return edits.size }
-  last_change(earlier, name)
+  last_change(earlier, name, inherited)
 }
 
 // The position of the last edit that added or removed a section, or 0 if none did.
