@@ -1,0 +1,24 @@
+#!/bin/bash
+# Reads are quick however many edits aren't yet durable.
+set -eu
+export LC_ALL=C
+
+# Plays standard input, which has to take under 15 seconds of the processor's time.
+play() { (ulimit -t 15; "$PROGRAM" run --quiet "$@" > out); }
+
+# Has the searches take turns among this many words that no section has.
+search_for_missing() { awk -v words="$1" '/^search/ { $0 = "search pension" n++ % words } 1'; }
+
+outage() { echo 'crash n1 n2'; cat; }
+
+english=$(printf ' Staff need their manager’s approval.%.0s' $(seq 55))
+"$PROGRAM" generate --length 1h | grep -vE '^(crash|restart|isolate|heal|loss)' > short
+sed "/^edit/s/\$/$english/" short > long
+reads=$(grep -cE '^(read|contents|search)' short)
+
+# Every read waits for a leader through an hour's outage, but no search then waits for a copy.
+for words in 1 20; do
+  search_for_missing "$words" < long | outage | play
+  grep -q "^Reads that had to wait: $reads of $reads " out
+  [ "$(grep -cE ' search pension[0-9]+ +[0-9]+ms for a leader$' out)" -eq "$(grep -c ^search long)" ]
+done
