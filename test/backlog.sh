@@ -22,3 +22,19 @@ for words in 1 20; do
   grep -q "^Reads that had to wait: $reads of $reads " out
   [ "$(grep -cE ' search pension[0-9]+ +[0-9]+ms for a leader$' out)" -eq "$(grep -c ^search long)" ]
 done
+
+# It's the same for any answer that the edits leave alone: a phrase that every text has, in any
+# alphabet, the contents, and a section that's missing.
+russian=$(printf ' Сотрудникам нужно согласие руководителя.%.0s' $(seq 27))
+grep -v ^remove long | sed 's/^search.*/search STAFF NEED/' | outage | play
+sed "/^edit/s/\$/$russian/" short | search_for_missing 20 | outage | play
+grep -v ^remove long | sed -E 's/^(read|search).*/contents/' | outage | play
+sed -E 's/^(contents|read|search).*/read pension/' long | outage | play
+
+# And however the backlog comes about: from copies that are put off, or from edits with no wait.
+grep -vE '^(read|contents)' long | search_for_missing 20 | play --copy-after 1h
+grep -q '^Reads that had to wait: 0 of ' out
+seq 100000 | awk '{ print "edit pay " $1; print "search"; print "contents" }' |
+  search_for_missing 20 | play
+[ "$(grep -c ' contents  .*ms for e1 to be copied$' out)" -eq 100000 ]
+grep -q '^Reads that had to wait: 100000 of 200000 ' out
