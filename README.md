@@ -72,7 +72,7 @@ $ printf 'edit expenses Keep receipts.\nread exp\n' | tmp/main run | grep answer
 ## How it works
 
 - [book.stet](src/book.stet) tracks which edit last touched each section, and finds the last edit
-  that an answer depends on.
+  that an answer depends on. It remembers how far it has looked for each search's phrase.
 - [node.stet](src/node.stet) keeps provisional edits in memory. It holds back an answer, and copies
   the log as far as that edit.
 - [replica.stet](src/replica.stet) elects leaders and copies their logs, as Raft does, with a lease
@@ -83,9 +83,10 @@ $ printf 'edit expenses Keep receipts.\nread exp\n' | tmp/main run | grep answer
   [editors.stet](src/editors.stet) works out what a save covers and how it's answered.
 
 Logs are never compacted, and each new leader replays its own. A generated hour, with 60,000 edits
-and 900 failovers, takes about 4 seconds with or without `--resend`, and each doubling takes four
-times as long. A search or a contents list looks back through the edits that aren't yet durable, so
-20,000 edits and as many searches with no wait between them take about 20 seconds. A read of a
+and 900 failovers, takes about 3 seconds with or without `--resend`, and each doubling takes four
+times as long. Sections of 2 KB add about a second for each hour. A search looks through the edits
+that aren't yet durable, once for each different phrase. So an hour's outage with such sections takes
+about a second for twenty phrases that find nothing, and a minute if all 2,700 differ. A read of a
 missing section looks at every name, as a contents list does, so 20,000 of them among 20,000
 sections take about 10 seconds. Even a wait is played a millisecond at a time, at about 6 seconds
 for a day.
@@ -144,7 +145,8 @@ and [report.stet](src/report.stet):
 
 - **A leader's answer is passed to its reader unchanged,** even if it was held. It comes from the
   edits that the leader had when it took the read.
-- **The contents have every section,** and a list of names is in order, with no repeats.
+- **The contents have every section, and a search lists just those whose text has the phrase,** in
+  any case, as Stet's Unicode library has it. A list of names is in order, with no repeats.
 - **The report picks out the lost edits, the reads that waited and the saves that failed,** and no
   others. That it's given every event, and prints all that it picks, is only tested.
 
@@ -164,7 +166,6 @@ events. These are tested:
 - The numbers of tries, and the report's totals.
 - The waits that are told of: that there was one, its cause and its length.
 - That `crash`, `restart`, `isolate`, `heal` and `loss` do what they say, and a message's delay.
-- Which texts match a search. The claims use the code's own test for that.
 - The script language, the options, and the wording of the timeline and the report. A tab, any other
   control character or a direction mark is printed as `�`, even in an answer or a suggestion.
 

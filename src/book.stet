@@ -1,5 +1,6 @@
 // The handbook as a leader sees it: a log of edits, and which of them last touched each section.
 import unicode
+import ./wording { Wording, folded, has_phrase }
 
 part proofs/book
 
@@ -7,15 +8,12 @@ part proofs/book
 // prefix that ends there, and 0 means "before any entry".
 pub type Position = Size
 
-// A section's text.
-pub data Wording { text: Text }
-
 // Gives a section a new wording, or removes the section if there's none. Every log, message and
 // book has its own copy of an edit, so they share the wording, which may be long.
 pub data Edit { section: Text, wording: Frozen<Wording>? }
 
 pub fn Edit.new(section: Str, text: Str?) -> Edit {
-  Edit { section, wording: text.map(words => Frozen.of(Wording { text: words })) }
+  Edit { section, wording: text.map(words => Frozen.of(Wording(words))) }
 }
 
 pub type Query = section(Text) | contents | search(Text)
@@ -24,6 +22,8 @@ pub type Answer =
   | text(Text?)        // It's none if the section is missing, and there's nothing to suggest.
   | suggestion(Text)   // The section is missing, and this one may have been meant.
   | names(List<Text>)  // These are in order.
+
+data Stretch { from: Position, to: Position }
 
 pub type Book {
   // An entry that's none holds a place in the log, and changes nothing.
@@ -38,7 +38,14 @@ pub type Book {
   earlier_touch: List<Position> = [],
   // For each entry, where its section was last added or removed, which may be at that entry.
   came_or_went: List<Position> = [],
+  // For each phrase that has been looked for, a part of the log in which its matches don't change.
+  steady: Map<Text, Stretch> = Map(),
 }
+  claim every phrase, stretch in @steady {
+    stretch.to <= @edits.size and every kept in stretch.from..=stretch.to {
+      match_alike(@edits[..kept], @edits[..stretch.to], phrase)
+    }
+  }
   claim every name: Text {
     (@last_touch.get(name) else 0) == last_change(@edits, name, @inherited)
   }
@@ -110,11 +117,6 @@ pub spec fn is_rising(names: [Text]) -> Bool {
   every i in 1..names.size { names[i - 1] < names[i] }
 }
 
-// Unlike the call itself, which could run out of memory, this has a value for every text.
-spec fn has_phrase(text: Text?, phrase: Text) -> Bool {
-  is_match(text, phrase) returns _ and is_match(text, phrase)
-}
-
 // Whether a reader who makes this query can't tell two logs apart.
 pub spec fn look_alike(a: [Edit?], b: [Edit?], query: Query) -> Bool {
   match query {
@@ -149,7 +151,7 @@ pub fn Book.add(edit self, take entry: Edit?) {
     earlier = @touch_of(change.section)
     comes_or_goes = (change.wording is not none) != @has_text_at(earlier)
     came_or_went = if comes_or_goes { @edits.size + 1 } else { @came_or_went_at(earlier) }
-    if @edits.size < @inherited or change.wording?.text != @text_at(earlier) {
+    if @edits.size < @inherited or change.wording?.text != @wording_at(earlier)?.text {
       @last_touch[change.section] = @edits.size + 1
     }
   }
@@ -164,7 +166,7 @@ pub fn Book.answer(self, query: Query) -> Answer {
 
   match query {
     :section(name) => {
-      text = @text_at(@touch_of(name))
+      text: Text? = @wording_at(@touch_of(name))?.text
       if text is none and @best_fit(name) is some(best) { :suggestion(best) } else { :text(text) }
     }
     :contents => :names(@names_with(""))
@@ -174,8 +176,10 @@ pub fn Book.answer(self, query: Query) -> Answer {
 
 // Returns the last edit after `durable` that changed this query's answer. Once the log is durable
 // up to there, no failover can take the answer back.
-pub fn Book.dependency(self, query: Query, durable: Position) -> Position? {
+pub fn Book.dependency(edit self, query: Query, durable: Position) -> Position? {
   proved require durable >= @inherited
+
+  claim @edits == old @edits, @inherited == old @inherited
 
   // Whatever is lost after the dependency, the answer stays the same.
   claim every kept in (result else durable)..=@edits.size {
@@ -236,8 +240,9 @@ fn Book.last_change_of_suggestion(self, asked: Text, durable: Position) -> Posit
   if last > durable { last } else { none }
 }
 
-// A list of names changes only when a section starts or stops matching. Most autosaves do neither.
-fn Book.last_change_of_matches(self, phrase: Text, durable: Position) -> Position? {
+// Only the edits since this phrase was last looked for are gone through.
+fn Book.last_change_of_matches(edit self, phrase: Text, durable: Position) -> Position? {
+  claim @edits == old @edits, @inherited == old @inherited
   claim every kept in (result else durable)..=@edits.size {
     match_alike(@edits[..kept], @edits, phrase)
   }
@@ -246,21 +251,39 @@ fn Book.last_change_of_matches(self, phrase: Text, durable: Position) -> Positio
     durable < needed <= @edits.size and not match_alike(@edits[..needed - 1], @edits, phrase)
   }
 
-  for index in reverse durable..@edits.size {
-    invariant every kept in index..=@edits.size { match_alike(@edits[..kept], @edits, phrase) }
+  sought = Wording(phrase)
+  known = @steady.get(phrase) else Stretch { from: 0, to: 0 }
+  var from: Position = @edits.size
+  while from > durable {
+    invariant from <= @edits.size
+    invariant every kept in from..=@edits.size { match_alike(@edits[..kept], @edits, phrase) }
 
-    if @edits[index] is some(change) {
-      matched = is_match(@text_at(@earlier_touch[index]), phrase)
-      if matched != is_match(change.wording?.text, phrase) { return index + 1 }
+    if known.from < from <= known.to {
+      from = known.from
+    } else if @changes_matches(from, sought) {
+      break
+    } else {
+      from -= 1
     }
   }
 
-  none
+  @steady[phrase] = Stretch { from, to: @edits.size }
+  if from > durable { from } else { none }
 }
 
-// The text that the edit at this position left in its section.
-fn Book.text_at(self, position: Position) -> Str? {
-  if position == 0 { none } else { @edits[position - 1]?.wording?.text }
+// A list of names changes only when a section starts or stops matching. Most autosaves do neither.
+fn Book.changes_matches(self, position: Position, phrase: Wording) -> Bool {
+  @edits[position - 1] is not none
+    and @is_match_at(position, phrase) != @is_match_at(@earlier_touch[position - 1], phrase)
+}
+
+// The wording that the edit at this position left in its section.
+fn Book.wording_at(self, position: Position) -> read Frozen<Wording>? {
+  if position == 0 { none } else { @edits[position - 1]?.wording }
+}
+
+fn Book.is_match_at(self, position: Position, phrase: Wording) -> Bool {
+  @wording_at(position) is some(wording) and wording.has(phrase)
 }
 
 fn Book.came_or_went_at(self, position: Position) -> Position {
@@ -269,9 +292,7 @@ fn Book.came_or_went_at(self, position: Position) -> Position {
 
 fn Book.touch_of(self, name: Str) -> Position { @last_touch.get(name) else 0 }
 
-fn Book.has_text_at(self, position: Position) -> Bool {
-  position > 0 and @edits[position - 1] is some(change) and change.wording is not none
-}
+fn Book.has_text_at(self, position: Position) -> Bool { @wording_at(position) is not none }
 
 fn Book.best_fit(self, asked: Text) -> Text? {
   claim is_best_fit(result, @edits, asked)
@@ -299,26 +320,20 @@ fn is_better(a: Str, b: Str) -> Bool { (a.size, a) < (b.size, b) }
 fn Book.names_with(self, phrase: Text) -> List<Text> {
   claim lists_matches(result, @edits, phrase)
 
+  sought = Wording(phrase)
   var names = List<Text>()
   for name, position in @last_touch {
-    invariant every listed in names { not _rest.has(listed) }
     invariant every j in 0..names.size {
       every i in 0..j { names[i] != names[j] }
     }
 
-    if is_match(@text_at(position), phrase) { names.push(name) }
+    invariant every other: Text {
+      names.has(other) == (not _rest.has(other) and has_phrase(text_after(@edits, other), phrase))
+    }
+
+    if @is_match_at(position, sought) { names.push(name) }
   }
 
   names.sort()
   names
 }
-
-// Every section that exists matches the empty phrase, which is how the contents are listed.
-fn is_match(text: Text?, phrase: Str) -> Bool {
-  claim if phrase.is_empty() or text is none { result == (text is not none) }
-
-  text is some(words) and (phrase.is_empty() or folded(words).contains(folded(phrase)))
-}
-
-// Searches and suggestions ignore case in the same way.
-fn folded(text: Str) -> Text { unicode.fold_full(text) }

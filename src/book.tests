@@ -35,27 +35,29 @@ test "a search finds a letter whose capital is two letters" {
 }
 
 test "a section depends on its own last change, until that's durable" {
-  book = book_of([put("leave", "20 days"), put("leave", "25 days"), put("pay", "monthly")])
+  var book = book_of([put("leave", "20 days"), put("leave", "25 days"), put("pay", "monthly")])
   expect book.dependency(:section("leave"), 1) == 2
   expect book.dependency(:section("leave"), 2) is none
   expect book.dependency(:section("travel"), 0) is none
 }
 
 test "an autosave that changes nothing isn't a dependency, but an undo is" {
-  same = book_of([put("leave", "20 days"), put("leave", "20 days")])
+  var same = book_of([put("leave", "20 days"), put("leave", "20 days")])
   expect same.dependency(:section("leave"), 1) is none
-  undone = book_of([put("leave", "20 days"), put("leave", "2 days"), put("leave", "20 days")])
+  var undone = book_of([put("leave", "20 days"), put("leave", "2 days"), put("leave", "20 days")])
   expect undone.dependency(:section("leave"), 1) == 3
 }
 
 test "the contents depend on sections that come and go, and not on their wording" {
-  book = book_of([put("leave", "20 days"), put("pay", "weekly"), remove("pay"), put("leave", "25")])
+  var book =
+    book_of([put("leave", "20 days"), put("pay", "weekly"), remove("pay"), put("leave", "25")])
   expect book.dependency(:contents, 1) == 3
   expect book.dependency(:contents, 3) is none
 }
 
 test "a search that finds nothing depends on the edit that took the match away" {
-  book = book_of([put("pay", "a bonus"), put("pay", "no extras"), put("pay", "no extras at all")])
+  var book =
+    book_of([put("pay", "a bonus"), put("pay", "no extras"), put("pay", "no extras at all")])
   expect book.answer(:search("bonus")) == :names([])
   expect book.dependency(:search("bonus"), 1) == 2
   expect book.dependency(:search("pension"), 0) is none
@@ -79,7 +81,7 @@ test "a name's bytes are counted as it's written, and not with its case ignored"
 }
 
 test "a suggestion depends on the edit that added its section, and not on its wording" {
-  book = book_of([put("pay", "weekly"), put("pay", "monthly"), put("payroll", "Fridays")])
+  var book = book_of([put("pay", "weekly"), put("pay", "monthly"), put("payroll", "Fridays")])
   expect book.dependency(:section("pa"), 0) == 1
   expect book.dependency(:section("pa"), 1) is none
 }
@@ -93,19 +95,19 @@ test "a suggestion depends on the removal of a better fit, and not of a worse on
 }
 
 test "a read with nothing to suggest depends on the removal of the last section that fitted" {
-  book = book_of([put("leave", "25 days"), remove("leave")])
+  var book = book_of([put("leave", "25 days"), remove("leave")])
   expect book.answer(:section("lea")) == :text(none)
   expect book.dependency(:section("lea"), 1) == 2
 }
 
 test "a read depends on its own section's removal, even if another fits better" {
-  book = book_of([put("Pay", "monthly"), put("pay", "weekly"), remove("pay")])
+  var book = book_of([put("Pay", "monthly"), put("pay", "weekly"), remove("pay")])
   expect book.answer(:section("pay")) == :suggestion("Pay")
   expect book.dependency(:section("pay"), 2) == 3
 }
 
 test "a section that exists doesn't depend on those that would fit" {
-  book = book_of([put("pay", ""), put("Pay", "monthly")])
+  var book = book_of([put("pay", ""), put("Pay", "monthly")])
   expect book.answer(:section("pay")) == :text("")
   expect book.dependency(:section("pay"), 1) is none
 }
@@ -116,15 +118,30 @@ type Topic = tea | cake | tea_and_cake
 
 type Draft = written(Name, Topic) | removed(Name) | placeholder
 
-test "answers and dependencies agree with replaying every prefix" (drafts: List<Draft>) {
-  edits = drafts.map(draft => match draft {
+fn Draft.entry(self) -> Edit? {
+  match self {
     :written(name, topic) => put(name.name, topic.name)
     :removed(name) => remove(name.name)
     :placeholder => none
-  })
+  }
+}
 
+test "answers and dependencies agree with replaying every prefix" (drafts: List<Draft>) {
   queries: List<Query> = [:section("a"), :section("b"), :contents, :search("tea"), :search("and")]
-  compare_with_model(edits, queries)
+  compare_with_model(drafts.map(draft => draft.entry()), queries)
+}
+
+test "what a search waits for is the same whatever was searched for before" (
+  steps: List<(Draft, Topic?, u8)>,
+) {
+  var book = Book.new()
+  for (draft, topic, share) in steps {
+    book.add(draft.entry())
+    query: Query = if topic is some(phrase) { :search(phrase.name) } else { :contents }
+    durable = share % (book.edits.size + 1)
+    needed = needed_prefix(book.edits, query)
+    expect book.dependency(query, durable) == if needed > durable { needed } else { none }
+  }
 }
 
 // These differ in case, tie in size, and start one another.
@@ -150,7 +167,7 @@ test "so do those for sections with similar names" (drafts: List<(Similar, Topic
 
 fn compare_with_model(edits: [Edit?], queries: [Query]) {
   inherited = each(0, edits.size / 2)
-  book = book_of(edits, inherited)
+  var book = book_of(edits, inherited)
   for query in queries {
     expect book.answer(query) == replayed(edits, query)
 

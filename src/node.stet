@@ -117,7 +117,9 @@ pub fn Node.read(edit self, now: Time, ticket: Ticket, take query: Query) -> Rea
       and reply.as_of == @replica.durable
       and is_answer(reply.answer, @edits(), reply.query)
       and is_durable_answer(reply, @replica)
-      and identical(self, old self)
+      and identical(@replica, old @replica)
+      and @held() == (old self).held()
+      and @copy_due() == (old self).copy_due()
   }
 
   // A read is held only for an edit that isn't durable, and without which its answer would differ.

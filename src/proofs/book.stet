@@ -9,6 +9,9 @@ spec fn last_change(edits: [Edit?], name: Text, inherited: Position) -> Int {
     text_after(edits[..kept], name) == text_after(edits, name)
   }
 
+  claim result == 0 or edits[result - 1]?.section == name
+  claim last_coming_or_going(edits[..result], name) == last_coming_or_going(edits, name)
+
   claim if result > inherited {
     text_after(edits[..result - 1], name) != text_after(edits, name)
   }
