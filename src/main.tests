@@ -796,3 +796,39 @@ test "an election that ties in a large cluster doesn't tie again" with scenarios
     expect printed.contains("r2 answered at once: contents => [a]\n")
   })
 }
+
+test "a script whose lines end in a lone carriage return is played" with scenarios {
+  script = "# Pay day\redit pay Weekly.\rcrash leader\rrestart all\rread pay\rwait 1s\r"
+  printed = """
+      0.250s  n1 leads term 1
+      0.250s  e1 accepted by n1: edit pay Weekly.
+      0.250s  crashed n1
+      0.250s  n1 no longer leads
+      0.250s  restarted n1
+      0.250s  r1 waits for a leader: read pay
+      0.500s  n1 leads term 2
+      0.500s  e1 is LOST
+      0.500s  r1 answered after 250ms: read pay => no such section
+      1.250s  the script ends: any faults are mended, and what's left is copied
+
+    Failovers: 1
+    Unread edits that were lost: 1 of 1
+      e1  accepted by n1 at 0.250s  edit pay Weekly.
+    Reads that had to wait: 1 of 1 (0 for copying, 1 only for a leader)
+      r1  read pay  250ms for a leader
+
+    """
+  with_tool(() => {
+    expect run_command("run --nodes 1", input: script) == CommandResult { stdout: printed }
+  })
+}
+
+test "a mistake's line number counts every kind of line end" with scenarios {
+  with_tool(() => {
+    expect run_command("run", input: "# Pay day\r\nedit pay Weekly.\r\rread pay\nwait soon\r")
+      == CommandResult {
+        exit_code: 1,
+        stderr: "handbook: line 5: expected a time in whole milliseconds, such as 50ms or 2s\n",
+      }
+  })
+}
