@@ -23,6 +23,7 @@ None.
 11. Whenever a majority is up and can talk without loss, I soon get a leader and my answer, whatever
     the cluster's size and its earlier faults. The leader comes within 2 seconds plus 100ms for each
     node.
+12. A script plays the same whichever line ends it has.
 
 Rules 1 to 6 hold with saves and with `--resend`, taking each try as an edit.
 

@@ -832,3 +832,36 @@ test "a mistake's line number counts every kind of line end" with scenarios {
       }
   })
 }
+
+table Line | words: Str {
+  blank    | ""
+  comment  | "# Pay day"
+  write    | "edit pay Weekly."
+  ask      | "read pay"
+  fault    | "crash leader"
+  pause    | "wait 20ms"
+}
+
+table LineEnd     | characters: Str {
+  line_feed       | "\n"
+  carriage_return | "\r"
+  both            | "\r\n"
+}
+
+test "a script plays the same, and its mistake is on the same line, whichever line ends it has" (
+  lines: List<(Line, LineEnd)>,
+) with scenarios {
+  var mixed = "", plain = ""
+  for (line, end) in lines {
+    ended = "{line.words}{end.characters}"
+    completes_a_pair = mixed.ends_with("\r") and ended == "\n"
+    if not completes_a_pair { plain.add("{line.words}\n") }
+    mixed.add(ended)
+  }
+
+  with_tool(() => {
+    for last in ["", "contents", "wait soon"] {
+      expect run_command("run", input: mixed + last) == run_command("run", input: plain + last)
+    }
+  })
+}
