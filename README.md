@@ -69,6 +69,9 @@ $ printf 'edit expenses Keep receipts.\nread exp\n' | tmp/main run | grep answer
 | `loss 20%` | Loses this share of messages, until `loss 0%`. |
 | `# a comment` | Nothing. |
 
+A line ends at a line feed, a carriage return, or a carriage return and then a line feed, which
+counts once. A script may mix them.
+
 ## How it works
 
 - [book.stet](src/book.stet) tracks which edit last touched each section, and finds the last edit

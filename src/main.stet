@@ -40,13 +40,16 @@ data BadScript { message: Text }
 // The whole script is read first, so that one with a mistake prints nothing but the mistake.
 fn read_script(options: RunOptions) -> List<Step> {
   var steps = List<Step>(), number = 0
-  io.reader_or_stdin(options.script?.path()).each_line(line => {
-    number += 1
-    step = script.parse_line(line, options.nodes) catch problem {
-      fail BadScript { message: "line {number}: {problem.message}" }
-    }
+  io.reader_or_stdin(options.script?.path()).each_line(lines => {
+    // The reader ends a line at LF or CR LF, so any CR that's left ends one by itself.
+    for line in lines.split('\r') {
+      number += 1
+      step = script.parse_line(line, options.nodes) catch problem {
+        fail BadScript { message: "line {number}: {problem.message}" }
+      }
 
-    if step is some(found) { steps.push(found) }
+      if step is some(found) { steps.push(found) }
+    }
   })
 
   steps

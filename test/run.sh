@@ -16,6 +16,10 @@ waited=$(count ' answered after ')
 grep -qx "Unread edits that were lost: $lost of $edits" out
 grep -q "^Reads that had to wait: $waited of $reads " out
 
+# It plays the same with either of the other line ends, however the reader's chunks divide them.
+tr '\n' '\r' < script | "$PROGRAM" run --nodes 5 | cmp - out
+awk '{ printf "%s\r\n", $0 }' script | "$PROGRAM" run --nodes 5 | cmp - out
+
 # The same with --resend, and a save after each edit. Each edit becomes durable once, in order.
 awk '{ print } /^(edit|remove) / { print "save" }' script | "$PROGRAM" run --nodes 5 --resend > out
 seq "$edits" > numbers
