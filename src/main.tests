@@ -865,3 +865,54 @@ test "a script plays the same, and its mistake is on the same line, whichever li
     }
   })
 }
+
+test "a tab in a text or a phrase is printed as a tab" with scenarios {
+  script =
+    "edit scale Grade\tDays\nread scale\nedit note A\tB\u{7}C\nsearch a\tb\nread note\nwait 1s\n"
+  printed = """
+      0.250s  n1 leads term 1
+      0.250s  e1 accepted by n1: edit scale Grade\tDays
+      0.250s  r1 waits for e1 to be copied: read scale
+      0.250s  e1 is durable
+      0.250s  r1 answered after 0ms: read scale => "Grade\tDays"
+      0.250s  e2 accepted by n1: edit note A\tB\u{fffd}C
+      0.250s  r2 waits for e2 to be copied: search a\tb
+      0.250s  e2 is durable
+      0.250s  r2 answered after 0ms: search a\tb => [note]
+      0.250s  r3 answered at once: read note => "A\tB\u{fffd}C"
+      1.250s  the script ends: any faults are mended, and what's left is copied
+
+    Failovers: 0
+    Unread edits that were lost: 0 of 2
+    Reads that had to wait: 2 of 3 (2 for copying, 0 only for a leader)
+      r1  read scale  0ms for e1 to be copied
+      r2  search a\tb  0ms for e2 to be copied
+
+    """
+  with_tool(() => {
+    expect run_command("run --nodes 1", input: script) == CommandResult { stdout: printed }
+  })
+}
+
+test "the report shows a lost edit with its tabs" with scenarios {
+  script = "edit scale A\t25\t\tdays\ncrash leader\nrestart all\nwait 1s\n"
+  printed = """
+      0.250s  n1 leads term 1
+      0.250s  e1 accepted by n1: edit scale A\t25\t\tdays
+      0.250s  crashed n1
+      0.250s  n1 no longer leads
+      0.250s  restarted n1
+      0.500s  n1 leads term 2
+      0.500s  e1 is LOST
+      1.250s  the script ends: any faults are mended, and what's left is copied
+
+    Failovers: 1
+    Unread edits that were lost: 1 of 1
+      e1  accepted by n1 at 0.250s  edit scale A\t25\t\tdays
+    Reads that had to wait: 0 of 0 (0 for copying, 0 only for a leader)
+
+    """
+  with_tool(() => {
+    expect run_command("run --nodes 1", input: script) == CommandResult { stdout: printed }
+  })
+}
