@@ -916,3 +916,41 @@ test "the report shows a lost edit with its tabs" with scenarios {
     expect run_command("run --nodes 1", input: script) == CommandResult { stdout: printed }
   })
 }
+
+// Each of these is printed just as its stand-in is, with the stand-in for a tab put back.
+table Mark  | typed: Str | stand_in: Str {
+  letters   | "abcdefg"  | "abcdefg"
+  wide      | "給"       | "給"
+  accent    | "e\u{301}" | "e\u{301}"
+  space     | " "        | " "
+  tab       | "\t"       | "~"
+  bell      | "\u{7}"    | "\u{fffd}"
+  escape    | "\u{1b}"   | "\u{fffd}"
+  form_feed | "\u{c}"    | "\u{fffd}"
+  next_line | "\u{85}"   | "\u{fffd}"
+  leftward  | "\u{200f}" | "\u{fffd}"
+  override  | "\u{202e}" | "\u{fffd}"
+}
+
+// Puts each text everywhere that one can be printed: in an edit that's read, a search that waits
+// and an edit that's lost. The numbers keep texts apart that differ only in their controls.
+fn script_that_shows(texts: [Text]) -> Text {
+  var kept = "", lost = ""
+  for number, text in texts {
+    kept.add("edit a <{text}>{number}.\nread a\nsearch <{text}>{number}.\nwait 50ms\n")
+    lost.add("edit b <{text}>{number}.\n")
+  }
+
+  "{kept}{lost}crash leader\ncontents\n"
+}
+
+test "wherever a text is printed, a tab is kept and takes one column, and no other control is" (
+  texts: List<List<Mark>>,
+) with scenarios {
+  typed: List<Text> = texts.map(marks => marks.map(mark => mark.typed).join(""))
+  plain: List<Text> = texts.map(marks => marks.map(mark => mark.stand_in).join(""))
+  with_tool(() => {
+    expected = run_command("run", input: script_that_shows(plain)).stdout.replace("~", "\t")
+    expect run_command("run", input: script_that_shows(typed)) == CommandResult { stdout: expected }
+  })
+}
