@@ -169,8 +169,10 @@ events. These are tested:
 - The numbers of tries, and the report's totals.
 - The waits that are told of: that there was one, its cause and its length.
 - That `crash`, `restart`, `isolate`, `heal` and `loss` do what they say, and a message's delay.
-- The script language, the options, and the wording of the timeline and the report. A tab, any other
-  control character or a direction mark is printed as `�`, even in an answer or a suggestion.
+- The script language, the options, and the wording of the timeline and the report. A tab in a
+  text or a phrase is printed as a tab, and counts as one column where the report lines up its
+  reads. Any other control character or a direction mark is printed as `�`, even in an answer or a
+  suggestion.
 
 The tests drive clusters through a hostile network. They also [audit](src/audit.tests) whole runs,
 with faults that overlap, against their scripts, their reports and a slow model of the handbook.

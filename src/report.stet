@@ -69,11 +69,11 @@ pub fn Report.text(self) -> Text {
     edit_words(each.change),
   ])
 
-  widths = @delayed.map(each => unicode.display_width(query_words(each.asked.query)))
+  widths = @delayed.map(each => columns(query_words(each.asked.query)))
   query_columns = widths.filter(width => width <= max_query_columns).max() else 0
   read_rows: List<List<Text>> = @delayed.sorted_by(each => each.asked.number).map(each => [
     "  r{each.asked.number}",
-    "{unicode.pad_end(query_words(each.asked.query), query_columns)}  {each.wait_words()}",
+    "{padded(query_words(each.asked.query), query_columns)}  {each.wait_words()}",
   ])
 
   for_copying = @delayed.count(each => each.asked.waits.any(wait => wait.cause is :copying(_)))
@@ -81,10 +81,10 @@ pub fn Report.text(self) -> Text {
   outcome = if @resend { "lost and sent again" } else { "lost" }
   var text = "Failovers: {@election_count - 1}\n"
   text.add("Unread edits that were {outcome}: {lost_count} of {@edit_count}\n")
-  text.add(unicode.format_table(lost_rows, []))
+  text.add(lined_up(lost_rows))
   text.add("Reads that had to wait: {@delayed.size} of {@read_count}")
   text.add(" ({for_copying} for copying, {@delayed.size - for_copying} only for a leader)\n")
-  text.add(unicode.format_table(read_rows, []))
+  text.add(lined_up(read_rows))
   if @save_count > 0 { text.add(@saves_text()) }
   text
 }
@@ -94,7 +94,7 @@ fn Report.saves_text(self) -> Text {
     .sorted_by(each => each.asked.number)
     .map(each => ["  s{each.asked.number}", verdict_words(each.asked, each.verdict)])
 
-  "Saves that failed: {@failed.size} of {@save_count}\n{unicode.format_table(rows, [])}"
+  "Saves that failed: {@failed.size} of {@save_count}\n{lined_up(rows)}"
 }
 
 fn Delayed.wait_words(self) -> Text {
@@ -106,3 +106,21 @@ fn Delayed.wait_words(self) -> Text {
 
   parts.join(", then ")
 }
+
+// Pads all but the last cell of each row. `unicode.format_table` would replace their tabs.
+fn lined_up(rows: [List<Text>]) -> Text {
+  first = rows.first() else return ""
+  widths = List.filled_by(first.size - 1, at => rows.map(row => columns(row[at])).max() else 0)
+  var text = ""
+  for row in rows {
+    for at, width in widths { text.add("{padded(row[at], width)}  ") }
+    text.add("{row[widths.size]}\n")
+  }
+
+  text
+}
+
+fn padded(cell: Str, width: Int) -> Text { cell + " ".repeat(max(width - columns(cell), 0)) }
+
+// A tab counts as one.
+fn columns(cell: Str) -> Int { unicode.display_width(cell.replace("\t", " ")) }

@@ -17,12 +17,17 @@ pub fn try_name(name: Try) -> Text {
   if name.attempt == 1 { "e{name.number}" } else { "e{name.number}.{name.attempt}" }
 }
 
+// A tab is kept, since a pasted table has them. No other control character reaches the terminal.
+fn printable(text: Str) -> Text {
+  text.split('\t').map(piece => printf.replace_control_chars(piece)).join("\t")
+}
+
 // An edit, a query or a save is shown as the script gave it.
-pub fn edit_words(change: Edit) -> Text { printf.replace_control_chars(Step.write(change).line()) }
+pub fn edit_words(change: Edit) -> Text { printable(Step.write(change).line()) }
 
-pub fn query_words(query: Query) -> Text { printf.replace_control_chars(Step.ask(query).line()) }
+pub fn query_words(query: Query) -> Text { printable(Step.ask(query).line()) }
 
-fn save_words(section: Text?) -> Text { printf.replace_control_chars(Step.save(section).line()) }
+fn save_words(section: Text?) -> Text { printable(Step.save(section).line()) }
 
 pub fn verdict_words(asked: Save, verdict: Verdict) -> Text {
   outcome: Text = match verdict {
@@ -72,7 +77,7 @@ fn delay_words(waits: [Wait], now: Time) -> Text {
 }
 
 fn answer_words(answer: Answer) -> Text {
-  printf.replace_control_chars(match answer {
+  printable(match answer {
     :text(some(text)) => "\"{text}\""
     :text(none) => "no such section"
     :suggestion(name) => "no such section (did you mean {name}?)"
