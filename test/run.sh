@@ -76,6 +76,15 @@ printf 'edit a 1\nread a\nwait 50ms\nedit a 2\ncrash leader\nread a\n' | "$PROGR
 [ "$(count 'read a => "1"')" -eq 2 ]
 grep -qx 'Unread edits that were lost: 1 of 2' out
 
+# A bare majority of 301 nodes, of which only the last has the edit, has a leader within the bound.
+{
+  echo crash $(seq -f n%g 150)
+  printf 'edit a 1\nwait 10s\nrestart all\n'
+  echo crash $(seq -f n%g 151 300)
+  printf 'wait 32100ms\nread a\n'
+} | "$PROGRAM" run --nodes 301 > out
+grep -q 'answered at once: read a => "1"' out
+
 # A mistake in a script has its own exit code.
 code=0
 echo 'wait a while' | "$PROGRAM" run 2> err || code=$?
