@@ -25,7 +25,8 @@ None.
     node.
 12. A script plays the same whichever line ends it has.
 
-Rules 1 to 6 hold with saves and with `--resend`, taking each try as an edit.
+Rules 1 to 6 hold with saves and with `--resend`, taking each try as an edit. No shortcut that
+makes a run quicker may weaken rule 1 or 2.
 
 ## Other rules that a user would notice
 
@@ -45,11 +46,16 @@ Rules 1 to 6 hold with saves and with `--resend`, taking each try as an edit.
   or of one that would have been suggested instead. It doesn't wait for a change of wording, or for
   a worse fit to come or go.
 - A cluster has 1 to 1,000 nodes.
-- A run has to be quick for an hour or two of simulated time, and about as quick with `--resend`.
+- A run has to be quick for an hour or two of simulated time, even through an outage, and about as
+  quick with `--resend`. With sections of 2 KB it takes at most about twice as long as with short
+  ones. README.md's limits are the exceptions: over a few dozen nodes, `--resend` when leaders fail
+  sooner than they copy, misses among long or removed names, and many different searches of a long
+  backlog.
+- Heavy loss may keep a large cluster without a leader for long.
 - Even with `--copy-after 0ms`, an edit is acknowledged before it's copied. The copy starts in the
   next millisecond, so a crash with no wait loses the edit.
 - A search ignores only case, so "STRASSE" finds "Straße", but an é that's one character doesn't
-  find one that's two.
+  find one that's two. Turkish İ isn't paired with i, nor I with ı.
 - A read copies the log only as far as the edit that it depends on. Later edits stay provisional.
 - An unread edit is copied along with the oldest provisional one, so later autosaves don't put off
   a copy.

@@ -85,14 +85,26 @@ counts once. A script may mix them.
 - [ledger.stet](src/ledger.stet) follows each try of an edit to its fate, and
   [editors.stet](src/editors.stet) works out what a save covers and how it's answered.
 
+## Limits
+
 Logs are never compacted, and each new leader replays its own. A generated hour, with 60,000 edits
 and 900 failovers, takes about 3 seconds with or without `--resend`, and each doubling takes four
-times as long. Sections of 2 KB add about a second for each hour. A search looks through the edits
-that aren't yet durable, once for each different phrase. So an hour's outage with such sections takes
-about a second for twenty phrases that find nothing, and a minute if all 2,700 differ. A read of a
-missing section looks at every name, as a contents list does, so 20,000 of them among 20,000
-sections take about 10 seconds. Even a wait is played a millisecond at a time, at about 6 seconds
-for a day.
+times as long. Sections of 2 KB add under a second for each hour. Even a wait is played a
+millisecond at a time, at about 6 seconds for a day.
+
+- **An hour is quick only up to a few dozen nodes.** At 1,000 it takes minutes and gigabytes. So can
+  one election there, if hundreds of nodes lack an edit and only the last can win.
+- **Heavy loss can keep a large cluster without a leader for long.** Without loss, a majority that
+  can talk has one within 2 seconds plus 100ms for each node.
+- **`--resend` takes much time and memory when leaders fail sooner than they copy,** since the same
+  edits are lost and sent again over and over, and the report lists each try.
+- **A read of a missing section costs more among long or removed names.** It looks at every name, as
+  a contents list does. 20,000 such reads among 20,000 short names take about 10 seconds, even if
+  those sections have been removed, and longer names take several times that.
+- **Ignoring case doesn't pair Turkish İ with i, or I with ı,** in a search or a suggestion.
+- **Each different phrase costs one pass through the edits that aren't yet durable.** An hour's
+  outage with sections of 2 KB takes about a second if its searches take turns among twenty missing
+  words, and about a minute if all 2,700 of them differ.
 
 ## What's proved
 
@@ -159,8 +171,9 @@ The proofs say what can't happen. They don't say that a run gets anywhere, and t
 events. These are tested:
 
 - That a leader is elected, keeps serving, sends its copies, and answers every read and save,
-  whenever a majority can talk, and so that a run ends. Without loss, the leader comes within 2
-  seconds plus 100ms for each node. The random tests have up to 31 nodes, and fixed ones have more.
+  whenever a majority can talk, and so that a run ends. How soon the leader comes is tested with
+  random faults at up to 31 nodes, and with fixed ones at up to 301.
+- How long a run takes, with long texts and with many edits that aren't yet durable.
 - That the simulator hands each request to the leader at once, or else queues it in order, and
   passes on the leader's answer as soon as it's ready, and that it answers a read in no other way.
 - That saves are answered in one order with reads, and that lost edits are sent again before any

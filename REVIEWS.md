@@ -1,5 +1,8 @@
 # Reviews
 
+Bugs 1 and 2 below have been fixed. The questions have been settled, by a fix or as one of
+[README.md's limits](README.md#limits).
+
 ## 2027-01-08, at 52849a2
 
 ### Bugs
