@@ -116,6 +116,7 @@ pub fn Cluster.tick(edit self) {
 
   @now += 1
   for id in 0..@nodes.size {
+    // Each node that has had its turn has copied what was due.
     invariant every done in 0..id {
       if @nodes[done].copy_due() is some(due) { @now < due }
     }

@@ -165,6 +165,8 @@ pub fn Ledger.settle(edit self, durable: [Entry]) -> List<(Accepted, Fate)> {
   var decided = List<(Accepted, Fate)>()
   while @edits.get(@settled) is some(accepted) and fate_of(accepted, durable) is some(fate) {
     invariant @settled == old @settled + decided.size, @settled <= @edits.size
+
+    // A fate that was known before never changes.
     invariant every n, each in old @editors.fates { @editors.fates[n] == each }
     invariant @editors.fates.size <= (old @editors.fates).size + decided.size
     invariant @resend or @editors.fates.size == @settled
