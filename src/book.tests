@@ -155,7 +155,9 @@ table Similar | spelling: Str {
   other       | "t"
 }
 
-test "so do those for sections with similar names" (drafts: List<(Similar, Topic?)>) {
+test "reads of sections with similar names agree with replaying every prefix" (
+  drafts: List<(Similar, Topic?)>,
+) {
   edits = drafts.map(((name, topic)) => match topic {
     some(words) => put(name.spelling, words.name)
     none => remove(name.spelling)

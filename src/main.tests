@@ -10,7 +10,23 @@ fn with_tool(scene: fn()) {
   scenarios.run(main, autostart: false, files: [("failover.txt", failover.utf8_lossy())], scene)
 }
 
-test "the example prints what it should, from a file or from standard input" with scenarios {
+// Runs a command on a script. It has to succeed, and print just this.
+fn expect_output(command: Str, script: Str, printed: Str) {
+  with_tool(() => {
+    expect run_command(command, input: script) == CommandResult { stdout: printed }
+  })
+}
+
+// Runs a command on a script with a mistake. It has to exit with 1, and print only this message.
+fn expect_mistake(command: Str, script: Str, message: Str) {
+  with_tool(() => {
+    expect run_command(command, input: script)
+      == CommandResult { exit_code: 1, stderr: "handbook: {message}\n" }
+  })
+}
+
+test "examples/failover.txt prints its .out file, from a file or from standard input"
+    with scenarios {
   with_tool(() => {
     expected = CommandResult { stdout: failover_output.utf8_lossy() }
     expect run_command("run failover.txt") == expected
@@ -18,12 +34,9 @@ test "the example prints what it should, from a file or from standard input" wit
   })
 }
 
-test "the example with a split follows its options, and reports what its end decides"
-    with scenarios {
-  with_tool(() => {
-    expect run_command("run --nodes 5 --copy-after 2s --seed 7", input: split.utf8_lossy())
-      == CommandResult { stdout: split_output.utf8_lossy() }
-  })
+test "examples/split.txt prints its .out file, with the options that it names" with scenarios {
+  command = "run --nodes 5 --copy-after 2s --seed 7"
+  expect_output(command, split.utf8_lossy(), split_output.utf8_lossy())
 }
 
 test "a lone node is its own majority" with scenarios {
@@ -34,10 +47,8 @@ test "a lone node is its own majority" with scenarios {
 }
 
 test "a script with a mistake isn't played" with scenarios {
-  with_tool(() => {
-    expect run_command("run --nodes 2", input: "edit a 1\n\ncrash n3\n")
-      == CommandResult { exit_code: 1, stderr: "handbook: line 3: the cluster has no such node\n" }
-  })
+  script = "edit a 1\n\ncrash n3\n"
+  expect_mistake("run --nodes 2", script, "line 3: the cluster has no such node")
 }
 
 test "a missing file or a wrong option exits with 2" with scenarios {
@@ -65,7 +76,7 @@ test "a script's control characters don't reach the terminal" with scenarios {
   })
 }
 
-test "nor do those in a save or its answer" with scenarios {
+test "control characters in a save or its answer don't reach the terminal" with scenarios {
   with_tool(() => {
     printed = run_command("run", input: "edit \u{1b}a 1\ncrash leader\nsave \u{1b}a").stdout
     expect printed.contains("=> lost [") and not printed.contains("\u{1b}")
@@ -153,9 +164,7 @@ test "a save says which of its edits were lost, until they're written again" wit
       s5  save => lost [pay]
 
     """
-  with_tool(() => {
-    expect run_command("run", input: script) == CommandResult { stdout: printed }
-  })
+  expect_output("run", script, printed)
 }
 
 test "a save is asked again after a failover, in one order with the reads" with scenarios {
@@ -202,9 +211,7 @@ test "a save is asked again after a failover, in one order with the reads" with 
       s1  save pay => lost [pay]
 
     """
-  with_tool(() => {
-    expect run_command("run", input: script) == CommandResult { stdout: printed }
-  })
+  expect_output("run", script, printed)
 }
 
 test "a save waits for an autosave that changed nothing, and holds up no request" with scenarios {
@@ -253,9 +260,7 @@ test "a save waits for an autosave that changed nothing, and holds up no request
     Saves that failed: 0 of 2
 
     """
-  with_tool(() => {
-    expect run_command("run", input: script) == CommandResult { stdout: printed }
-  })
+  expect_output("run", script, printed)
 }
 
 test "a lone node saves at once, and names the lost sections in order" with scenarios {
@@ -296,18 +301,12 @@ test "a lone node saves at once, and names the lost sections in order" with scen
       s2  save => lost [dress pay]
 
     """
-  with_tool(() => {
-    expect run_command("run --nodes 1", input: script) == CommandResult { stdout: printed }
-  })
+  expect_output("run --nodes 1", script, printed)
 }
 
 test "a save of two sections is a mistake in the script" with scenarios {
-  with_tool(() => {
-    expect run_command("run", input: "save\nsave leave pay\n") == CommandResult {
-      exit_code: 1,
-      stderr: "handbook: line 2: there's more on the line than this step takes\n",
-    }
-  })
+  script = "save\nsave leave pay\n"
+  expect_mistake("run", script, "line 2: there's more on the line than this step takes")
 }
 
 test "with --resend, a lost edit is sent again, and a read waits for that try" with scenarios {
@@ -348,9 +347,7 @@ test "with --resend, a lost edit is sent again, and a read waits for that try" w
       r3  read pay    6ms for e2.2 to be copied
 
     """
-  with_tool(() => {
-    expect run_command("run --resend", input: script) == CommandResult { stdout: printed }
-  })
+  expect_output("run --resend", script, printed)
 }
 
 test "with --resend, a save follows its edits through their tries" with scenarios {
@@ -426,9 +423,7 @@ test "with --resend, a save follows its edits through their tries" with scenario
     Saves that failed: 0 of 1
 
     """
-  with_tool(() => {
-    expect run_command("run --resend", input: script) == CommandResult { stdout: printed }
-  })
+  expect_output("run --resend", script, printed)
 }
 
 test "with --resend, an edit that's lost after the script's end is sent again" with scenarios {
@@ -464,9 +459,7 @@ test "with --resend, an edit that's lost after the script's end is sent again" w
     Reads that had to wait: 0 of 0 (0 for copying, 0 only for a leader)
 
     """
-  with_tool(() => {
-    expect run_command("run --resend", input: script) == CommandResult { stdout: printed }
-  })
+  expect_output("run --resend", script, printed)
 }
 
 test "with --resend, the heading changes even if nothing is lost" with scenarios {
@@ -507,9 +500,7 @@ test "a read of a missing section suggests one whose name starts that way" with 
     Reads that had to wait: 0 of 6 (0 for copying, 0 only for a leader)
 
     """
-  with_tool(() => {
-    expect run_command("run", input: script) == CommandResult { stdout: printed }
-  })
+  expect_output("run", script, printed)
 }
 
 test "the shortest name is suggested, and then the first in the contents" with scenarios {
@@ -550,9 +541,7 @@ test "the shortest name is suggested, and then the first in the contents" with s
     Reads that had to wait: 0 of 5 (0 for copying, 0 only for a leader)
 
     """
-  with_tool(() => {
-    expect run_command("run", input: script) == CommandResult { stdout: printed }
-  })
+  expect_output("run", script, printed)
 }
 
 test "a blank section can be suggested, and a removed one can't" with scenarios {
@@ -592,9 +581,7 @@ test "a blank section can be suggested, and a removed one can't" with scenarios 
     Reads that had to wait: 0 of 4 (0 for copying, 0 only for a leader)
 
     """
-  with_tool(() => {
-    expect run_command("run", input: script) == CommandResult { stdout: printed }
-  })
+  expect_output("run", script, printed)
 }
 
 test "a suggestion ignores case as a search does, and counts a name's bytes" with scenarios {
@@ -637,9 +624,7 @@ test "a suggestion ignores case as a search does, and counts a name's bytes" wit
     Reads that had to wait: 0 of 4 (0 for copying, 0 only for a leader)
 
     """
-  with_tool(() => {
-    expect run_command("run", input: script) == CommandResult { stdout: printed }
-  })
+  expect_output("run", script, printed)
 }
 
 test "a read that waits for a leader gets its suggestion" with scenarios {
@@ -671,9 +656,7 @@ test "a read that waits for a leader gets its suggestion" with scenarios {
       r2  read pay  319ms for a leader
 
     """
-  with_tool(() => {
-    expect run_command("run --nodes 5", input: script) == CommandResult { stdout: printed }
-  })
+  expect_output("run --nodes 5", script, printed)
 }
 
 test "names stay case-sensitive, and only a read suggests one" with scenarios {
@@ -712,9 +695,7 @@ test "names stay case-sensitive, and only a read suggests one" with scenarios {
     Saves that failed: 0 of 1
 
     """
-  with_tool(() => {
-    expect run_command("run --resend", input: script) == CommandResult { stdout: printed }
-  })
+  expect_output("run --resend", script, printed)
 }
 
 test "a suggested name is written as the contents write it" with scenarios {
@@ -748,13 +729,10 @@ test "a bare majority of 101 nodes gets a leader, though only one has the edit" 
     wait 15s
     read pay
     """
-  with_tool(() => {
-    expect run_command("run --quiet --nodes 101", input: script)
-      == CommandResult { stdout: one_edit_and_no_wait }
-  })
+  expect_output("run --quiet --nodes 101", script, one_edit_and_no_wait)
 }
 
-test "so does a bare majority of 51 nodes that a split leaves" with scenarios {
+test "a bare majority of 51 nodes that a split leaves gets a leader" with scenarios {
   set_time_limit(120s)
   script = """
     isolate {nodes_from(1, 25)}
@@ -765,10 +743,7 @@ test "so does a bare majority of 51 nodes that a split leaves" with scenarios {
     wait 10s
     read pay
     """
-  with_tool(() => {
-    expect run_command("run --quiet --nodes 51", input: script)
-      == CommandResult { stdout: one_edit_and_no_wait }
-  })
+  expect_output("run --quiet --nodes 51", script, one_edit_and_no_wait)
 }
 
 // With this seed the first election ties, and n99 votes in it late.
@@ -818,19 +793,12 @@ test "a script whose lines end in a lone carriage return is played" with scenari
       r1  read pay  250ms for a leader
 
     """
-  with_tool(() => {
-    expect run_command("run --nodes 1", input: script) == CommandResult { stdout: printed }
-  })
+  expect_output("run --nodes 1", script, printed)
 }
 
 test "a mistake's line number counts every kind of line end" with scenarios {
-  with_tool(() => {
-    expect run_command("run", input: "# Pay day\r\nedit pay Weekly.\r\rread pay\nwait soon\r")
-      == CommandResult {
-        exit_code: 1,
-        stderr: "handbook: line 5: expected a time in whole milliseconds, such as 50ms or 2s\n",
-      }
-  })
+  script = "# Pay day\r\nedit pay Weekly.\r\rread pay\nwait soon\r"
+  expect_mistake("run", script, "line 5: expected a time in whole milliseconds, such as 50ms or 2s")
 }
 
 table Line | words: Str {
@@ -889,9 +857,7 @@ test "a tab in a text or a phrase is printed as a tab" with scenarios {
       r2  search a\tb  0ms for e2 to be copied
 
     """
-  with_tool(() => {
-    expect run_command("run --nodes 1", input: script) == CommandResult { stdout: printed }
-  })
+  expect_output("run --nodes 1", script, printed)
 }
 
 test "the report shows a lost edit with its tabs" with scenarios {
@@ -912,9 +878,7 @@ test "the report shows a lost edit with its tabs" with scenarios {
     Reads that had to wait: 0 of 0 (0 for copying, 0 only for a leader)
 
     """
-  with_tool(() => {
-    expect run_command("run --nodes 1", input: script) == CommandResult { stdout: printed }
-  })
+  expect_output("run --nodes 1", script, printed)
 }
 
 // Each of these is printed just as its stand-in is, with the stand-in for a tab put back.
@@ -1019,9 +983,7 @@ test "searches that outlast an outage each wait only for the edit that they depe
       r4  search pension  10250ms for a leader, then 0ms for e7 to be copied
 
     """
-  with_tool(() => {
-    expect run_command("run --nodes 1", input: script) == CommandResult { stdout: printed }
-  })
+  expect_output("run --nodes 1", script, printed)
 }
 
 test "a search that's repeated waits for the last change to its matches, and no later edit"
@@ -1077,7 +1039,5 @@ test "a search that's repeated waits for the last change to its matches, and no 
       r5  search pension  6ms for e6 to be copied
 
     """
-  with_tool(() => {
-    expect run_command("run --copy-after 1h", input: script) == CommandResult { stdout: printed }
-  })
+  expect_output("run --copy-after 1h", script, printed)
 }
