@@ -93,3 +93,81 @@ test "the help says that --copy-after is when copying starts" {
     expect run_command("run --help").stdout.contains("TIME  how long until copying starts")
   })
 }
+
+test "with --copy-after 0ms, a crash with no wait still loses the last edit" {
+  script = """
+    edit pay Weekly.
+    wait 50ms
+    edit pay Weekly.
+    read pay
+    crash leader
+    wait 1s
+    restart all
+    wait 1s
+    edit leave 25 days.
+    wait 5ms
+    crash leader
+    wait 1s
+    contents
+    """
+  printed = """
+      0.283s  n1 leads term 1
+      0.283s  e1 accepted by n1: edit pay Weekly.
+      0.289s  e1 is durable
+      0.333s  e2 accepted by n1: edit pay Weekly.
+      0.333s  r1 answered at once: read pay => "Weekly."
+      0.333s  crashed n1
+      0.333s  n1 no longer leads
+      0.625s  n2 leads term 2
+      0.625s  e2 is LOST
+      1.333s  restarted n1
+      2.333s  e3 accepted by n2: edit leave 25 days.
+      2.338s  e3 is durable
+      2.338s  crashed n2
+      2.338s  n2 no longer leads
+      2.606s  n1 leads term 3
+      3.338s  r2 answered at once: contents => [leave pay]
+      3.338s  the script ends: any faults are mended, and what's left is copied
+
+    Failovers: 2
+    Unread edits that were lost: 1 of 3
+      e2  accepted by n1 at 0.333s  edit pay Weekly.
+    Reads that had to wait: 0 of 2 (0 for copying, 0 only for a leader)
+
+    """
+  scenarios.run(main, autostart: false, files: [("day.txt", script)], () => {
+    expect run_command("run --copy-after 0ms day.txt") == CommandResult { stdout: printed }
+  })
+}
+
+test "a --copy-after that isn't whole milliseconds is refused, and the message says so" {
+  with_tool(() => {
+    refused = run_command("run --copy-after 1500us", input: "read pay\n")
+    expect refused.exit_code == 2
+      and refused.stdout == ""
+      and refused.stderr.contains("milliseconds")
+  })
+}
+
+test "a seed always generates the same script" {
+  printed = """
+    edit privacy Rules on contractors, revision 1.
+    wait 16ms
+    edit travel Rules on receipts, revision 1.
+    wait 89ms
+    edit safety Rules on receipts, revision 1.
+    wait 47ms
+    edit privacy Rules on contractors, revision 1.
+    wait 66ms
+    edit privacy Rules on contractors, revision 2.
+    wait 13ms
+    edit safety Rules on receipts, revision 1.
+    wait 48ms
+    edit privacy Rules on contractors, revision 3.
+    wait 99ms
+    search contractors
+    wait 22ms
+
+    """
+  expect_output("generate --length 400ms --seed 7", "", printed)
+}

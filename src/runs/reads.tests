@@ -1,4 +1,4 @@
-// Which edit a read, a contents list or a search waits for.
+// Which edit a read, a contents list or a search waits for, and how the report lists it.
 import server/scenarios
 import /src/main { expect_output }
 
@@ -123,4 +123,86 @@ test "a search that's repeated waits for the last change to its matches, and no 
 
     """
   expect_output("run --copy-after 1h", script, printed)
+}
+
+test "after a failover, a read waits for an undo but not for an autosave that changed nothing" {
+  script = """
+    edit pay Weekly.
+    edit pay Weekly.
+    edit dress No hats.
+    remove dress
+    wait 1s
+    crash leader
+    wait 1s
+    edit pay Weekly.
+    remove dress
+    read pay
+    read dress
+    contents
+    search weekly
+    edit pay Daily.
+    edit pay Weekly.
+    contents
+    read pay
+    wait 50ms
+    """
+  printed = """
+      0.283s  n1 leads term 1
+      0.283s  e1 accepted by n1: edit pay Weekly.
+      0.283s  e2 accepted by n1: edit pay Weekly.
+      0.283s  e3 accepted by n1: edit dress No hats.
+      0.283s  e4 accepted by n1: remove dress
+      0.787s  e1 is durable
+      0.787s  e2 is durable
+      0.787s  e3 is durable
+      0.787s  e4 is durable
+      1.283s  crashed n1
+      1.283s  n1 no longer leads
+      1.598s  n2 leads term 2
+      2.283s  e5 accepted by n2: edit pay Weekly.
+      2.283s  e6 accepted by n2: remove dress
+      2.283s  r1 answered at once: read pay => "Weekly."
+      2.283s  r2 answered at once: read dress => no such section
+      2.283s  r3 answered at once: contents => [pay]
+      2.283s  r4 answered at once: search weekly => [pay]
+      2.283s  e7 accepted by n2: edit pay Daily.
+      2.283s  e8 accepted by n2: edit pay Weekly.
+      2.283s  r5 answered at once: contents => [pay]
+      2.283s  r6 waits for e8 to be copied: read pay
+      2.292s  e5 is durable
+      2.292s  e6 is durable
+      2.292s  e7 is durable
+      2.292s  e8 is durable
+      2.292s  r6 answered after 9ms: read pay => "Weekly."
+      2.333s  the script ends: any faults are mended, and what's left is copied
+
+    Failovers: 1
+    Unread edits that were lost: 0 of 8
+    Reads that had to wait: 1 of 6 (1 for copying, 0 only for a leader)
+      r6  read pay  9ms for e8 to be copied
+
+    """
+  expect_output("run", script, printed)
+}
+
+test "the report lines up reads by their width, and one of over 40 columns overruns" {
+  script = """
+    crash leader
+    contents
+    read 給与
+    search xxxxxxxxxxxxxxxxxxxxxxxxxxxxxxxxx
+    search yyyyyyyyyyyyyyyyyyyyyyyyyyyyyyyyyy
+    wait 1s
+    """
+  printed = """
+    Failovers: 1
+    Unread edits that were lost: 0 of 0
+    Reads that had to wait: 4 of 4 (0 for copying, 4 only for a leader)
+      r1  contents                                  308ms for a leader
+      r2  read 給与                                 308ms for a leader
+      r3  search xxxxxxxxxxxxxxxxxxxxxxxxxxxxxxxxx  308ms for a leader
+      r4  search yyyyyyyyyyyyyyyyyyyyyyyyyyyyyyyyyy  308ms for a leader
+
+    """
+  expect_output("run --quiet", script, printed)
 }

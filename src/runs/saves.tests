@@ -199,3 +199,50 @@ test "a save of two sections is a mistake in the script" {
   script = "save\nsave leave pay\n"
   expect_mistake("run", script, "line 2: there's more on the line than this step takes")
 }
+
+test "reads and saves that stop waiting together are answered in the script's order" {
+  script = """
+    edit pay Weekly.
+    edit leave 25 days.
+    save leave
+    read pay
+    save pay
+    save
+    contents
+    read leave
+    save leave
+    wait 50ms
+    """
+  printed = """
+      0.283s  n1 leads term 1
+      0.283s  e1 accepted by n1: edit pay Weekly.
+      0.283s  e2 accepted by n1: edit leave 25 days.
+      0.283s  s1 waits for e2 to be copied: save leave
+      0.283s  r1 waits for e1 to be copied: read pay
+      0.283s  s2 waits for e1 to be copied: save pay
+      0.283s  s3 waits for e2 to be copied: save
+      0.283s  r2 waits for e2 to be copied: contents
+      0.283s  r3 waits for e2 to be copied: read leave
+      0.283s  s4 waits for e2 to be copied: save leave
+      0.289s  e1 is durable
+      0.289s  e2 is durable
+      0.289s  s1 answered after 6ms: save leave => saved
+      0.289s  r1 answered after 6ms: read pay => "Weekly."
+      0.289s  s2 answered after 6ms: save pay => saved
+      0.289s  s3 answered after 6ms: save => saved
+      0.289s  r2 answered after 6ms: contents => [leave pay]
+      0.289s  r3 answered after 6ms: read leave => "25 days."
+      0.289s  s4 answered after 6ms: save leave => saved
+      0.333s  the script ends: any faults are mended, and what's left is copied
+
+    Failovers: 0
+    Unread edits that were lost: 0 of 2
+    Reads that had to wait: 3 of 3 (3 for copying, 0 only for a leader)
+      r1  read pay    6ms for e1 to be copied
+      r2  contents    6ms for e2 to be copied
+      r3  read leave  6ms for e2 to be copied
+    Saves that failed: 0 of 4
+
+    """
+  expect_output("run", script, printed)
+}

@@ -241,3 +241,63 @@ test "a suggested name is written as the contents write it" {
     expect not printed.contains("\u{1b}")
   })
 }
+
+test "the contents wait for any section to come or go, and a suggestion only for its rivals" {
+  script = """
+    edit pay Weekly.
+    edit payroll Fridays.
+    save
+    wait 50ms
+    edit pay Monthly.
+    contents
+    read pa
+    remove payroll
+    edit payroll Mondays.
+    read pa
+    contents
+    remove pay
+    edit payroll Tuesdays.
+    read pa
+    contents
+    wait 50ms
+    """
+  printed = """
+      0.283s  n1 leads term 1
+      0.283s  e1 accepted by n1: edit pay Weekly.
+      0.283s  e2 accepted by n1: edit payroll Fridays.
+      0.283s  s1 waits for e2 to be copied: save
+      0.289s  e1 is durable
+      0.289s  e2 is durable
+      0.289s  s1 answered after 6ms: save => saved
+      0.333s  e3 accepted by n1: edit pay Monthly.
+      0.333s  r1 answered at once: contents => [pay payroll]
+      0.333s  r2 answered at once: read pa => no such section (did you mean pay?)
+      0.333s  e4 accepted by n1: remove payroll
+      0.333s  e5 accepted by n1: edit payroll Mondays.
+      0.333s  r3 answered at once: read pa => no such section (did you mean pay?)
+      0.333s  r4 waits for e5 to be copied: contents
+      0.333s  e6 accepted by n1: remove pay
+      0.333s  e7 accepted by n1: edit payroll Tuesdays.
+      0.333s  r5 waits for e6 to be copied: read pa
+      0.333s  r6 waits for e6 to be copied: contents
+      0.340s  e3 is durable
+      0.340s  e4 is durable
+      0.340s  e5 is durable
+      0.340s  e6 is durable
+      0.340s  r4 answered after 7ms: contents => [pay payroll]
+      0.340s  r5 answered after 7ms: read pa => no such section (did you mean payroll?)
+      0.340s  r6 answered after 7ms: contents => [payroll]
+      0.383s  the script ends: any faults are mended, and what's left is copied
+      0.393s  e7 is durable
+
+    Failovers: 0
+    Unread edits that were lost: 0 of 7
+    Reads that had to wait: 3 of 6 (3 for copying, 0 only for a leader)
+      r4  contents  7ms for e5 to be copied
+      r5  read pa   7ms for e6 to be copied
+      r6  contents  7ms for e6 to be copied
+    Saves that failed: 0 of 1
+
+    """
+  expect_output("run --copy-after 1h", script, printed)
+}
