@@ -233,6 +233,17 @@ test "the timeline of a made-up script keeps every rule" (seed: Int, size: Audit
   audit_run(steps, size, delay, seed)
 }
 
+fn audit_drawn_script(
+  draw_step: fn(edit random.Rng, NodeCount) -> Step,
+  size: NodeCount,
+  seed: Int,
+  resend: Bool = false,
+) {
+  var rng = random.new(seed)
+  steps = List.filled_by(150, _ => draw_step(edit rng, size))
+  audit_run(steps, size, [0, 40, 500, 60_000][rng.below(4)], seed, resend)
+}
+
 // A made-up script has one fault at a time, and always waits between steps. Here faults overlap,
 // strike any node, and come in the middle of a copy.
 fn unruly_step(edit rng: random.Rng, size: NodeCount) -> Step {
@@ -256,9 +267,7 @@ fn unruly_step(edit rng: random.Rng, size: NodeCount) -> Step {
 
 test "a script whose faults overlap keeps every rule" (seed: Int, size: AuditSize) {
   set_time_limit(120s)
-  var rng = random.new(seed)
-  steps = List.filled_by(150, _ => unruly_step(edit rng, size))
-  audit_run(steps, size, [0, 40, 500, 60_000][rng.below(4)], seed)
+  audit_drawn_script(unruly_step, size, seed)
 }
 
 // Some saves are of every section, and some of one that's never edited.
@@ -272,9 +281,7 @@ fn step_or_save(edit rng: random.Rng, size: NodeCount) -> Step {
 
 test "saves keep every rule, among reads and faults that overlap" (seed: Int, size: AuditSize) {
   set_time_limit(120s)
-  var rng = random.new(seed)
-  steps = List.filled_by(150, _ => step_or_save(edit rng, size))
-  audit_run(steps, size, [0, 40, 500, 60_000][rng.below(4)], seed)
+  audit_drawn_script(step_or_save, size, seed)
 }
 
 test "resending keeps every rule, among saves and faults that overlap" (
@@ -282,9 +289,7 @@ test "resending keeps every rule, among saves and faults that overlap" (
   size: AuditSize,
 ) {
   set_time_limit(120s)
-  var rng = random.new(seed)
-  steps = List.filled_by(150, _ => step_or_save(edit rng, size))
-  audit_run(steps, size, [0, 40, 500, 60_000][rng.below(4)], seed, resend: true)
+  audit_drawn_script(step_or_save, size, seed, resend: true)
 }
 
 // Most reads here miss, and several sections may fit them.
@@ -304,9 +309,7 @@ test "suggestions keep every rule, among saves and faults that overlap" (
   resend: Bool,
 ) {
   set_time_limit(120s)
-  var rng = random.new(seed)
-  steps = List.filled_by(150, _ => step_with_similar_names(edit rng, size))
-  audit_run(steps, size, [0, 40, 500, 60_000][rng.below(4)], seed, resend)
+  audit_drawn_script(step_with_similar_names, size, seed, resend)
 }
 
 // Leaves just this many nodes able to talk, which are random ones or else the most patient.
