@@ -2,6 +2,7 @@
 # Reads are quick however many edits aren't yet durable.
 set -eu
 export LC_ALL=C
+source "$(dirname "$0")/helpers.sh"
 
 # Plays standard input, which has to take under 15 seconds of the processor's time.
 play() { (ulimit -t 15; "$PROGRAM" run --quiet "$@" > out); }
@@ -11,7 +12,6 @@ search_for_missing() { awk -v words="$1" '/^search/ { $0 = "search pension" n++ 
 
 outage() { echo 'crash n1 n2'; cat; }
 
-english=$(printf ' Staff need their manager’s approval.%.0s' $(seq 55))
 "$PROGRAM" generate --length 1h | grep -vE '^(crash|restart|isolate|heal|loss)' > short
 sed "/^edit/s/\$/$english/" short > long
 reads=$(grep -cE '^(read|contents|search)' short)
@@ -25,7 +25,6 @@ done
 
 # It's the same for any answer that the edits leave alone: a phrase that every text has, in any
 # alphabet, the contents, and a section that's missing.
-russian=$(printf ' Сотрудникам нужно согласие руководителя.%.0s' $(seq 27))
 grep -v ^remove long | sed 's/^search.*/search STAFF NEED/' | outage | play
 sed "/^edit/s/\$/$russian/" short | search_for_missing 20 | outage | play
 grep -v ^remove long | sed -E 's/^(read|search).*/contents/' | outage | play

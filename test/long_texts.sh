@@ -2,6 +2,7 @@
 # Sections of a real length make a run take at most twice as long as short ones do.
 set -eu
 export LC_ALL=C
+source "$(dirname "$0")/helpers.sh"
 
 # Plays a script, and saves how many milliseconds of the processor's time that took.
 measure() {
@@ -24,9 +25,6 @@ check() {
   done
   false
 }
-
-english=$(printf ' Staff need their manager’s approval.%.0s' $(seq 55))
-russian=$(printf ' Сотрудникам нужно согласие руководителя.%.0s' $(seq 27))
 
 "$PROGRAM" generate --length 1h > short
 check "/^edit/s/\$/$english/" --quiet
