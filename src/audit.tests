@@ -2,7 +2,7 @@
 import ./book { Answer, Edit, Query }
 import ./editors { EditNumber, Fate, Verdict }
 import ./events { Cause, Event, Read, Save, SaveNumber, Timed, Wait }
-import ./ledger { Accepted, Try }
+import ./ledger { Try, TryId }
 import ./messages { NodeId, Term, Time }
 import ./model { covered_edits, needed_prefix, replayed, verdict_of }
 import ./node { Ticket }
@@ -29,10 +29,10 @@ data Faults {
   since: Time = 0,
 }
 
-type Request = write(Try) | ask(Ticket) | save(SaveNumber)
+type Request = write(TryId) | ask(Ticket) | save(SaveNumber)
 
 // What a held read or save waits for, and what a read has to return.
-data Held { request: Request, needed: Try, answer: Answer? = none }
+data Held { request: Request, needed: TryId, answer: Answer? = none }
 
 data Saving { section: Text?, covered: List<EditNumber>, waits: List<Wait> = [] }
 
@@ -49,8 +49,8 @@ pub type Audit {
 
   written: List<Edit> = [],  // Every edit in the script.
   pub readonly survivors: List<Edit?> = [],
-  pending: List<Accepted> = [],  // These have no fate yet.
-  lost: List<Accepted> = [],
+  pending: List<Try> = [],  // These have no fate yet.
+  lost: List<Try> = [],
   fates: List<Fate> = [],
 
   reads: List<Read> = [],  // Every read in the script, with the waits that have been told of.
@@ -73,7 +73,7 @@ pub fn Audit.new(size: Size, copy_delay_ms: Size, resend: Bool, events: [Timed])
 pub fn Audit.play(edit self, step: Step, events: [Timed]) {
   if step is :write(change) {
     @written.push(change)
-    @queue.push(:write(Try { number: @written.size }))
+    @queue.push(:write(TryId { number: @written.size }))
   }
 
   if step is :ask(query) {
@@ -109,13 +109,13 @@ pub fn Audit.finish(edit self, events: [Timed]) {
   text = @report.text()
   listed = text.lines().filter_map(line => line.strip_prefix("  ")?.words().first())
   names = @lost.map(
-    each => "e{each.number}" + if each.attempt > 1 { ".{each.attempt}" } else { "" }
+    each => "e{each.id.number}" + if each.id.attempt > 1 { ".{each.id.attempt}" } else { "" }
   )
     + waited.map(each => "r{each.number}")
     + @failed.sorted().map(number => "s{number}")
   expect listed.join(" ") == names.join(" ")
   outcome = if @resend { "lost and sent again" } else { "lost" }
-  lost_count = Set.of(@lost.map(each => each.number)).size
+  lost_count = Set.of(@lost.map(each => each.id.number)).size
   expect text.contains("were {outcome}: {lost_count} of {@written.size}\n")
   expect text.contains("had to wait: {waited.size} of {@reads.size} (")
   expect text.contains("Saves that failed: {@failed.size} of {@saves.size}\n") == (@saves.size > 0)
@@ -195,7 +195,7 @@ fn Audit.check_all(edit self, events: [Timed], end: Time) {
 // No time passes between an edit's becoming durable and the answers that were waiting for it.
 fn Audit.check_held(self) { expect @held.all(held => @is_pending(held.needed)) }
 
-fn Audit.is_pending(self, name: Try) -> Bool { @pending.any(each => each.name() == name) }
+fn Audit.is_pending(self, id: TryId) -> Bool { @pending.any(each => each.id == id) }
 
 fn Audit.check(edit self, timed: Timed) {
   match timed.event {
@@ -208,7 +208,7 @@ fn Audit.check(edit self, timed: Timed) {
       for held in replace(edit @held, []) { @queue.push(held.request) }
     }
     :accepted(each) => {
-      expect @queue.remove(0) == :write(each.name()) and each.change == @written[each.number - 1]
+      expect @queue.remove(0) == :write(each.id) and each.change == @written[each.id.number - 1]
       expect @leader == each.by and (each.term, each.at) == (@term, @now)
       expect @pending.all(earlier => earlier.term == @term)  // The old edits' fates come first.
       @pending.push(each)
@@ -230,14 +230,17 @@ fn Audit.check(edit self, timed: Timed) {
   }
 }
 
-fn Audit.settle(edit self, accepted: Accepted, fate: Fate) {
+fn Audit.settle(edit self, accepted: Try, fate: Fate) {
   expect @pending.remove(0) == accepted
   if fate == :lost and @resend {
-    resent = @queue.count(request => request is :write(name) and name.attempt > 1)
-    @queue.insert(resent, :write(Try { number: accepted.number, attempt: accepted.attempt + 1 }))
+    resent = @queue.count(request => request is :write(id) and id.attempt > 1)
+    @queue.insert(resent, :write(TryId {
+      number: accepted.id.number,
+      attempt: accepted.id.attempt + 1,
+    }))
   } else {
     @fates.push(fate)
-    expect accepted.number == @fates.size
+    expect accepted.id.number == @fates.size
   }
 
   if fate == :lost {
@@ -265,7 +268,7 @@ fn Audit.hold_save(edit self, number: SaveNumber, section: Text?, cause: Cause) 
   @saves[number - 1].waits.push(Wait { cause, since: @now })
   :copying(needed) = cause else return
   expect @queue.remove(0) == :save(number)
-  expect @pending.last_where(each => @saves[number - 1].covered.has(each.number))?.name() == needed
+  expect @pending.last_where(each => @saves[number - 1].covered.has(each.id.number))?.id == needed
   @held.push(Held { request: :save(number), needed })
 }
 
@@ -282,7 +285,7 @@ fn Audit.answer_save(edit self, asked: Save, verdict: Verdict) {
 fn Audit.release(edit self, request: Request) -> Held? {
   at = try @held.find_where(held => held.request == request)
   expect @held.find_where(held => not @is_pending(held.needed)) == at
-  expect @lost.all(each => each.name() != @held[at].needed)
+  expect @lost.all(each => each.id != @held[at].needed)
   @held.remove(at)
 }
 
@@ -294,7 +297,7 @@ fn Audit.book(self) -> List<Edit?> {
 }
 
 // The edit with no fate that this query's answer depends on.
-fn Audit.dependency(self, query: Query) -> Try? {
+fn Audit.dependency(self, query: Query) -> TryId? {
   needed = needed_prefix(@book(), query)
-  if needed > @survivors.size { @pending[needed - @survivors.size - 1].name() } else { none }
+  if needed > @survivors.size { @pending[needed - @survivors.size - 1].id } else { none }
 }

@@ -98,7 +98,7 @@ pub spec fn Editors.follows(self, earlier: Editors) -> Bool {
 
 pub fn Editors.new() -> Editors { Editors {} }
 
-pub fn Editors.write(edit self, take change: Edit) {
+pub fn Editors.add_edit(edit self, take change: Edit) {
   claim @edits == old @edits + [old change], @fates == old @fates
 
   @last_edit[change.section] = @edits.size + 1

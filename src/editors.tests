@@ -1,6 +1,6 @@
 import ./model { covered_edits, verdict_of }
 
-fn Editors.put(edit self, section: Str) { @write(Edit(section, "words")) }
+fn Editors.put(edit self, section: Str) { @add_edit(Edit(section, "words")) }
 
 test "a save with no earlier edit of its section has nothing to save" {
   var editors = Editors.new()
@@ -25,7 +25,7 @@ test "a section is lost until a later edit of it is durable" {
   var editors = Editors.new()
   for section in ["pay", "dress", "Travel"] { editors.put(section) }
   earlier = editors.cover(none)
-  editors.write(Edit("pay", none))
+  editors.add_edit(Edit("pay", none))
   for fate in [Fate.lost, :lost, :lost, :durable] { editors.learn(fate) }
   expect editors.verdict(earlier) == :lost(["Travel", "dress", "pay"])
   expect editors.verdict(editors.cover(none)) == :lost(["Travel", "dress"])

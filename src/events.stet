@@ -1,12 +1,12 @@
 // What a simulation tells of as it runs.
 import ./book { Answer, Query }
 import ./editors { Cover, Fate, Verdict }
-import ./ledger { Accepted, Try }
+import ./ledger { Try, TryId }
 import ./messages { NodeId, Term, Time }
 import ./node { Ticket }
 import ./script { Percent }
 
-pub type Cause = copying(Try) | no_leader
+pub type Cause = copying(TryId) | no_leader
 
 // A wait lasts until the next wait of its read or save, or until the answer.
 pub data Wait { cause: Cause, since: Time }
@@ -32,8 +32,8 @@ pub data Save {
 pub type Event =
   | elected(NodeId, Term)
   | stopped_leading(NodeId)
-  | accepted(Accepted)
-  | settled(Accepted, Fate)
+  | accepted(Try)
+  | settled(Try, Fate)
   | waiting(Ticket, Query, Cause)
   | answered(Read, Answer)
   | save_waiting(SaveNumber, Text?, Cause)

@@ -16,7 +16,7 @@ spec fn is_borne_out(event: Event, cluster: Cluster) -> Bool {
   }
 }
 
-spec fn was_accepted(accepted: Accepted, cluster: Cluster) -> Bool {
+spec fn was_accepted(accepted: Try, cluster: Cluster) -> Bool {
   cluster.has_accepted(accepted.position, accepted.entry())
 }
 
@@ -37,14 +37,14 @@ spec fn has_cover(covers: [Cover], asked: Save) -> Bool {
 spec fn is_among(edits: [Edit?], ledger: Ledger, number: Int) -> Bool {
   1 <= number <= ledger.latest.size
     and 1 <= ledger.last_try(number).position <= edits.size
-    and edits[ledger.last_try(number).position - 1] == ledger.editors.edits[number - 1]
+    and edits[ledger.last_try(number).position - 1] == ledger.editors().edits[number - 1]
 }
 
 // Between steps, the simulator knows who leads, and that node has been sent every edit so far.
 pub spec fn Simulation.is_caught_up(self) -> Bool { @knows_leader() and @has_sent_all() }
 
 // The edits whose fates these events tell of.
-spec fn told_of(events: [Timed]) -> [Accepted] {
+spec fn told_of(events: [Timed]) -> [Try] {
   events.filter_map(timed => if timed.event is :settled(accepted, _) { accepted } else { none })
 }
 
@@ -62,7 +62,7 @@ spec fn passes_on(events: [Timed], replies: [Reply]) -> Bool {
 }
 
 // Whether the run has told of this fate, at any time up to now.
-pub spec fn Simulation.has_told(self, accepted: Accepted, fate: Fate) -> Bool {
+pub spec fn Simulation.has_told(self, accepted: Try, fate: Fate) -> Bool {
   any timed in @returned { timed.event == :settled(accepted, fate) }
 }
 
@@ -80,7 +80,7 @@ pub proof fn what_was_read_stays(simulation: Simulation, asked: Read, answer: An
 }
 
 // An edit that was called durable is on a majority of disks, and in the log of whoever leads.
-pub proof fn a_durable_edit_stays(simulation: Simulation, accepted: Accepted) {
+pub proof fn a_durable_edit_stays(simulation: Simulation, accepted: Try) {
   require simulation.has_told(accepted, :durable)
 
   spec nodes = simulation.cluster.nodes
@@ -104,7 +104,7 @@ pub proof fn a_durable_edit_stays(simulation: Simulation, accepted: Accepted) {
 
 // An edit that was called lost isn't in the log of whoever leads, and never becomes durable.
 // Every answer comes from a durable log, so no reader is shown it, before or after.
-pub proof fn a_lost_edit_is_gone(simulation: Simulation, accepted: Accepted) {
+pub proof fn a_lost_edit_is_gone(simulation: Simulation, accepted: Try) {
   require simulation.has_told(accepted, :lost)
 
   claim is_gone(simulation.cluster, accepted)
@@ -118,7 +118,7 @@ pub proof fn a_lost_edit_is_gone(simulation: Simulation, accepted: Accepted) {
   }
 }
 
-spec fn is_gone(cluster: Cluster, accepted: Accepted) -> Bool {
+spec fn is_gone(cluster: Cluster, accepted: Try) -> Bool {
   (every each in cluster.nodes {
     if each.replica.leads(cluster.now) { not accepted.has_place_in(each.replica.log) }
   })
@@ -128,10 +128,10 @@ spec fn is_gone(cluster: Cluster, accepted: Accepted) -> Bool {
 }
 
 // If one of a leader's edits is called durable, none that it accepted before is called lost.
-pub proof fn losses_leave_no_gap(simulation: Simulation, earlier: Accepted, later: Accepted) {
+pub proof fn losses_leave_no_gap(simulation: Simulation, earlier: Try, later: Try) {
   require simulation.has_told(later, :durable), simulation.has_told(earlier, :lost)
 
-  claim earlier.term != later.term or earlier.number > later.number
+  claim earlier.term != later.term or earlier.id.number > later.id.number
 
   prove told_of(simulation.returned).has(earlier), told_of(simulation.returned).has(later)
 
@@ -157,24 +157,24 @@ pub proof fn a_save_is_told_the_truth(
   require any timed in simulation.returned { timed.event == :save_answered(asked, verdict) }
 
   spec ledger = simulation.ledger
-  spec number = ledger.editors.covered(asked.cover, section)
+  spec number = ledger.editors().covered(asked.cover, section)
   claim if verdict is :lost(sections) and sections.has(section) {
     number > 0 and is_gone(simulation.cluster, ledger.last_try(number))
   } else {
     number == 0 or is_safe(simulation.cluster, ledger.last_try(number))
   }
 
-  claim number == 0 or ledger.last_try(number).change == ledger.editors.edits[number - 1]
+  claim number == 0 or ledger.last_try(number).change == ledger.editors().edits[number - 1]
 
   // With resending, no save fails.
   claim not ledger.resend or verdict is not :lost(_)
 
-  prove ledger.editors.is_verdict(verdict, asked.cover)
+  prove ledger.editors().is_verdict(verdict, asked.cover)
   prove if verdict is :lost(sections) { sections.has(sections[0]) }
   if number > 0 { last_fate_is_true(simulation, number) }
 }
 
-spec fn is_safe(cluster: Cluster, accepted: Accepted) -> Bool {
+spec fn is_safe(cluster: Cluster, accepted: Try) -> Bool {
   2 * cluster.nodes.count(each => accepted.is_in(each.replica.log)) > cluster.nodes.size
     and every each in cluster.nodes {
       if each.replica.leads(cluster.now) { accepted.is_in(each.replica.log) }
@@ -185,7 +185,7 @@ spec fn is_safe(cluster: Cluster, accepted: Accepted) -> Bool {
 // every edit in the script.
 pub proof fn every_resent_edit_is_durable(simulation: Simulation, number: EditNumber) {
   require simulation.ledger.resend, simulation.events.is_empty()
-  require 1 <= number <= simulation.ledger.editors.fates.size
+  require 1 <= number <= simulation.ledger.editors().fates.size
 
   claim simulation.has_told(simulation.ledger.last_try(number), :durable)
 
@@ -194,13 +194,13 @@ pub proof fn every_resent_edit_is_durable(simulation: Simulation, number: EditNu
 }
 
 // Only an edit's last try is called durable, and it has the script's wording.
-pub proof fn an_edit_is_durable_once(simulation: Simulation, accepted: Accepted) {
+pub proof fn an_edit_is_durable_once(simulation: Simulation, accepted: Try) {
   require simulation.has_told(accepted, :durable)
 
   spec ledger = simulation.ledger
-  claim ledger.editors.has_fate(accepted.number, :durable)
-  claim accepted == ledger.last_try(accepted.number)
-  claim accepted.change == ledger.editors.edits[accepted.number - 1]
+  claim ledger.editors().has_fate(accepted.id.number, :durable)
+  claim accepted == ledger.last_try(accepted.id.number)
+  claim accepted.change == ledger.editors().edits[accepted.id.number - 1]
 
   prove told_of(simulation.returned).has(accepted)
   if is_fate(:lost, accepted, ledger.known) {
@@ -209,14 +209,10 @@ pub proof fn an_edit_is_durable_once(simulation: Simulation, accepted: Accepted)
 }
 
 // Old wording never overwrites newer, since durable edits are in the log in the script's order.
-pub proof fn durable_edits_keep_their_order(
-  simulation: Simulation,
-  earlier: Accepted,
-  later: Accepted,
-) {
+pub proof fn durable_edits_keep_their_order(simulation: Simulation, earlier: Try, later: Try) {
   require simulation.has_told(earlier, :durable), simulation.has_told(later, :durable)
 
-  claim (earlier.number < later.number) == (earlier.position < later.position)
+  claim (earlier.id.number < later.id.number) == (earlier.position < later.position)
 
   an_edit_is_durable_once(simulation, earlier)
   an_edit_is_durable_once(simulation, later)

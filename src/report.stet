@@ -2,7 +2,7 @@
 import unicode
 import ./editors { Verdict }
 import ./events { Read, Save, Timed }
-import ./ledger { Accepted }
+import ./ledger { Try }
 import ./messages { Time, node_name }
 import ./timeline { cause_words, clock, edit_words, query_words, try_name, verdict_words }
 
@@ -19,7 +19,7 @@ pub type Report {
   read_count: Size = 0,
   save_count: Size = 0,
   election_count: Size = 0,
-  lost: List<Accepted> = [],
+  lost: List<Try> = [],
   delayed: List<Delayed> = [],
   failed: List<Failed> = [],
 }
@@ -48,7 +48,7 @@ pub fn Report.note(edit self, timed: Timed) {
 
   match timed.event {
     :elected(_, _) => @election_count += 1
-    :accepted(each) => if each.attempt == 1 { @edit_count += 1 }
+    :accepted(each) => if each.id.attempt == 1 { @edit_count += 1 }
     :settled(accepted, :lost) => @lost.push(accepted)
     :answered(asked, _) => {
       @read_count += 1
@@ -64,7 +64,7 @@ pub fn Report.note(edit self, timed: Timed) {
 
 pub fn Report.text(self) -> Text {
   lost_rows: List<List<Text>> = @lost.map(each => [
-    "  {try_name(each.name())}",
+    "  {try_name(each.id)}",
     "accepted by {node_name(each.by)} at {clock(each.at)}",
     edit_words(each.change),
   ])
@@ -77,7 +77,7 @@ pub fn Report.text(self) -> Text {
   ])
 
   for_copying = @delayed.count(each => each.asked.waits.any(wait => wait.cause is :copying(_)))
-  lost_count = @lost.count(each => each.attempt == 1)
+  lost_count = @lost.count(each => each.id.attempt == 1)
   outcome = if @resend { "lost and sent again" } else { "lost" }
   var text = "Failovers: {@election_count - 1}\n"
   text.add("Unread edits that were {outcome}: {lost_count} of {@edit_count}\n")

@@ -1,14 +1,14 @@
 import ./book { Edit, Query }
 import ./editors { Cover }
 import ./events { Wait }
-import ./ledger { Try }
+import ./ledger { TryId }
 
 test "reads are listed in the order they were asked, with the length of each wait" {
   retried = Read {
     number: 1,
     query: :contents,
     waits: [
-      Wait { cause: :copying(Try { number: 4 }), since: 100 },
+      Wait { cause: :copying(TryId { number: 4 }), since: 100 },
       Wait { cause: :no_leader, since: 130 },
     ],
   }
@@ -62,7 +62,15 @@ test "each line of a report is little longer than the request that it lists" (si
   var report = report_of_waits(texts.map(text => Query.search(text)))
   for index, text in texts {
     change = Edit("pay", text)
-    accepted = Accepted { number: index + 1, change, by: 0, at: 0, term: 1, position: index + 1 }
+    accepted = Try {
+      id: TryId { number: index + 1 },
+      change,
+      by: 0,
+      at: 0,
+      term: 1,
+      position: index + 1,
+    }
+
     report.note(Timed { at: 5, event: :settled(accepted, :lost) })
   }
 

@@ -4,7 +4,7 @@ import ./book { Answer, Edit, Query, is_answer }
 import ./cluster { Cluster }
 import ./editors { Cover, EditNumber, Editors, Fate, Verdict }
 import ./events { Cause, Event, Read, Save, Timed, Wait }
-import ./ledger { Accepted, Ledger, Try, is_fate }
+import ./ledger { Try, Ledger, TryId, is_fate }
 import ./messages { Entry, NodeId, Term }
 import ./network { Network }
 import ./node { Reply, Ticket }
@@ -52,20 +52,20 @@ pub type Simulation {
   // All that has been told of an edit or an answer is still true. See findings.stet.
   claim every timed in @returned { is_borne_out(timed.event, @cluster) }
   claim every timed in @events { is_borne_out(timed.event, @cluster) }
-  claim every accepted in @ledger.edits { was_accepted(accepted, @cluster) }
+  claim every accepted in @ledger.tries { was_accepted(accepted, @cluster) }
   claim @cluster.has_made_durable(@ledger.known)
   // Each edit's fate is told once, in order, as soon as the ledger has it.
-  claim told_of(@returned) + told_of(@events) == @ledger.edits[..@ledger.settled]
+  claim told_of(@returned) + told_of(@events) == @ledger.tries[..@ledger.settled]
   claim every method except [play, finish, hand_over] { @returned == old @returned }
   // An answer goes to the read that asked for it.
   claim @reads.size == @read_count and agree_on_reads(@reads, @queue, @held, @cluster)
   claim every method except [play] { @reads == old @reads and @covers == old @covers }
   // A save keeps the cover that it had in the script, and its answer is right for that.
   claim @covers.size == @save_count and agree_on_saves(@covers, @queue, @held_saves)
-  claim every cover in @covers { @ledger.editors.is_cover(cover) }
-  claim every timed in @returned { is_right_for_save(timed.event, @covers, @ledger.editors) }
-  claim every timed in @events { is_right_for_save(timed.event, @covers, @ledger.editors) }
-  claim every method except [play] { @ledger.editors.edits == old @ledger.editors.edits }
+  claim every cover in @covers { @ledger.editors().is_cover(cover) }
+  claim every timed in @returned { is_right_for_save(timed.event, @covers, @ledger.editors()) }
+  claim every timed in @events { is_right_for_save(timed.event, @covers, @ledger.editors()) }
+  claim every method except [play] { @ledger.editors().edits == (old @ledger).editors().edits }
   claim every method { @ledger.resend == old @ledger.resend }
   // Serving requests doesn't change who leads, and only settling shows the ledger a new log.
   claim every method except [play, finish, tick, restart] { @cluster.keeps_leader_of(old @cluster) }
@@ -99,8 +99,8 @@ pub fn Simulation.play(edit self, take step: Step) -> List<Timed> {
   claim @returned == old @returned + result
 
   // The editors have just the script's edits, and a read or save comes after all those so far.
-  spec written = old @ledger.editors.edits
-  claim @ledger.editors.edits == written + if old step is :write(change) { [change] } else { [] }
+  spec written = (old @ledger).editors().edits
+  claim @ledger.editors().edits == written + if old step is :write(change) { [change] } else { [] }
   claim if old step is :ask(query) {
     @reads == old @reads + [Read { number: @read_count, query, edits_before: written.size }]
   } else {
@@ -117,18 +117,18 @@ pub fn Simulation.play(edit self, take step: Step) -> List<Timed> {
 
   match take step {
     :write(change) => {
-      @ledger.write(change)
-      @send_edits(through: @written())
+      @ledger.add_edit(change)
+      @send_edits(through: @ledger.edit_count())
     }
     :ask(query) => {
-      asked = Read { number: @read_count + 1, query, edits_before: @written() }
+      asked = Read { number: @read_count + 1, query, edits_before: @ledger.edit_count() }
       @read_count += 1
       @reads = proof_only(@reads + [asked])
       @submit(:ask(asked))
     }
     :save(section) => {
       @save_count += 1
-      cover = @ledger.editors.cover(section)
+      cover = @ledger.cover(section)
       @covers = proof_only(@covers + [cover])
       @submit(:save(Save { number: @save_count, cover, reads_before: @read_count }))
     }
@@ -164,8 +164,8 @@ pub fn Simulation.finish(edit self) -> List<Timed> {
   claim @returned == old @returned + result
 
   // By now, the fate of every edit has been told, and no read or save is held.
-  claim told_of(@returned) == @ledger.edits, @held.is_empty(), @held_saves.is_empty()
-  claim @ledger.editors.fates.size == @ledger.editors.edits.size, @events.is_empty()
+  claim told_of(@returned) == @ledger.tries, @held.is_empty(), @held_saves.is_empty()
+  claim @ledger.editors().fates.size == @ledger.editors().edits.size, @events.is_empty()
 
   @tell(:script_ended)
   _ = @restart([:all])
@@ -231,7 +231,7 @@ fn Simulation.settle(edit self, id: NodeId) {
 
   // These don't go through `tell`, which can't be called while the events lag behind the ledger.
   for done, (accepted, fate) in decided {
-    invariant told_of(@returned) + told_of(@events) == @ledger.edits[..old @ledger.settled + done]
+    invariant told_of(@returned) + told_of(@events) == @ledger.tries[..old @ledger.settled + done]
 
     @events.push(Timed { at: @cluster.now, event: :settled(accepted, fate) })
   }
@@ -248,8 +248,8 @@ fn Simulation.answer_held(edit self, id: NodeId) {
   claim passes_on(without_saves(@events)[told..], ready)
   claim @ledger.sent() == (old @ledger).sent()
 
-  saves = @held_saves.filter(each => @ledger.editors.awaited(each.cover) is none)
-  @held_saves.retain(each => @ledger.editors.awaited(each.cover) is not none)
+  saves = @held_saves.filter(each => @ledger.awaited(each.cover) is none)
+  @held_saves.retain(each => @ledger.awaited(each.cover) is not none)
   var next = 0
   for done, reply in @cluster.release(id) {
     invariant passes_on(without_saves(@events)[told..], ready[..done])
@@ -283,13 +283,13 @@ fn Simulation.begin_reign(edit self, reign: Reign) {
   @reign = reign
   @tell(:elected(reign.id, reign.term))
   @settle(reign.id)
-  @send_edits(through: @ledger.latest.size)  // Any that are sent again go before all that waits.
+  @send_edits(through: @ledger.tried_count())  // Any that are sent again go before all that waits.
   for request in replace(edit @queue, []) {
     @submit(request)
     @settle(reign.id)  // A lone node is its own majority, so a copy can settle edits at once.
   }
 
-  @send_edits(through: @written())
+  @send_edits(through: @ledger.edit_count())
 }
 
 // Those whom the old leader left waiting have been told nothing, and ask the next one again.
@@ -318,9 +318,6 @@ fn Simulation.submit(edit self, take request: Request) {
   }
 }
 
-// How many edits the script has had so far.
-fn Simulation.written(self) -> Size { @ledger.editors.edits.size }
-
 // Has the leader, if there is one, accept the edits that are waiting, as far as this one.
 fn Simulation.send_edits(edit self, through: EditNumber) {
   proved require @knows_leader()
@@ -329,25 +326,24 @@ fn Simulation.send_edits(edit self, through: EditNumber) {
     == if @reign is none { (old @ledger).sent() } else { max((old @ledger).sent(), through) }
 
   reign = @reign else return
-  while @ledger.next_try().number <= through { @write(reign) }
+  while @ledger.next_try_id().number <= through { @send_next_try(reign) }
 }
 
-fn Simulation.write(edit self, reign: Reign) {
+fn Simulation.send_next_try(edit self, reign: Reign) {
   proved require @reign == reign, @knows_leader()
 
   claim @ledger.sent() == (old @ledger).sent() + 1
-  claim @ledger.edits.last() is some(last)
-    and @ledger.edits == old @ledger.edits + [last]
-    and last.change == @ledger.editors.edits[last.number - 1]
+  claim @ledger.tries.last() is some(last)
+    and @ledger.tries == old @ledger.tries + [last]
+    and last.change == @ledger.editors().edits[last.id.number - 1]
     and last.by == reign.id
 
-  Try { number, attempt } = @ledger.next_try()
-  change = @ledger.editors.edits[number - 1]
+  id = @ledger.next_try_id()
+  change = @ledger.change_of(id.number)
   proof the_leader_is_up_to_date(@cluster, reign.id)
   position = @cluster.accept(reign.id, change) catch _ { panic("the reigning node leads") }
-  accepted = Accepted {
-    number,
-    attempt,
+  accepted = Try {
+    id,
     change,
     by: reign.id,
     at: @cluster.now,
@@ -355,7 +351,7 @@ fn Simulation.write(edit self, reign: Reign) {
     position,
   }
 
-  @ledger.record(accepted)
+  @ledger.add_try(accepted)
   @tell(:accepted(accepted))
 }
 
@@ -394,7 +390,7 @@ fn Simulation.ask(edit self, reign: Reign, take asked: Read) {
   match reading {
     :answered(reply) => @tell(:answered(asked, reply.answer))
     :held(dependency) => {
-      needed = @ledger.try_at(@cluster.nodes[reign.id].replica.log, dependency)
+      needed = @ledger.try_id_at(@cluster.nodes[reign.id].replica.log, dependency)
       waiting = @kept_waiting(asked, :copying(needed))
       @held[waiting.number] = waiting
     }
@@ -418,12 +414,12 @@ fn Simulation.save(edit self, reign: Reign, take asked: Save) {
   spec log_size = (old @cluster).nodes[reign.id].replica.log.size
   claim @events.last() is some(timed) and @events == old @events + [timed] and match timed.event {
     :save_answered(answered, _) => answered == old asked and identical(@cluster, old @cluster)
-    :save_waiting(number, _, :copying(name)) => number == (old asked).number
-      and name.number == ledger.editors.awaited((old asked).cover)
-      and name == ledger.last_try(name.number).name()
-      and ledger.latest[name.number - 1] >= ledger.settled
+    :save_waiting(number, _, :copying(id)) => number == (old asked).number
+      and id.number == ledger.editors().awaited((old asked).cover)
+      and id == ledger.last_try(id.number).id
+      and ledger.latest[id.number - 1] >= ledger.settled
       and @cluster.nodes[reign.id].replica.log.size
-        == max(log_size, ledger.last_try(name.number).position)
+        == max(log_size, ledger.last_try(id.number).position)
     else => false
   }
 
@@ -431,11 +427,12 @@ fn Simulation.save(edit self, reign: Reign, take asked: Save) {
     none => @answer_save(asked)
     some(needed) => {
       // The tries under way are those of the next edits after the ones with a fate.
-      prove @ledger.edits[@ledger.settled + needed.number - 1 - @ledger.editors.fates.size].number
-        == needed.number
+      prove @ledger.tries[
+        @ledger.settled + needed.id.number - 1 - @ledger.editors().fates.size
+      ].id.number == needed.id.number
 
       @cluster.copy_through(reign.id, needed.position)
-      @held_saves.push(@save_kept_waiting(asked, :copying(needed.name())))
+      @held_saves.push(@save_kept_waiting(asked, :copying(needed.id)))
     }
   }
 }
@@ -483,7 +480,7 @@ fn Simulation.chosen(self, targets: [Target]) -> List<NodeId> {
 
 fn Simulation.tell(edit self, take event: Event) {
   proved require is_borne_out(event, @cluster) and event is not :settled(_, _)
-  proved require is_right_for_save(event, @covers, @ledger.editors)
+  proved require is_right_for_save(event, @covers, @ledger.editors())
 
   claim @events == old @events + [Timed { at: @cluster.now, event: old event }]
 

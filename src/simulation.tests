@@ -11,7 +11,7 @@ data Outcome {
   saves: List<(Verdict, List<Cause>)> = [],
 }
 
-fn copying(number: EditNumber, attempt: Size = 1) -> Cause { :copying(Try { number, attempt }) }
+fn copying(number: EditNumber, attempt: Size = 1) -> Cause { :copying(TryId { number, attempt }) }
 
 // Plays steps that are separated by semicolons.
 fn outcome_of(script: Str, size: NodeCount = 3, resend: Bool = false) -> Outcome {
@@ -22,7 +22,7 @@ fn outcome_of(script: Str, size: NodeCount = 3, resend: Bool = false) -> Outcome
 
   var outcome = Outcome {}
   for Timed { event, .. } in told + simulation.finish() {
-    if event is :settled(accepted, :lost) { outcome.lost.push(accepted.number) }
+    if event is :settled(accepted, :lost) { outcome.lost.push(accepted.id.number) }
     if event is :answered(asked, answer) {
       outcome.reads.push((answer, asked.waits.map(wait => wait.cause)))
     }

@@ -3,7 +3,7 @@ import printf
 import ./book { Answer, Edit, Query }
 import ./editors { Verdict }
 import ./events { Cause, Event, Save, Timed, Wait }
-import ./ledger { Try }
+import ./ledger { TryId }
 import ./messages { NodeId, Time, node_name }
 import ./script { Step }
 
@@ -13,8 +13,8 @@ pub fn line(timed: Timed) -> Text {
 
 pub fn clock(at: Time) -> Text { "{at / 1000}.{(at % 1000).zero_pad(3)}s" }
 
-pub fn try_name(name: Try) -> Text {
-  if name.attempt == 1 { "e{name.number}" } else { "e{name.number}.{name.attempt}" }
+pub fn try_name(id: TryId) -> Text {
+  if id.attempt == 1 { "e{id.number}" } else { "e{id.number}.{id.attempt}" }
 }
 
 // A tab is kept, since a pasted table has them. No other control character reaches the terminal.
@@ -41,7 +41,7 @@ pub fn verdict_words(asked: Save, verdict: Verdict) -> Text {
 
 pub fn cause_words(cause: Cause) -> Text {
   match cause {
-    :copying(name) => "for {try_name(name)} to be copied"
+    :copying(id) => "for {try_name(id)} to be copied"
     :no_leader => "for a leader"
   }
 }
@@ -51,9 +51,9 @@ fn describe(event: Event, now: Time) -> Text {
     :elected(id, term) => "{node_name(id)} leads term {term}"
     :stopped_leading(id) => "{node_name(id)} no longer leads"
     :accepted(each) =>
-      "{try_name(each.name())} accepted by {node_name(each.by)}: {edit_words(each.change)}"
-    :settled(each, :durable) => "{try_name(each.name())} is durable"
-    :settled(each, :lost) => "{try_name(each.name())} is LOST"
+      "{try_name(each.id)} accepted by {node_name(each.by)}: {edit_words(each.change)}"
+    :settled(each, :durable) => "{try_name(each.id)} is durable"
+    :settled(each, :lost) => "{try_name(each.id)} is LOST"
     :waiting(number, query, cause) => "r{number} waits {cause_words(cause)}: {query_words(query)}"
     :answered(asked, answer) => {
       delay = delay_words(asked.waits, now)

@@ -21,20 +21,20 @@ spec fn Simulation.knows_leader(self) -> Bool {
 // Whether no edit waits to be sent to the reigning node, even if that has since stopped.
 spec fn Simulation.has_sent_all(self) -> Bool {
   if @reign is some(reign) {
-    reign.term == last_term(@ledger.known) and @ledger.sent() == @ledger.editors.edits.size
+    reign.term == last_term(@ledger.known) and @ledger.sent() == @ledger.editors().edits.size
   } else {
     true
   }
 }
 
 // A durable log that has a place for one edit has that very edit, and its leader's earlier ones.
-proof fn earlier_edit_is_in(cluster: Cluster, earlier: Accepted, later: Accepted, log: [Entry]) {
+proof fn earlier_edit_is_in(cluster: Cluster, earlier: Try, later: Try, log: [Entry]) {
   require was_accepted(earlier, cluster), cluster.has_made_durable(log), later.has_place_in(log)
   claim if earlier.term == later.term and earlier.position <= later.position { earlier.is_in(log) }
 }
 
 // A log that has passed an edit by can only go on in later terms.
-proof fn lost_edit_is_gone(cluster: Cluster, accepted: Accepted, passed: [Entry]) {
+proof fn lost_edit_is_gone(cluster: Cluster, accepted: Try, passed: [Entry]) {
   require cluster.has_made_durable(passed), is_fate(:lost, accepted, passed)
   claim is_gone(cluster, accepted)
 
@@ -80,17 +80,17 @@ spec fn agree_on_saves(covers: [Cover], queue: [Request], held: [Save]) -> Bool 
 }
 
 proof fn last_fate_is_true(simulation: Simulation, number: EditNumber) {
-  require 1 <= number <= simulation.ledger.editors.fates.size
+  require 1 <= number <= simulation.ledger.editors().fates.size
 
   spec accepted = simulation.ledger.last_try(number)
   spec known = simulation.ledger.known
-  claim accepted.change == simulation.ledger.editors.edits[number - 1]
-  claim match simulation.ledger.editors.fates[number - 1] {
+  claim accepted.change == simulation.ledger.editors().edits[number - 1]
+  claim match simulation.ledger.editors().fates[number - 1] {
     :durable => accepted.is_in(known) and is_safe(simulation.cluster, accepted)
     :lost => is_gone(simulation.cluster, accepted)
   }
 
-  if simulation.ledger.editors.fates[number - 1] == :lost {
+  if simulation.ledger.editors().fates[number - 1] == :lost {
     lost_edit_is_gone(simulation.cluster, accepted, known)
   } else {
     what_is_durable_is_kept(simulation.cluster, known)
@@ -120,14 +120,14 @@ proof fn the_leader_has(simulation: Simulation, reign: Reign, number: Int) {
   ledger = simulation.ledger
   leader = simulation.cluster.nodes[reign.id]
   accepted = ledger.last_try(number)
-  if number <= ledger.editors.fates.size {
+  if number <= ledger.editors().fates.size {
     last_fate_is_true(simulation, number)
     prove accepted.is_in(leader.replica.log)
     prove leader.edits()[accepted.position - 1] == accepted.change
   } else {
-    index = ledger.settled + number - 1 - ledger.editors.fates.size
-    prove ledger.edits[index].number == number
-    prove ledger.edits[index] == accepted
+    index = ledger.settled + number - 1 - ledger.editors().fates.size
+    prove ledger.tries[index].id.number == number
+    prove ledger.tries[index] == accepted
     prove accepted.term == reign.term
     prove was_accepted(accepted, simulation.cluster)
   }
