@@ -32,13 +32,14 @@ fn Request.edits_before(self) -> Size {
   }
 }
 
-data Reign { id: NodeId, term: Term }
+// The node that takes requests. If the same node wins a later term, it's a new leader.
+data Leader { id: NodeId, term: Term }
 
 pub type Simulation {
   cluster: Cluster,
   network: Network,
   ledger: Ledger,
-  reign: Reign? = none,
+  leader: Leader? = none,
   queue: List<Request> = [],        // These are waiting for a leader.
   held: Map<Ticket, Read> = Map(),  // The leader is holding these.
   held_saves: List<Save> = [],      // And these, which are in order.
@@ -69,10 +70,10 @@ pub type Simulation {
   claim every method { @ledger.resend == old @ledger.resend }
   // Serving requests doesn't change who leads, and only settling shows the ledger a new log.
   claim every method except [play, finish, tick, restart] { @cluster.keeps_leader_of(old @cluster) }
-  claim every method except [play, finish, tick, observe, begin_reign, end_reign] {
-    @reign == old @reign
+  claim every method except [play, finish, tick, observe, note_takeover, note_step_down] {
+    @leader == old @leader
   }
-  claim every method except [play, finish, tick, observe, begin_reign, settle] {
+  claim every method except [play, finish, tick, observe, note_takeover, settle] {
     @ledger.known == old @ledger.known
   }
 
@@ -172,7 +173,7 @@ pub fn Simulation.finish(edit self) -> List<Timed> {
   @network.isolated = []
   @network.loss = 0
   while not @is_at_rest() {
-    if @reign is some(reign) { @cluster.copy_all(reign.id) }
+    if @leader is some(leader) { @cluster.copy_all(leader.id) }
     @tick()
   }
 
@@ -187,7 +188,7 @@ fn Simulation.hand_over(edit self) -> List<Timed> {
 }
 
 fn Simulation.is_at_rest(self) -> Bool {
-  @reign is not none and @ledger.is_settled() and @held.is_empty() and @held_saves.is_empty()
+  @leader is not none and @ledger.is_settled() and @held.is_empty() and @held_saves.is_empty()
 }
 
 fn Simulation.tick(edit self) {
@@ -206,10 +207,10 @@ fn Simulation.observe(edit self) {
 
   claim @is_caught_up()
 
-  reign = @cluster.leader().map(id => Reign { id, term: @cluster.nodes[id].replica.term })
-  if reign != @reign { @end_reign() }
-  current = reign else return
-  if @reign is none { @begin_reign(current) } else { @settle(current.id) }
+  leader = @cluster.leader().map(id => Leader { id, term: @cluster.nodes[id].replica.term })
+  if leader != @leader { @note_step_down() }
+  current = leader else return
+  if @leader is none { @note_takeover(current) } else { @settle(current.id) }
 }
 
 fn Simulation.settle(edit self, id: NodeId) {
@@ -242,8 +243,8 @@ fn Simulation.settle(edit self, id: NodeId) {
 // Answers the reads and saves that are ready, in one order.
 fn Simulation.answer_held(edit self, id: NodeId) {
   // Each reader gets the very answer that the leader held for it.
-  spec leader = (old @cluster).nodes[id]
-  spec ready = leader.held().filter(reply => reply.as_of <= leader.replica.durable)
+  spec node = (old @cluster).nodes[id]
+  spec ready = node.held().filter(reply => reply.as_of <= node.replica.durable)
   spec told = without_saves(old @events).size
   claim passes_on(without_saves(@events)[told..], ready)
   claim @ledger.sent() == (old @ledger).sent()
@@ -275,28 +276,28 @@ fn Simulation.answer_held(edit self, id: NodeId) {
 }
 
 // A takeover decides the fate of all that earlier leaders accepted.
-fn Simulation.begin_reign(edit self, reign: Reign) {
-  proved require is_serving(@cluster, reign)
+fn Simulation.note_takeover(edit self, leader: Leader) {
+  proved require is_serving(@cluster, leader)
 
   claim @is_caught_up()
 
-  @reign = reign
-  @tell(:elected(reign.id, reign.term))
-  @settle(reign.id)
+  @leader = leader
+  @tell(:elected(leader.id, leader.term))
+  @settle(leader.id)
   @send_edits(through: @ledger.tried_count())  // Any that are sent again go before all that waits.
   for request in replace(edit @queue, []) {
     @submit(request)
-    @settle(reign.id)  // A lone node is its own majority, so a copy can settle edits at once.
+    @settle(leader.id)  // A lone node is its own majority, so a copy can settle edits at once.
   }
 
   @send_edits(through: @ledger.edit_count())
 }
 
 // Those whom the old leader left waiting have been told nothing, and ask the next one again.
-fn Simulation.end_reign(edit self) {
-  claim @reign is none
+fn Simulation.note_step_down(edit self) {
+  claim @leader is none
 
-  ended = @reign.take() else return
+  ended = @leader.take() else return
   @tell(:stopped_leading(ended.id))
   reads = replace(edit @held, Map()).values().map(asked => Request.ask(asked))
   saves = replace(edit @held_saves, []).map(asked => Request.save(asked))
@@ -307,12 +308,12 @@ fn Simulation.submit(edit self, take request: Request) {
   proved require is_known(@reads, request), is_covered(@covers, request), @knows_leader()
 
   claim @ledger.sent() >= (old @ledger).sent()
-  claim if @reign is none { @ledger.sent() == (old @ledger).sent() }
+  claim if @leader is none { @ledger.sent() == (old @ledger).sent() }
 
   @send_edits(through: request.edits_before())
-  match (@reign, request) {
-    (some(reign), :ask(asked)) => @ask(reign, asked)
-    (some(reign), :save(asked)) => @save(reign, asked)
+  match (@leader, request) {
+    (some(leader), :ask(asked)) => @ask(leader, asked)
+    (some(leader), :save(asked)) => @save(leader, asked)
     (none, :ask(asked)) => @queue.push(:ask(@kept_waiting(asked, :no_leader)))
     (none, :save(asked)) => @queue.push(:save(@save_kept_waiting(asked, :no_leader)))
   }
@@ -323,31 +324,31 @@ fn Simulation.send_edits(edit self, through: EditNumber) {
   proved require @knows_leader()
 
   claim @ledger.sent()
-    == if @reign is none { (old @ledger).sent() } else { max((old @ledger).sent(), through) }
+    == if @leader is none { (old @ledger).sent() } else { max((old @ledger).sent(), through) }
 
-  reign = @reign else return
-  while @ledger.next_try_id().number <= through { @send_next_try(reign) }
+  leader = @leader else return
+  while @ledger.next_try_id().number <= through { @send_next_try(leader) }
 }
 
-fn Simulation.send_next_try(edit self, reign: Reign) {
-  proved require @reign == reign, @knows_leader()
+fn Simulation.send_next_try(edit self, leader: Leader) {
+  proved require @leader == leader, @knows_leader()
 
   claim @ledger.sent() == (old @ledger).sent() + 1
   claim @ledger.tries.last() is some(last)
     and @ledger.tries == old @ledger.tries + [last]
     and last.change == @ledger.editors().edits[last.id.number - 1]
-    and last.by == reign.id
+    and last.by == leader.id
 
   id = @ledger.next_try_id()
   change = @ledger.change_of(id.number)
-  proof the_leader_is_up_to_date(@cluster, reign.id)
-  position = @cluster.accept(reign.id, change) catch _ { panic("the reigning node leads") }
+  proof the_leader_is_up_to_date(@cluster, leader.id)
+  position = @cluster.accept(leader.id, change) catch _ { panic("the leader is serving") }
   accepted = Try {
     id,
     change,
-    by: reign.id,
+    by: leader.id,
     at: @cluster.now,
-    term: @cluster.nodes[reign.id].replica.term,
+    term: @cluster.nodes[leader.id].replica.term,
     position,
   }
 
@@ -355,42 +356,42 @@ fn Simulation.send_next_try(edit self, reign: Reign) {
   @tell(:accepted(accepted))
 }
 
-fn Simulation.ask(edit self, reign: Reign, take asked: Read) {
-  proved require @reign == reign, @knows_leader()
+fn Simulation.ask(edit self, leader: Leader, take asked: Read) {
+  proved require @leader == leader, @knows_leader()
   proved require is_as_asked(@reads, asked), asked.edits_before <= @ledger.sent()
 
   // The reader gets an answer from the leader's latest edits, or else the leader holds one for it.
-  spec leader = (old @cluster).nodes[reign.id]
+  spec node = (old @cluster).nodes[leader.id]
   claim @events.last() is some(timed) and @events == old @events + [timed] and match timed.event {
-    :answered(read, answer) => read == old asked and is_answer(answer, leader.edits(), read.query)
+    :answered(read, answer) => read == old asked and is_answer(answer, node.edits(), read.query)
     :waiting(number, query, :copying(_)) => number == (old asked).number
-      and @cluster.nodes[reign.id].held().last() is some(reply)
+      and @cluster.nodes[leader.id].held().last() is some(reply)
       and reply.ticket == number
-      and is_answer(reply.answer, leader.edits(), query)
+      and is_answer(reply.answer, node.edits(), query)
     else => false
   }
 
   // With resending, those take in every edit that's before the read in the script.
   claim if @ledger.resend {
     every number in 1..=@reads[(old asked).number - 1].edits_before {
-      is_among(leader.edits(), old @ledger, number)
+      is_among(node.edits(), old @ledger, number)
     }
   }
 
   prove if @ledger.resend {
-    every number in 1..=asked.edits_before { is_among(leader.edits(), @ledger, number) }
+    every number in 1..=asked.edits_before { is_among(node.edits(), @ledger, number) }
   } by {
-    the_leader_has_all_that_was_sent(self, reign)
+    the_leader_has_all_that_was_sent(self, leader)
   }
 
-  reading = @cluster.read(reign.id, asked.number, asked.query) catch _ {
-    panic("the reigning node leads")
+  reading = @cluster.read(leader.id, asked.number, asked.query) catch _ {
+    panic("the leader is serving")
   }
 
   match reading {
     :answered(reply) => @tell(:answered(asked, reply.answer))
     :held(dependency) => {
-      needed = @ledger.try_id_at(@cluster.nodes[reign.id].replica.log, dependency)
+      needed = @ledger.try_id_at(@cluster.nodes[leader.id].replica.log, dependency)
       waiting = @kept_waiting(asked, :copying(needed))
       @held[waiting.number] = waiting
     }
@@ -405,20 +406,20 @@ fn Simulation.kept_waiting(edit self, take asked: Read, cause: Cause) -> Read {
   asked
 }
 
-fn Simulation.save(edit self, reign: Reign, take asked: Save) {
+fn Simulation.save(edit self, leader: Leader, take asked: Save) {
   proved require has_cover(@covers, asked), asked.cover.edits_before <= @ledger.sent()
 
   // A save waits just while a covered edit has no fate, and the log is copied as far as the last
   // such edit. Any other is answered at once, and starts no copy.
   spec ledger = old @ledger
-  spec log_size = (old @cluster).nodes[reign.id].replica.log.size
+  spec log_size = (old @cluster).nodes[leader.id].replica.log.size
   claim @events.last() is some(timed) and @events == old @events + [timed] and match timed.event {
     :save_answered(answered, _) => answered == old asked and identical(@cluster, old @cluster)
     :save_waiting(number, _, :copying(id)) => number == (old asked).number
       and id.number == ledger.editors().awaited((old asked).cover)
       and id == ledger.last_try(id.number).id
       and ledger.latest[id.number - 1] >= ledger.settled
-      and @cluster.nodes[reign.id].replica.log.size
+      and @cluster.nodes[leader.id].replica.log.size
         == max(log_size, ledger.last_try(id.number).position)
     else => false
   }
@@ -431,7 +432,7 @@ fn Simulation.save(edit self, reign: Reign, take asked: Save) {
         @ledger.settled + needed.id.number - 1 - @ledger.editors().fates.size
       ].id.number == needed.id.number
 
-      @cluster.copy_through(reign.id, needed.position)
+      @cluster.copy_through(leader.id, needed.position)
       @held_saves.push(@save_kept_waiting(asked, :copying(needed.id)))
     }
   }
@@ -469,7 +470,7 @@ fn Simulation.restart(edit self, targets: [Target]) -> List<NodeId> {
 fn Simulation.chosen(self, targets: [Target]) -> List<NodeId> {
   var ids = List<NodeId>()
   for id in 0..@cluster.nodes.size {
-    is_leader = @reign?.id == id
+    is_leader = @leader?.id == id
     if targets.has(:all) or targets.has(:node(id)) or (is_leader and targets.has(:leader)) {
       ids.push(id)
     }

@@ -3,25 +3,25 @@ part of simulation
 import /src/cluster { terms_never_fall, the_leader_is_up_to_date, what_is_durable_is_kept }
 import ./history { last_term }
 
-spec fn is_serving(cluster: Cluster, reign: Reign) -> Bool {
-  reign.id < cluster.nodes.size
-    and cluster.nodes[reign.id].serves(cluster.now)
-    and cluster.nodes[reign.id].replica.term == reign.term
+spec fn is_serving(cluster: Cluster, leader: Leader) -> Bool {
+  leader.id < cluster.nodes.size
+    and cluster.nodes[leader.id].serves(cluster.now)
+    and cluster.nodes[leader.id].replica.term == leader.term
 }
 
-// Whether the reigning node, if there is one, still serves, and its takeover is in the ledger.
+// Whether the leader, if there is one, still serves, and its takeover is in the ledger.
 spec fn Simulation.knows_leader(self) -> Bool {
-  if @reign is some(reign) {
-    is_serving(@cluster, reign) and reign.term == last_term(@ledger.known)
+  if @leader is some(leader) {
+    is_serving(@cluster, leader) and leader.term == last_term(@ledger.known)
   } else {
     true
   }
 }
 
-// Whether no edit waits to be sent to the reigning node, even if that has since stopped.
+// Whether no edit waits to be sent to the leader, even if that has since stopped.
 spec fn Simulation.has_sent_all(self) -> Bool {
-  if @reign is some(reign) {
-    reign.term == last_term(@ledger.known) and @ledger.sent() == @ledger.editors().edits.size
+  if @leader is some(leader) {
+    leader.term == last_term(@ledger.known) and @ledger.sent() == @ledger.editors().edits.size
   } else {
     true
   }
@@ -98,37 +98,37 @@ proof fn last_fate_is_true(simulation: Simulation, number: EditNumber) {
   }
 }
 
-proof fn the_leader_has_all_that_was_sent(simulation: Simulation, reign: Reign) {
-  require simulation.ledger.resend, simulation.reign == reign, simulation.knows_leader()
+proof fn the_leader_has_all_that_was_sent(simulation: Simulation, leader: Leader) {
+  require simulation.ledger.resend, simulation.leader == leader, simulation.knows_leader()
 
-  spec edits = simulation.cluster.nodes[reign.id].edits()
+  spec edits = simulation.cluster.nodes[leader.id].edits()
   claim every number in 1..=simulation.ledger.sent() { is_among(edits, simulation.ledger, number) }
 
   prove every number in 1..=simulation.ledger.sent() {
     is_among(edits, simulation.ledger, number)
   } by {
-    the_leader_has(simulation, reign, number)
+    the_leader_has(simulation, leader, number)
   }
 }
 
 // The edit is either durable, or under way with this very leader.
-proof fn the_leader_has(simulation: Simulation, reign: Reign, number: Int) {
-  require simulation.ledger.resend, simulation.reign == reign, simulation.knows_leader()
+proof fn the_leader_has(simulation: Simulation, leader: Leader, number: Int) {
+  require simulation.ledger.resend, simulation.leader == leader, simulation.knows_leader()
   require 1 <= number <= simulation.ledger.sent()
-  claim is_among(simulation.cluster.nodes[reign.id].edits(), simulation.ledger, number)
+  claim is_among(simulation.cluster.nodes[leader.id].edits(), simulation.ledger, number)
 
   ledger = simulation.ledger
-  leader = simulation.cluster.nodes[reign.id]
+  node = simulation.cluster.nodes[leader.id]
   accepted = ledger.last_try(number)
   if number <= ledger.editors().fates.size {
     last_fate_is_true(simulation, number)
-    prove accepted.is_in(leader.replica.log)
-    prove leader.edits()[accepted.position - 1] == accepted.change
+    prove accepted.is_in(node.replica.log)
+    prove node.edits()[accepted.position - 1] == accepted.change
   } else {
     index = ledger.settled + number - 1 - ledger.editors().fates.size
     prove ledger.tries[index].id.number == number
     prove ledger.tries[index] == accepted
-    prove accepted.term == reign.term
+    prove accepted.term == leader.term
     prove was_accepted(accepted, simulation.cluster)
   }
 }
