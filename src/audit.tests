@@ -7,7 +7,7 @@ import ./messages { NodeId, Term, Time }
 import ./model { covered_edits, needed_prefix, replayed, verdict_of }
 import ./node { Ticket }
 import ./report { Report }
-import ./script { Percent, Step, Target }
+import ./script { Fault, Percent, Step, Target }
 
 // A leader stops within this long of losing its majority, as NOTES.md says.
 const lease_ms = 200
@@ -86,7 +86,7 @@ pub fn Audit.play(edit self, step: Step, events: [Timed]) {
     @queue.push(:save(@saves.size))
   }
 
-  if @apply_fault(step) is some(told) { expect events.first()?.event == told }
+  if step is :fault(fault) { expect events.first()?.event == @apply_fault(fault) }
   @check_all(events, if step is :wait(ms) { @now + ms } else { @now })
   @check_faults()
 
@@ -121,10 +121,9 @@ pub fn Audit.finish(edit self, events: [Timed]) {
   expect text.contains("Saves that failed: {@failed.size} of {@saves.size}\n") == (@saves.size > 0)
 }
 
-// Returns the event that has to tell of this step, if it starts or ends a fault.
-fn Audit.apply_fault(edit self, step: Step) -> Event? {
-  told: Event = match step {
-    :write(_) | :ask(_) | :save(_) | :wait(_) => return none
+// Returns the event that has to tell of this fault.
+fn Audit.apply_fault(edit self, fault: Fault) -> Event {
+  told: Event = match fault {
     :crash(targets) => :crashed(@named(targets).filter(id => not @faults.down.has(id)))
     :restart(targets) => :restarted(@named(targets).filter(id => @faults.down.has(id)))
     :isolate(targets) => :isolated(@named(targets))

@@ -8,11 +8,10 @@ pub type Percent = Int where 0 <= it <= 100
 
 pub type Target = leader | all | node(NodeId)
 
-pub type Step =
-  | write(Edit)
-  | ask(Query)
-  | save(section: Text?)
-  | wait(ms: Size)
+pub type Step = write(Edit) | ask(Query) | save(section: Text?) | wait(ms: Size) | fault(Fault)
+
+// A step that breaks or mends the nodes or the network.
+pub type Fault =
   | crash(List<Target>)
   | restart(List<Target>)
   | isolate(List<Target>)
@@ -48,11 +47,11 @@ pub fn parse_line(line: [u8], size: ClusterSize) -> Step? {
     "contents" => if rest.is_empty() { :ask(:contents) } else { fail Problem.extra_words }
     "search" => if rest.is_empty() { fail Problem.no_phrase } else { :ask(:search(rest)) }
     "wait" => :wait(whole_ms(time.parse_duration(rest) else fail Problem.bad_time))
-    "crash" => :crash(parse_targets(rest, size))
-    "restart" => :restart(parse_targets(rest, size))
-    "isolate" => :isolate(parse_targets(rest, size))
-    "heal" => if rest.is_empty() { :heal } else { fail Problem.extra_words }
-    "loss" => :loss(parse_percent(rest) else fail Problem.bad_percent)
+    "crash" => :fault(:crash(parse_targets(rest, size)))
+    "restart" => :fault(:restart(parse_targets(rest, size)))
+    "isolate" => :fault(:isolate(parse_targets(rest, size)))
+    "heal" => if rest.is_empty() { :fault(:heal) } else { fail Problem.extra_words }
+    "loss" => :fault(:loss(parse_percent(rest) else fail Problem.bad_percent))
     else => fail Problem.unknown_step
   }
 }
@@ -74,11 +73,11 @@ pub fn Step.line(self) -> Text {
     :save(some(name)) => "save {name}"
     :save(none) => "save"
     :wait(ms) => "wait {ms}ms"
-    :crash(targets) => "crash {target_words(targets)}"
-    :restart(targets) => "restart {target_words(targets)}"
-    :isolate(targets) => "isolate {target_words(targets)}"
-    :heal => "heal"
-    :loss(percent) => "loss {percent}%"
+    :fault(:crash(targets)) => "crash {target_words(targets)}"
+    :fault(:restart(targets)) => "restart {target_words(targets)}"
+    :fault(:isolate(targets)) => "isolate {target_words(targets)}"
+    :fault(:heal) => "heal"
+    :fault(:loss(percent)) => "loss {percent}%"
   }
 }
 

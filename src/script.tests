@@ -11,11 +11,11 @@ test parsed {
   "save leave"                     => :save("leave")
   "save "                          => :save(none)
   "wait 1.5s"                      => :wait(1500)
-  "crash leader n3"                => :crash([:leader, :node(2)])
-  "restart all"                    => :restart([:all])
-  "isolate n1"                     => :isolate([:node(0)])
-  "heal"                           => :heal
-  "loss 100%"                      => :loss(100)
+  "crash leader n3"                => :fault(:crash([:leader, :node(2)]))
+  "restart all"                    => :fault(:restart([:all]))
+  "isolate n1"                     => :fault(:isolate([:node(0)]))
+  "heal"                           => :fault(:heal)
+  "loss 100%"                      => :fault(:loss(100))
   "# a comment"                    => none
   " "                              => none
 }

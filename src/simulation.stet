@@ -4,11 +4,12 @@ import ./book { Answer, Edit, Query, is_answer }
 import ./cluster { Cluster }
 import ./editors { Cover, EditNumber, Editors, Fate, Verdict }
 import ./events { Cause, Event, Read, Save, Timed, Wait }
+import ./faults
 import ./ledger { Try, Ledger, TryId, is_fate }
 import ./messages { Entry, NodeId, Term }
 import ./network { Network }
 import ./node { Reply, Ticket }
-import ./script { Step, Target }
+import ./script { Step }
 
 part findings, proofs/simulation
 
@@ -69,7 +70,7 @@ pub type Simulation {
   claim every method except [play] { @ledger.editors().edits == (old @ledger).editors().edits }
   claim every method { @ledger.resend == old @ledger.resend }
   // Serving requests doesn't change who leads, and only settling shows the ledger a new log.
-  claim every method except [play, finish, tick, restart] { @cluster.keeps_leader_of(old @cluster) }
+  claim every method except [play, finish, tick] { @cluster.keeps_leader_of(old @cluster) }
   claim every method except [play, finish, tick, observe, note_takeover, note_step_down] {
     @leader == old @leader
   }
@@ -134,23 +135,9 @@ pub fn Simulation.play(edit self, take step: Step) -> List<Timed> {
       @submit(:save(Save { number: @save_count, cover, reads_before: @read_count }))
     }
     :wait(ms) => for _ in 0..ms { @tick() }
-    :crash(targets) => {
-      ids = @chosen(targets).filter(id => @cluster.is_up[id])
-      for id in ids { @cluster.crash(id) }
-      @tell(:crashed(ids))
-    }
-    :restart(targets) => @tell(:restarted(@restart(targets)))
-    :isolate(targets) => {
-      @network.isolated = @chosen(targets)
-      @tell(:isolated(@network.isolated))
-    }
-    :heal => {
-      @network.isolated = []
-      @tell(:healed)
-    }
-    :loss(percent) => {
-      @network.loss = percent
-      @tell(:loss(percent))
+    :fault(fault) => {
+      event = faults.carry_out(fault, @leader?.id, edit @cluster, edit @network)
+      @tell(event)
     }
   }
 
@@ -169,9 +156,7 @@ pub fn Simulation.finish(edit self) -> List<Timed> {
   claim @ledger.editors().fates.size == @ledger.editors().edits.size, @events.is_empty()
 
   @tell(:script_ended)
-  _ = @restart([:all])
-  @network.isolated = []
-  @network.loss = 0
+  faults.mend_all(edit @cluster, edit @network)
   while not @is_at_rest() {
     if @leader is some(leader) { @cluster.copy_all(leader.id) }
     @tick()
@@ -458,25 +443,6 @@ fn Simulation.save_kept_waiting(edit self, take asked: Save, cause: Cause) -> Sa
   @tell(:save_waiting(asked.number, asked.cover.section, cause))
   asked.waits.push(Wait { cause, since: @cluster.now })
   asked
-}
-
-// Starts those of the targets that are down, and returns them.
-fn Simulation.restart(edit self, targets: [Target]) -> List<NodeId> {
-  ids = @chosen(targets).filter(id => not @cluster.is_up[id])
-  for id in ids { @cluster.restart(id) }
-  ids
-}
-
-fn Simulation.chosen(self, targets: [Target]) -> List<NodeId> {
-  var ids = List<NodeId>()
-  for id in 0..@cluster.nodes.size {
-    is_leader = @leader?.id == id
-    if targets.has(:all) or targets.has(:node(id)) or (is_leader and targets.has(:leader)) {
-      ids.push(id)
-    }
-  }
-
-  ids
 }
 
 fn Simulation.tell(edit self, take event: Event) {

@@ -2,7 +2,7 @@ import random
 import ./audit { Audit, election_ms }
 import ./book { Edit }
 import ./editors { Verdict }
-import ./script { parse_line }
+import ./script { Target, parse_line }
 import ./workload { Workload }
 
 data Outcome {
@@ -94,7 +94,7 @@ test "requests wait in order while there's no leader" {
 
 test "a lone node's edit is told of as durable before any read of it is answered" {
   var simulation = Simulation.new(1, copy_delay_ms: 500, seed: 1)
-  steps: List<Step> = [:crash([:all]), :write(Edit("a", "1")), :ask(:contents)]
+  steps: List<Step> = [:fault(:crash([:all])), :write(Edit("a", "1")), :ask(:contents)]
   for step in steps { _ = simulation.play(step) }
   _ = simulation.play(:ask(:contents))
   told = simulation.finish().map(timed => timed.event)
@@ -255,12 +255,12 @@ fn unruly_step(edit rng: random.Rng, size: NodeCount) -> Step {
     12..=16 => :ask(:section(section))
     17 | 18 => :ask(:contents)
     19 | 20 => :ask(:search("tea"))
-    21 | 22 => :crash([target])
-    23 => :restart([target])
-    24 | 25 => :restart([:all])
-    26 => :isolate([target, :node(rng.below(size))])
-    27 | 28 => :heal
-    29 | 30 => :loss([0, 0, 0, 40, 100][rng.below(5)])
+    21 | 22 => :fault(:crash([target]))
+    23 => :fault(:restart([target]))
+    24 | 25 => :fault(:restart([:all]))
+    26 => :fault(:isolate([target, :node(rng.below(size))]))
+    27 | 28 => :fault(:heal)
+    29 | 30 => :fault(:loss([0, 0, 0, 40, 100][rng.below(5)]))
     else => :wait([1, 3, 6, 12, 30, 200, 600, 2000][rng.below(8)])
   }
 }
@@ -318,7 +318,7 @@ fn faults_that_spare(count: Size, edit rng: random.Rng, size: NodeCount) -> List
   if rng.below(3) > 0 { rng.shuffle(edit others) }
   others.truncate(size - count)
   down = [0, others.size, rng.below(others.size + 1)][rng.below(3)]
-  [:restart([:all]), :crash(others[..down]), :isolate(others[down..])]
+  [:fault(:restart([:all])), :fault(:crash(others[..down])), :fault(:isolate(others[down..]))]
 }
 
 // These leave the nodes with different logs and terms, and some in the middle of an election.
@@ -326,7 +326,7 @@ fn earlier_faults(edit rng: random.Rng, size: NodeCount) -> List<Step> {
   var steps = List<Step>()
   for round in 0..rng.below(5) {
     steps.append(faults_that_spare(rng.between(size / 2, size), edit rng, size))
-    steps.push(:loss([0, 0, 0, 40, 100][rng.below(5)]))
+    steps.push(:fault(:loss([0, 0, 0, 40, 100][rng.below(5)])))
     steps.push(:write(Edit("pay", "{round}")))
     steps.push(:ask(:section("pay")))
     steps.push(:wait(rng.below([30, 400, 400 + 40 * size][rng.below(3)])))
@@ -348,7 +348,7 @@ test "a majority soon has a leader and answers, whatever its size and its earlie
     majority = size / 2 + 1
     spared = if rng.below(3) == 0 { rng.between(majority, size) } else { majority }
     steps.append(faults_that_spare(spared, edit rng, size))
-    steps.append([:loss(0), :write(Edit("pay", "{steps.size}"))])
+    steps.append([:fault(:loss(0)), :write(Edit("pay", "{steps.size}"))])
     steps.append([:ask(:section("pay")), :wait(election_ms(size)), :wait(200)])
   }
 

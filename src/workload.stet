@@ -1,7 +1,7 @@
 // Makes up a script: a personnel department at work, on machines that keep failing.
 import random
 import ./book { Edit }
-import ./script { Step }
+import ./script { Fault, Step }
 
 const sections: List<Text> = [
   "benefits", "conduct", "dress", "expenses", "hiring", "hours",
@@ -17,7 +17,7 @@ pub type Workload {
   rng: random.Rng,
   drafts: List<Draft>,
   fault_in_ms: Int = 2000,
-  repair: Step? = none,  // What ends the current fault.
+  repair: Fault? = none,  // What ends the current fault.
 }
 
 data Draft { section: Text, topic: Text, revision: Int = 0 }
@@ -33,7 +33,7 @@ pub fn Workload.generate<E>(edit self, length_ms: Size, play: fn(Step) fails E) 
   var left_ms = length_ms
   while left_ms > 0 {
     play(if @rng.below(100) < 85 { @autosave() } else { @reading() })
-    if @fault_in_ms <= 0 { play(@fault_or_repair()) }
+    if @fault_in_ms <= 0 { play(:fault(@fault_or_repair())) }
 
     pause = min(@rng.between(1, 100), left_ms)
     play(:wait(pause))
@@ -62,13 +62,13 @@ fn Workload.reading(edit self) -> Step {
   }
 }
 
-fn Workload.fault_or_repair(edit self) -> Step {
+fn Workload.fault_or_repair(edit self) -> Fault {
   if @repair.take() is some(repair) {
     @fault_in_ms = @rng.between(1000, 4000)
     return repair
   }
 
-  (fault, repair): (Step, Step) = match @rng.below(10) {
+  (fault, repair): (Fault, Fault) = match @rng.below(10) {
     0 => (:crash([:all]), :restart([:all]))
     1 => (:loss(30), :loss(0))
     2 | 3 => (:isolate([:leader]), :heal)
