@@ -1,12 +1,12 @@
 // Checks a run's events against its script and each other, as someone who only had those could.
 import ./book { Answer, Edit, Query }
 import ./editors { EditNumber, Fate, Verdict }
-import ./events { Cause, Event, Read, Save, SaveNumber, Timed, Wait }
+import ./events { Event, Timed }
 import ./ledger { Try, TryId }
 import ./messages { NodeId, Term, Time }
 import ./model { covered_edits, needed_prefix, replayed, verdict_of }
-import ./node { Ticket }
 import ./report { Report }
+import ./requests { Cause, Wait }
 import ./script { Fault, Percent, Step, Target }
 
 // A leader stops within this long of losing its majority, as NOTES.md says.
@@ -29,10 +29,13 @@ data Faults {
   since: Time = 0,
 }
 
-type Request = write(TryId) | ask(Ticket) | save(SaveNumber)
+// What a leader has to take: a try, or the read or save with this number.
+type Turn = write(TryId) | ask(Size) | save(Size)
 
 // What a held read or save waits for, and what a read has to return.
-data Held { request: Request, needed: TryId, answer: Answer? = none }
+data Held { turn: Turn, needed: TryId, answer: Answer? = none }
+
+data Asking { number: Size, query: Query, edits_before: Size, waits: List<Wait> = [] }
 
 data Saving { section: Text?, covered: List<EditNumber>, waits: List<Wait> = [] }
 
@@ -45,7 +48,7 @@ pub type Audit {
   now: Time = 0,
   leader: NodeId? = none,
   term: Term = 0,
-  queue: List<Request> = [],  // No leader has taken these yet.
+  queue: List<Turn> = [],  // No leader has taken these yet.
 
   written: List<Edit> = [],  // Every edit in the script.
   pub readonly survivors: List<Edit?> = [],
@@ -53,9 +56,9 @@ pub type Audit {
   lost: List<Try> = [],
   fates: List<Fate> = [],
 
-  reads: List<Read> = [],  // Every read in the script, with the waits that have been told of.
+  reads: List<Asking> = [],  // Every read in the script, with the waits that have been told of.
   saves: List<Saving> = [],
-  failed: List<SaveNumber> = [],
+  failed: List<Size> = [],
   held: List<Held> = [],  // These are in the order that they were asked.
 
   report: Report,
@@ -77,7 +80,7 @@ pub fn Audit.play(edit self, step: Step, events: [Timed]) {
   }
 
   if step is :ask(query) {
-    @reads.push(Read { number: @reads.size + 1, query, edits_before: @written.size })
+    @reads.push(Asking { number: @reads.size + 1, query, edits_before: @written.size })
     @queue.push(:ask(@reads.size))
   }
 
@@ -92,9 +95,9 @@ pub fn Audit.play(edit self, step: Step, events: [Timed]) {
 
   // Only a wait takes time, so a leader acknowledges an edit at once.
   if @leader is not none { expect @queue.is_empty() }
-  for request in @queue {
-    if request is :ask(number) { expect @reads[number - 1].waits.last()?.cause == :no_leader }
-    if request is :save(number) { expect @saves[number - 1].waits.last()?.cause == :no_leader }
+  for turn in @queue {
+    if turn is :ask(number) { expect @reads[number - 1].waits.last()?.cause == :no_leader }
+    if turn is :save(number) { expect @saves[number - 1].waits.last()?.cause == :no_leader }
   }
 }
 
@@ -204,7 +207,7 @@ fn Audit.check(edit self, timed: Timed) {
     }
     :stopped_leading(id) => {
       expect @leader.take() == id
-      for held in replace(edit @held, []) { @queue.push(held.request) }
+      for held in replace(edit @held, []) { @queue.push(held.turn) }
     }
     :accepted(each) => {
       expect @queue.remove(0) == :write(each.id) and each.change == @written[each.id.number - 1]
@@ -213,18 +216,19 @@ fn Audit.check(edit self, timed: Timed) {
       @pending.push(each)
     }
     :settled(each, fate) => @settle(each, fate)
-    :waiting(number, query, cause) => {
-      expect query == @reads[number - 1].query
-      @reads[number - 1].waits.push(Wait { cause, since: @now })
-      expect (@leader is none) == (cause == :no_leader)
-      :copying(needed) = cause else return
-      expect @queue.remove(0) == :ask(number)
-      expect @dependency(query) == needed
-      @held.push(Held { request: :ask(number), needed, answer: replayed(@book(), query) })
+    :waiting(request, cause) => match request.subject {
+      :read(query) => @hold_read(request.number, query, cause)
+      :save(cover) => @hold_save(request.number, cover.section, cause)
     }
-    :answered(asked, answer) => @answer(asked, answer)
-    :save_waiting(number, section, cause) => @hold_save(number, section, cause)
-    :save_answered(asked, verdict) => @answer_save(asked, verdict)
+    :answered(request, outcome, waits) => match (request.subject, outcome) {
+      (:read(query), :answer(answer)) => {
+        asked = Asking { number: request.number, query, edits_before: request.edits_before, waits }
+        @answer_read(asked, answer)
+      }
+      (:save(cover), :verdict(verdict)) =>
+        @answer_save(request.number, cover.section, waits, verdict)
+      else => panic("a read gets an answer, and a save gets a verdict")
+    }
     else => {}
   }
 }
@@ -232,7 +236,7 @@ fn Audit.check(edit self, timed: Timed) {
 fn Audit.settle(edit self, accepted: Try, fate: Fate) {
   expect @pending.remove(0) == accepted
   if fate == :lost and @resend {
-    resent = @queue.count(request => request is :write(id) and id.attempt > 1)
+    resent = @queue.count(turn => turn is :write(id) and id.attempt > 1)
     @queue.insert(resent, :write(TryId {
       number: accepted.id.number,
       attempt: accepted.id.attempt + 1,
@@ -251,7 +255,17 @@ fn Audit.settle(edit self, accepted: Try, fate: Fate) {
   }
 }
 
-fn Audit.answer(edit self, asked: Read, answer: Answer) {
+fn Audit.hold_read(edit self, number: Size, query: Query, cause: Cause) {
+  expect query == @reads[number - 1].query
+  @reads[number - 1].waits.push(Wait { cause, since: @now })
+  expect (@leader is none) == (cause == :no_leader)
+  :copying(needed) = cause else return
+  expect @queue.remove(0) == :ask(number)
+  expect @dependency(query) == needed
+  @held.push(Held { turn: :ask(number), needed, answer: replayed(@book(), query) })
+}
+
+fn Audit.answer_read(edit self, asked: Asking, answer: Answer) {
   expect @leader is not none and asked == @reads[asked.number - 1]
   if @resend { expect @book().size >= asked.edits_before }  // No earlier edit is left out.
   if @release(:ask(asked.number)) is some(held) {
@@ -262,27 +276,26 @@ fn Audit.answer(edit self, asked: Read, answer: Answer) {
   }
 }
 
-fn Audit.hold_save(edit self, number: SaveNumber, section: Text?, cause: Cause) {
+fn Audit.hold_save(edit self, number: Size, section: Text?, cause: Cause) {
   expect section == @saves[number - 1].section and (@leader is none) == (cause == :no_leader)
   @saves[number - 1].waits.push(Wait { cause, since: @now })
   :copying(needed) = cause else return
   expect @queue.remove(0) == :save(number)
   expect @pending.last_where(each => @saves[number - 1].covered.has(each.id.number))?.id == needed
-  @held.push(Held { request: :save(number), needed })
+  @held.push(Held { turn: :save(number), needed })
 }
 
-fn Audit.answer_save(edit self, asked: Save, verdict: Verdict) {
-  if @release(:save(asked.number)) is none { expect @queue.remove(0) == :save(asked.number) }
-  saving = @saves[asked.number - 1]
-  expect @leader is not none
-    and (asked.cover.section, asked.waits) == (saving.section, saving.waits)
+fn Audit.answer_save(edit self, number: Size, section: Text?, waits: List<Wait>, verdict: Verdict) {
+  if @release(:save(number)) is none { expect @queue.remove(0) == :save(number) }
+  saving = @saves[number - 1]
+  expect @leader is not none and (section, waits) == (saving.section, saving.waits)
   expect verdict == verdict_of(saving.covered, @written, @fates)
-  if verdict is :lost(_) { @failed.push(asked.number) }
+  if verdict is :lost(_) { @failed.push(number) }
 }
 
 // A held request is answered once its edit is durable, and after any earlier one that's ready.
-fn Audit.release(edit self, request: Request) -> Held? {
-  at = try @held.find_where(held => held.request == request)
+fn Audit.release(edit self, turn: Turn) -> Held? {
+  at = try @held.find_where(held => held.turn == turn)
   expect @held.find_where(held => not @is_pending(held.needed)) == at
   expect @lost.all(each => each.id != @held[at].needed)
   @held.remove(at)

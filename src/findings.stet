@@ -8,10 +8,10 @@ spec fn is_borne_out(event: Event, cluster: Cluster) -> Bool {
     :settled(accepted, fate) => was_accepted(accepted, cluster) and any log: List<Entry> {
       cluster.has_made_durable(log) and is_fate(fate, accepted, log)
     }
-    :answered(asked, answer) => any log: List<Entry> {
-      cluster.has_made_durable(log)
-        and is_answer(answer, log.map(entry => entry.change), asked.query)
-    }
+    :answered(request, :answer(answer), _) => request.subject is :read(query)
+      and any log: List<Entry> {
+        cluster.has_made_durable(log) and is_answer(answer, log.map(entry => entry.change), query)
+      }
     else => true
   }
 }
@@ -21,16 +21,31 @@ spec fn was_accepted(accepted: Try, cluster: Cluster) -> Bool {
 }
 
 // Whether a save is told the right answer for what it covered when the script asked.
-spec fn is_right_for_save(event: Event, covers: [Cover], editors: Editors) -> Bool {
-  if event is :save_answered(asked, verdict) {
-    has_cover(covers, asked) and editors.is_verdict(verdict, asked.cover)
-  } else {
-    true
-  }
+spec fn is_right_for_save(event: Event, requests: [Request], editors: Editors) -> Bool {
+  :answered(request, :verdict(verdict), _) = event else return true
+  is_in_script(request, requests)
+    and request.subject is :save(cover)
+    and editors.is_verdict(verdict, cover)
 }
 
-spec fn has_cover(covers: [Cover], asked: Save) -> Bool {
-  1 <= asked.number <= covers.size and covers[asked.number - 1] == asked.cover
+// Whether this is one of the script's requests, just as it was asked.
+spec fn is_in_script(request: Request, requests: [Request]) -> Bool {
+  1 <= request.ticket <= requests.size and requests[request.ticket - 1] == request
+}
+
+// Whether a request, if it's a save, covers the edits that are before it in the script.
+spec fn has_true_cover(request: Request, editors: Editors) -> Bool {
+  :save(cover) = request.subject else return true
+  editors.is_cover(cover) and cover.edits_before == request.edits_before
+}
+
+// Whether the script's requests are the earlier ones and then this, which follows all its edits.
+spec fn Simulation.has_added(self, earlier: [Request], subject: Subject) -> Bool {
+  @requests.last() is some(last)
+    and @requests == earlier + [last]
+    and last.subject == subject
+    and last.number == (if subject is :read(_) { @read_count } else { @save_count })
+    and last.edits_before == @ledger.editors().edits.size
 }
 
 // Whether a leader's edits have this one of the script's, in the place of its last try.
@@ -48,15 +63,15 @@ spec fn told_of(events: [Timed]) -> [Try] {
   events.filter_map(timed => if timed.event is :settled(accepted, _) { accepted } else { none })
 }
 
-spec fn without_saves(events: [Timed]) -> [Timed] {
-  events.filter(timed => timed.event is not :save_answered(_, _))
+spec fn without_verdicts(events: [Timed]) -> [Timed] {
+  events.filter(timed => timed.event is not :answered(_, :verdict(_), _))
 }
 
 // Whether these events give just these answers, each to the read that it's for.
 spec fn passes_on(events: [Timed], replies: [Reply]) -> Bool {
   events.size == replies.size and every i, reply in replies {
-    events[i].event is :answered(asked, answer)
-      and asked.number == reply.ticket
+    events[i].event is :answered(request, :answer(answer), _)
+      and request.ticket == reply.ticket
       and answer == reply.answer
   }
 }
@@ -68,10 +83,17 @@ pub spec fn Simulation.has_told(self, accepted: Try, fate: Fate) -> Bool {
 
 // Each answer that a reader has had is right for a durable log, which is still on a majority of
 // disks, and starts the log of whoever leads.
-pub proof fn what_was_read_stays(simulation: Simulation, asked: Read, answer: Answer) {
-  require any timed in simulation.returned { timed.event == :answered(asked, answer) }
+pub proof fn what_was_read_stays(
+  simulation: Simulation,
+  request: Request,
+  answer: Answer,
+  waits: List<Wait>,
+) {
+  require any timed in simulation.returned {
+    timed.event == :answered(request, :answer(answer), waits)
+  }
 
-  claim is_borne_out(:answered(asked, answer), simulation.cluster)
+  claim is_borne_out(:answered(request, :answer(answer), waits), simulation.cluster)
   claim every log: List<Entry> {
     if simulation.cluster.has_made_durable(log) { simulation.cluster.keeps(log) }
   } by {
@@ -150,14 +172,19 @@ pub proof fn losses_leave_no_gap(simulation: Simulation, earlier: Try, later: Tr
 // of whoever leads. It's told that a section is lost just if that section's covered edit is gone.
 pub proof fn a_save_is_told_the_truth(
   simulation: Simulation,
-  asked: Save,
+  request: Request,
+  cover: Cover,
   verdict: Verdict,
+  waits: List<Wait>,
   section: Text,
 ) {
-  require any timed in simulation.returned { timed.event == :save_answered(asked, verdict) }
+  require request.subject == :save(cover)
+  require any timed in simulation.returned {
+    timed.event == :answered(request, :verdict(verdict), waits)
+  }
 
   spec ledger = simulation.ledger
-  spec number = ledger.editors().covered(asked.cover, section)
+  spec number = ledger.editors().covered(cover, section)
   claim if verdict is :lost(sections) and sections.has(section) {
     number > 0 and is_gone(simulation.cluster, ledger.last_try(number))
   } else {
@@ -169,7 +196,7 @@ pub proof fn a_save_is_told_the_truth(
   // With resending, no save fails.
   claim not ledger.resend or verdict is not :lost(_)
 
-  prove ledger.editors().is_verdict(verdict, asked.cover)
+  prove ledger.editors().is_verdict(verdict, cover)
   prove if verdict is :lost(sections) { sections.has(sections[0]) }
   if number > 0 { last_fate_is_true(simulation, number) }
 }

@@ -67,12 +67,12 @@ fn record(events: [Timed], edit report: Report, quiet: Bool) -> Text {
 }
 
 fn run(options: RunOptions) {
-  steps = read_script(options)
+  var steps = read_script(options)
   var simulation =
     Simulation.new(options.nodes, options.copy_after.ms(), options.seed, options.resend)
   var report = Report.new(options.resend)
   io.with_stdout(add => {
-    for step in steps {
+    for step in take steps.take() {
       add(record(simulation.play(step), edit report, options.quiet))
     }
 

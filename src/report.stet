@@ -1,17 +1,20 @@
 // The report that ends a run: the edits that were lost, reads that waited and saves that failed.
 import unicode
 import ./editors { Verdict }
-import ./events { Read, Save, Timed }
+import ./events { Timed }
 import ./ledger { Try }
 import ./messages { Time, node_name }
-import ./timeline { cause_words, clock, edit_words, query_words, try_name, verdict_words }
+import ./requests { Request, Wait }
+import ./timeline {
+  cause_words, clock, edit_words, outcome_words, request_name, request_words, try_name,
+}
 
 // A query that's wider than this overruns its column, so that it doesn't widen every other line.
 const max_query_columns = 40
 
-data Delayed { asked: Read, answered_at: Time }
+data Delayed { request: Request, waits: List<Wait>, answered_at: Time }
 
-data Failed { asked: Save, verdict: Verdict }
+data Failed { request: Request, verdict: Verdict }
 
 pub type Report {
   resend: Bool,
@@ -31,8 +34,8 @@ pub fn Report.note(edit self, timed: Timed) {
   claim @lost == old @lost + if timed.event is :settled(accepted, :lost) { [accepted] } else { [] }
   claim @delayed
     == old @delayed
-      + if timed.event is :answered(asked, _) and asked.waits.size > 0 {
-        [Delayed { asked, answered_at: timed.at }]
+      + if timed.event is :answered(request, :answer(_), waits) and waits.size > 0 {
+        [Delayed { request, waits, answered_at: timed.at }]
       } else {
         []
       }
@@ -40,8 +43,8 @@ pub fn Report.note(edit self, timed: Timed) {
   // And likewise each save that was told of a loss.
   claim @failed
     == old @failed
-      + if timed.event is :save_answered(asked, verdict) and verdict is :lost(_) {
-        [Failed { asked, verdict }]
+      + if timed.event is :answered(request, :verdict(verdict), _) and verdict is :lost(_) {
+        [Failed { request, verdict }]
       } else {
         []
       }
@@ -50,13 +53,15 @@ pub fn Report.note(edit self, timed: Timed) {
     :elected(_, _) => @election_count += 1
     :accepted(each) => if each.id.attempt == 1 { @edit_count += 1 }
     :settled(accepted, :lost) => @lost.push(accepted)
-    :answered(asked, _) => {
+    :answered(request, :answer(_), waits) => {
       @read_count += 1
-      if not asked.waits.is_empty() { @delayed.push(Delayed { asked, answered_at: timed.at }) }
+      if not waits.is_empty() {
+        @delayed.push(Delayed { request, waits, answered_at: timed.at })
+      }
     }
-    :save_answered(asked, verdict) => {
+    :answered(request, :verdict(verdict), _) => {
       @save_count += 1
-      if verdict is :lost(_) { @failed.push(Failed { asked, verdict }) }
+      if verdict is :lost(_) { @failed.push(Failed { request, verdict }) }
     }
     else => {}
   }
@@ -69,14 +74,14 @@ pub fn Report.text(self) -> Text {
     edit_words(each.change),
   ])
 
-  widths = @delayed.map(each => columns(query_words(each.asked.query)))
+  widths = @delayed.map(each => columns(request_words(each.request)))
   query_columns = widths.filter(width => width <= max_query_columns).max() else 0
-  read_rows: List<List<Text>> = @delayed.sorted_by(each => each.asked.number).map(each => [
-    "  r{each.asked.number}",
-    "{padded(query_words(each.asked.query), query_columns)}  {each.wait_words()}",
+  read_rows: List<List<Text>> = @delayed.sorted_by(each => each.request.number).map(each => [
+    "  {request_name(each.request)}",
+    "{padded(request_words(each.request), query_columns)}  {each.wait_words()}",
   ])
 
-  for_copying = @delayed.count(each => each.asked.waits.any(wait => wait.cause is :copying(_)))
+  for_copying = @delayed.count(each => each.waits.any(wait => wait.cause is :copying(_)))
   lost_count = @lost.count(each => each.id.attempt == 1)
   outcome = if @resend { "lost and sent again" } else { "lost" }
   var text = "Failovers: {@election_count - 1}\n"
@@ -90,17 +95,18 @@ pub fn Report.text(self) -> Text {
 }
 
 fn Report.saves_text(self) -> Text {
-  rows: List<List<Text>> = @failed
-    .sorted_by(each => each.asked.number)
-    .map(each => ["  s{each.asked.number}", verdict_words(each.asked, each.verdict)])
+  rows: List<List<Text>> = @failed.sorted_by(each => each.request.number).map(each => [
+    "  {request_name(each.request)}",
+    "{request_words(each.request)} => {outcome_words(:verdict(each.verdict))}",
+  ])
 
   "Saves that failed: {@failed.size} of {@save_count}\n{lined_up(rows)}"
 }
 
 fn Delayed.wait_words(self) -> Text {
   var parts = List<Text>()
-  for index, wait in @asked.waits {
-    end = @asked.waits.get(index + 1)?.since else @answered_at
+  for index, wait in @waits {
+    end = @waits.get(index + 1)?.since else @answered_at
     parts.push("{end - wait.since}ms {cause_words(wait.cause)}")
   }
 

@@ -1,30 +1,27 @@
 import ./book { Edit, Query }
 import ./editors { Cover }
-import ./events { Wait }
+import ./events { Event }
 import ./ledger { TryId }
 
-test "reads are listed in the order they were asked, with the length of each wait" {
-  retried = Read {
-    number: 1,
-    query: :contents,
-    waits: [
-      Wait { cause: :copying(TryId { number: 4 }), since: 100 },
-      Wait { cause: :no_leader, since: 130 },
-    ],
-  }
+fn answered_read(number: Size, query: Query, waits: List<Wait>) -> Event {
+  request = Request { ticket: number, number, edits_before: 0, subject: :read(query) }
+  :answered(request, :answer(:names([])), waits)
+}
 
-  queued = Read {
-    number: 2,
-    query: :section("pay"),
-    waits: [Wait { cause: :no_leader, since: 200 }],
-  }
+test "reads are listed in the order they were asked, with the length of each wait" {
+  retried = answered_read(1, :contents, [
+    Wait { cause: :copying(TryId { number: 4 }), since: 100 },
+    Wait { cause: :no_leader, since: 130 },
+  ])
+
+  queued = answered_read(2, :section("pay"), [Wait { cause: :no_leader, since: 200 }])
 
   var report = Report.new()
   report.note(Timed { at: 0, event: :elected(0, 1) })
   report.note(Timed { at: 400, event: :elected(1, 2) })
-  report.note(Timed { at: 400, event: :answered(queued, :text(none)) })
-  report.note(Timed { at: 401, event: :answered(retried, :names([])) })
-  report.note(Timed { at: 500, event: :answered(Read { number: 3, query: :contents }, :names([])) })
+  report.note(Timed { at: 400, event: queued })
+  report.note(Timed { at: 401, event: retried })
+  report.note(Timed { at: 500, event: answered_read(3, :contents, []) })
   expect report.text() == """
     Failovers: 1
     Unread edits that were lost: 0 of 0
@@ -40,8 +37,8 @@ fn report_of_waits(queries: [Query]) -> Report {
   var report = Report.new()
   report.note(Timed { at: 5, event: :elected(0, 1) })
   for index, query in queries {
-    asked = Read { number: index + 1, query, waits: [Wait { cause: :no_leader, since: 0 }] }
-    report.note(Timed { at: 5, event: :answered(asked, :names([])) })
+    event = answered_read(index + 1, query, [Wait { cause: :no_leader, since: 0 }])
+    report.note(Timed { at: 5, event })
   }
 
   report
@@ -89,8 +86,9 @@ test "the saves that failed are listed by number, which is padded" {
     (1, :nothing_to_save),
   ]
   for (number, verdict) in verdicts {
-    asked = Save { number, cover: Cover { section: none, edits_before: 2, last: 2 } }
-    report.note(Timed { at: 5, event: :save_answered(asked, verdict) })
+    cover = Cover { section: none, edits_before: 2, last: 2 }
+    request = Request { ticket: number, number, edits_before: 2, subject: :save(cover) }
+    report.note(Timed { at: 5, event: :answered(request, :verdict(verdict), []) })
   }
 
   expect report.text().ends_with("""

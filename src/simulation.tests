@@ -2,10 +2,11 @@ import random
 import ./audit { Audit, election_ms }
 import ./book { Edit }
 import ./editors { Verdict }
+import ./ledger { TryId }
 import ./script { Target, parse_line }
 import ./workload { Workload }
 
-data Outcome {
+data Summary {
   lost: List<EditNumber> = [],
   reads: List<(Answer, List<Cause>)> = [],
   saves: List<(Verdict, List<Cause>)> = [],
@@ -14,82 +15,81 @@ data Outcome {
 fn copying(number: EditNumber, attempt: Size = 1) -> Cause { :copying(TryId { number, attempt }) }
 
 // Plays steps that are separated by semicolons.
-fn outcome_of(script: Str, size: NodeCount = 3, resend: Bool = false) -> Outcome {
+fn summary_of(script: Str, size: NodeCount = 3, resend: Bool = false) -> Summary {
   var simulation = Simulation.new(size, copy_delay_ms: 500, seed: 1, resend), told = List<Timed>()
   for line in script.split(';') {
     told.append(simulation.play(parse_line(line, size) else panic("there's a step")))
   }
 
-  var outcome = Outcome {}
+  var summary = Summary {}
   for Timed { event, .. } in told + simulation.finish() {
-    if event is :settled(accepted, :lost) { outcome.lost.push(accepted.id.number) }
-    if event is :answered(asked, answer) {
-      outcome.reads.push((answer, asked.waits.map(wait => wait.cause)))
-    }
-
-    if event is :save_answered(asked, verdict) {
-      outcome.saves.push((verdict, asked.waits.map(wait => wait.cause)))
+    if event is :settled(accepted, :lost) { summary.lost.push(accepted.id.number) }
+    :answered(_, given, waits) = event else continue
+    causes = waits.map(wait => wait.cause)
+    match given {
+      :answer(answer) => summary.reads.push((answer, causes))
+      :verdict(verdict) => summary.saves.push((verdict, causes))
     }
   }
 
-  outcome
+  summary
 }
 
 test "a crash loses the unread edits that came after the last one to be read" {
   script = "edit a 1; edit b 2; edit c 3; read b; wait 50ms; crash leader; wait 1s; contents"
-  expect outcome_of(script, each(3, 4, 5))
-    == Outcome { lost: [3], reads: [(:text("2"), [copying(2)]), (:names(["a", "b"]), [])] }
+  expect summary_of(script, each(3, 4, 5))
+    == Summary { lost: [3], reads: [(:text("2"), [copying(2)]), (:names(["a", "b"]), [])] }
 }
 
 test "what was read survives the loss of every node's memory" {
   script = "edit a 1; read a; wait 50ms; edit a 2; crash all; restart all; wait 1s; read a"
-  expect outcome_of(script, each(1, 2, 3))
-    == Outcome { lost: [2], reads: [(:text("1"), [copying(1)]), (:text("1"), [])] }
+  expect summary_of(script, each(1, 2, 3))
+    == Summary { lost: [2], reads: [(:text("1"), [copying(1)]), (:text("1"), [])] }
 }
 
 test "a section that was suggested survives a crash, though its later wording may not" {
   script = "edit pay 1; edit pay 2; read PA; wait 50ms; crash leader; wait 1s; read pay"
-  expect outcome_of(script)
-    == Outcome { lost: [2], reads: [(:suggestion("pay"), [copying(1)]), (:text("1"), [])] }
+  expect summary_of(script)
+    == Summary { lost: [2], reads: [(:suggestion("pay"), [copying(1)]), (:text("1"), [])] }
 }
 
 test "a section that a reader found no trace of doesn't come back after a crash" {
   script = "edit pay 1; wait 600ms; remove pay; read pa; wait 50ms; crash leader; wait 1s; read pa"
-  expect outcome_of(script) == Outcome { reads: [(:text(none), [copying(2)]), (:text(none), [])] }
+  expect summary_of(script) == Summary { reads: [(:text(none), [copying(2)]), (:text(none), [])] }
 }
 
 test "a leader that's cut off never suggests a section that it can't copy" {
   script = "edit payroll 1; wait 600ms; isolate leader; edit pay 2; read pa; read payr; wait 1s"
-  expect outcome_of(script) == Outcome {
+  expect summary_of(script) == Summary {
     lost: [2],
     reads: [(:suggestion("payroll"), []), (:suggestion("payroll"), [copying(2), :no_leader])],
   }
 }
 
 test "what was durable under one leader isn't waited for again under the next" {
-  expect outcome_of("edit a 1; read a; wait {each(7..30)}ms; crash leader; read a; wait 1s")
-    == Outcome { reads: [(:text("1"), [copying(1)]), (:text("1"), [:no_leader])] }
+  expect summary_of("edit a 1; read a; wait {each(7..30)}ms; crash leader; read a; wait 1s")
+    == Summary { reads: [(:text("1"), [copying(1)]), (:text("1"), [:no_leader])] }
 }
 
 test "an edit that nobody reads is copied in time" {
-  expect outcome_of("edit a 1; wait 600ms; read a; crash leader")
-    == Outcome { reads: [(:text("1"), [])] }
+  expect summary_of("edit a 1; wait 600ms; read a; crash leader")
+    == Summary { reads: [(:text("1"), [])] }
 }
 
 test "a steady stream of unread autosaves loses only those since the last copy" {
   autosaves = List.filled_by(13, index => "edit a {index + 1}; wait 100ms").join("; ")
-  expect outcome_of("{autosaves}; crash leader; wait 1s").lost == [11, 12, 13]
+  expect summary_of("{autosaves}; crash leader; wait 1s").lost == [11, 12, 13]
 }
 
 test "a leader that's cut off never shows an edit that it can't copy" {
   script = "edit a 1; wait 600ms; isolate leader; edit a 2; read a; contents; wait 1s"
-  expect outcome_of(script)
-    == Outcome { lost: [2], reads: [(:names(["a"]), []), (:text("1"), [copying(2), :no_leader])] }
+  expect summary_of(script)
+    == Summary { lost: [2], reads: [(:names(["a"]), []), (:text("1"), [copying(2), :no_leader])] }
 }
 
 test "requests wait in order while there's no leader" {
-  expect outcome_of("crash all; read a; edit a 1; read a; edit a 2")
-    == Outcome { reads: [(:text(none), [:no_leader]), (:text("1"), [:no_leader, copying(1)])] }
+  expect summary_of("crash all; read a; edit a 1; read a; edit a 2")
+    == Summary { reads: [(:text(none), [:no_leader]), (:text("1"), [:no_leader, copying(1)])] }
 }
 
 test "a lone node's edit is told of as durable before any read of it is answered" {
@@ -98,38 +98,39 @@ test "a lone node's edit is told of as durable before any read of it is answered
   for step in steps { _ = simulation.play(step) }
   _ = simulation.play(:ask(:contents))
   told = simulation.finish().map(timed => timed.event)
-  expect told.last_items(3) is [:settled(_, :durable), :answered(_, _), :answered(_, _)]
+  expect told.last_items(3)
+    is [:settled(_, :durable), :answered(_, :answer(_), _), :answered(_, :answer(_), _)]
 }
 
 test "a script may end with faults unmended and edits uncopied" {
-  expect outcome_of("crash n2; isolate n3; loss 100%; edit a 1") == Outcome {}
+  expect summary_of("crash n2; isolate n3; loss 100%; edit a 1") == Summary {}
 }
 
 test "a split lasts until it's healed, or the next one takes its place" {
   split = "edit a 1; wait 600ms; isolate n1 n2; wait 1s; read a"
-  expect outcome_of("{split}; {each("heal", "isolate n4")}; wait 1s; read a", 4)
-    == Outcome { reads: [(:text("1"), [:no_leader]), (:text("1"), [])] }
+  expect summary_of("{split}; {each("heal", "isolate n4")}; wait 1s; read a", 4)
+    == Summary { reads: [(:text("1"), [:no_leader]), (:text("1"), [])] }
 }
 
 test "messages are lost until the loss is set back" {
   script = "edit a 1; wait 600ms; loss 100%; wait 1s; read a; loss 0%; wait 1s; read a"
-  expect outcome_of(script) == Outcome { reads: [(:text("1"), [:no_leader]), (:text("1"), [])] }
+  expect summary_of(script) == Summary { reads: [(:text("1"), [:no_leader]), (:text("1"), [])] }
 }
 
 test "a crashed node is down until it's restarted" {
   script = "edit a 1; wait 600ms; crash n2 n3; wait 1s; read a; restart n3; wait 1s; read a"
-  expect outcome_of(script) == Outcome { reads: [(:text("1"), [:no_leader]), (:text("1"), [])] }
+  expect summary_of(script) == Summary { reads: [(:text("1"), [:no_leader]), (:text("1"), [])] }
 }
 
 test "restarting a node that's up takes nothing from it" {
-  expect outcome_of("edit a 1; restart {each("all", "leader")}; read a")
-    == Outcome { reads: [(:text("1"), [copying(1)])] }
+  expect summary_of("edit a 1; restart {each("all", "leader")}; read a")
+    == Summary { reads: [(:text("1"), [copying(1)])] }
 }
 
 test "the reads that a leader was holding are asked again in order, before any that came later" {
   durable = "edit a 1; edit b 2; edit c 3; wait 600ms"
   held = "edit c 4; edit b 5; edit a 6; read a; read b; read c"
-  expect outcome_of("{durable}; {held}; crash leader; contents; wait 1s") == Outcome {
+  expect summary_of("{durable}; {held}; crash leader; contents; wait 1s") == Summary {
     lost: [4, 5, 6],
     reads: [
       (:text("1"), [copying(6), :no_leader]),
@@ -142,8 +143,8 @@ test "the reads that a leader was holding are asked again in order, before any t
 
 test "held reads keep their order when an earlier one has been answered" {
   first = "edit a 1; read a; wait 5ms; edit b 2; edit c 3; edit d 4"
-  outcome = outcome_of("{first}; read b; read c; read d; wait 2ms; crash leader")
-  expect outcome.reads == [
+  summary = summary_of("{first}; read b; read c; read d; wait 2ms; crash leader")
+  expect summary.reads == [
     (:text("1"), [copying(1)]),
     (:text("2"), [copying(2), :no_leader]),
     (:text("3"), [copying(3), :no_leader]),
@@ -160,7 +161,7 @@ test "what's left when a script ends is copied at once, however long the delay" 
 
 test "a save keeps its edit and the earlier ones from a crash, and no later one" {
   script = "edit a 1; edit b 2; edit c 3; save b; wait 50ms; crash leader; save a; save c; save d"
-  expect outcome_of(script, each(3, 4, 5)) == Outcome {
+  expect summary_of(script, each(3, 4, 5)) == Summary {
     lost: [3],
     saves: [
       (:saved, [copying(2)]),
@@ -173,27 +174,27 @@ test "a save keeps its edit and the earlier ones from a crash, and no later one"
 
 test "a save that needn't wait starts no copy" {
   script = "edit a 1; wait 600ms; edit b 2; save a; save c; wait 50ms; crash leader"
-  expect outcome_of(script) == Outcome { lost: [2], saves: [(:saved, []), (:nothing_to_save, [])] }
+  expect summary_of(script) == Summary { lost: [2], saves: [(:saved, []), (:nothing_to_save, [])] }
 }
 
 test "a save waits for an autosave that changed nothing, and can lose it" {
-  expect outcome_of("edit a 1; wait 600ms; edit a 1; save {each("a", "")}; crash leader; wait 1s")
-    == Outcome { lost: [2], saves: [(:lost(["a"]), [copying(2), :no_leader])] }
+  expect summary_of("edit a 1; wait 600ms; edit a 1; save {each("a", "")}; crash leader; wait 1s")
+    == Summary { lost: [2], saves: [(:lost(["a"]), [copying(2), :no_leader])] }
 }
 
 test "a save that's asked again doesn't cover the edits that came after it" {
   script = "edit a 1; save {each("a", "")}; wait 4ms; edit a 2; edit b 3; crash leader; wait 1s"
-  expect outcome_of(script) == Outcome { lost: [2, 3], saves: [(:saved, [copying(1), :no_leader])] }
+  expect summary_of(script) == Summary { lost: [2, 3], saves: [(:saved, [copying(1), :no_leader])] }
 }
 
 test "a save covers an edit that's still waiting for a leader" {
-  expect outcome_of("crash all; save a; remove a; save a; edit a 1", each(1, 3))
-    == Outcome { saves: [(:nothing_to_save, [:no_leader]), (:saved, [:no_leader, copying(1)])] }
+  expect summary_of("crash all; save a; remove a; save a; edit a 1", each(1, 3))
+    == Summary { saves: [(:nothing_to_save, [:no_leader]), (:saved, [:no_leader, copying(1)])] }
 }
 
 test "lost edits are sent again before a waiting read, and before a waiting edit" {
   script = "edit a 1; read a; edit a 2; crash leader; read a; edit a 3; read a; wait 1s"
-  expect outcome_of(script, resend: true) == Outcome {
+  expect summary_of(script, resend: true) == Summary {
     lost: [1, 2],
     reads: [
       (:text("2"), [copying(1), :no_leader, copying(2, 2)]),
@@ -205,7 +206,7 @@ test "lost edits are sent again before a waiting read, and before a waiting edit
 
 test "an edit is sent again however often it's lost" {
   crashes = "crash all; restart all; wait 300ms; ".repeat(120)
-  expect outcome_of("edit a 1; {crashes}save; read a", 1, resend: true) == Outcome {
+  expect summary_of("edit a 1; {crashes}save; read a", 1, resend: true) == Summary {
     lost: List.filled(120, 1),
     reads: [(:text("1"), [])],
     saves: [(:saved, [copying(1, 121)])],

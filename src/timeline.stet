@@ -1,10 +1,10 @@
 // Words each event as a line of the timeline.
 import printf
-import ./book { Answer, Edit, Query }
-import ./editors { Verdict }
-import ./events { Cause, Event, Save, Timed, Wait }
+import ./book { Answer, Edit }
+import ./events { Event, Timed }
 import ./ledger { TryId }
 import ./messages { NodeId, Time, node_name }
+import ./requests { Cause, Outcome, Request, Wait }
 import ./script { Step }
 
 pub fn line(timed: Timed) -> Text {
@@ -17,26 +17,34 @@ pub fn try_name(id: TryId) -> Text {
   if id.attempt == 1 { "e{id.number}" } else { "e{id.number}.{id.attempt}" }
 }
 
+pub fn request_name(request: Request) -> Text {
+  if request.subject is :read(_) { "r{request.number}" } else { "s{request.number}" }
+}
+
 // A tab is kept, since a pasted table has them. No other control character reaches the terminal.
 fn printable(text: Str) -> Text {
   text.split('\t').map(piece => printf.replace_control_chars(piece)).join("\t")
 }
 
-// An edit, a query or a save is shown as the script gave it.
+// An edit or a request is shown as the script gave it.
 pub fn edit_words(change: Edit) -> Text { printable(Step.write(change).line()) }
 
-pub fn query_words(query: Query) -> Text { printable(Step.ask(query).line()) }
-
-fn save_words(section: Text?) -> Text { printable(Step.save(section).line()) }
-
-pub fn verdict_words(asked: Save, verdict: Verdict) -> Text {
-  outcome: Text = match verdict {
-    :saved => "saved"
-    :nothing_to_save => "nothing to save"
-    :lost(sections) => "lost {answer_words(:names(sections))}"
+pub fn request_words(request: Request) -> Text {
+  step: Step = match request.subject {
+    :read(query) => :ask(query)
+    :save(cover) => :save(cover.section)
   }
 
-  "{save_words(asked.cover.section)} => {outcome}"
+  printable(step.line())
+}
+
+pub fn outcome_words(outcome: Outcome) -> Text {
+  match outcome {
+    :answer(answer) => answer_words(answer)
+    :verdict(:saved) => "saved"
+    :verdict(:nothing_to_save) => "nothing to save"
+    :verdict(:lost(sections)) => "lost {answer_words(:names(sections))}"
+  }
 }
 
 pub fn cause_words(cause: Cause) -> Text {
@@ -54,15 +62,12 @@ fn describe(event: Event, now: Time) -> Text {
       "{try_name(each.id)} accepted by {node_name(each.by)}: {edit_words(each.change)}"
     :settled(each, :durable) => "{try_name(each.id)} is durable"
     :settled(each, :lost) => "{try_name(each.id)} is LOST"
-    :waiting(number, query, cause) => "r{number} waits {cause_words(cause)}: {query_words(query)}"
-    :answered(asked, answer) => {
-      delay = delay_words(asked.waits, now)
-      "r{asked.number} answered {delay}: {query_words(asked.query)} => {answer_words(answer)}"
+    :waiting(request, cause) =>
+      "{request_name(request)} waits {cause_words(cause)}: {request_words(request)}"
+    :answered(request, outcome, waits) => {
+      (name, delay) = (request_name(request), delay_words(waits, now))
+      "{name} answered {delay}: {request_words(request)} => {outcome_words(outcome)}"
     }
-    :save_waiting(number, section, cause) =>
-      "s{number} waits {cause_words(cause)}: {save_words(section)}"
-    :save_answered(asked, verdict) =>
-      "s{asked.number} answered {delay_words(asked.waits, now)}: {verdict_words(asked, verdict)}"
     :crashed(ids) => "crashed {node_names(ids)}"
     :restarted(ids) => "restarted {node_names(ids)}"
     :isolated(ids) => "isolated {node_names(ids)}"

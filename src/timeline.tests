@@ -1,8 +1,6 @@
-import ./events { Read }
-
 fn words(event: Event) -> Text { describe(event, 0) }
 
-// The example in main.tests has the other lines.
+// The examples in main.tests have the other lines.
 test words {
   :crashed([0, 2])  => "crashed n1 n3"
   :restarted([1])   => "restarted n2"
@@ -13,7 +11,8 @@ test words {
 }
 
 test "a section that's missing isn't shown as a blank one" {
-  asked = Read { number: 1, query: :section("pay") }
-  expect words(:answered(asked, :text(none))) == "r1 answered at once: read pay => no such section"
-  expect words(:answered(asked, :text(""))) == "r1 answered at once: read pay => \"\""
+  asked = Request { ticket: 1, number: 1, edits_before: 0, subject: :read(:section("pay")) }
+  expect words(:answered(asked, :answer(:text(none)), []))
+    == "r1 answered at once: read pay => no such section"
+  expect words(:answered(asked, :answer(:text("")), [])) == "r1 answered at once: read pay => \"\""
 }

@@ -42,41 +42,9 @@ proof fn lost_edit_is_gone(cluster: Cluster, accepted: Try, passed: [Entry]) {
   terms_never_fall(cluster)
 }
 
-// Whether this is what the read with this number asked.
-spec fn is_asked(reads: [Read], number: Ticket, query: Query) -> Bool {
-  1 <= number <= reads.size and reads[number - 1].query == query
-}
-
-spec fn is_as_asked(reads: [Read], asked: Read) -> Bool {
-  is_asked(reads, asked.number, asked.query)
-    and reads[asked.number - 1].edits_before == asked.edits_before
-}
-
-spec fn is_known(reads: [Read], request: Request) -> Bool {
-  if request is :ask(asked) { is_as_asked(reads, asked) } else { true }
-}
-
-// The simulator and the nodes agree on what each waiting read asked.
-spec fn agree_on_reads(
-  reads: [Read],
-  queue: [Request],
-  held: Map<Ticket, Read>,
-  cluster: Cluster,
-) -> Bool {
-  (every request in queue { is_known(reads, request) })
-    and (every number, asked in held { asked.number == number and is_as_asked(reads, asked) })
-    and every each in cluster.nodes {
-      every reply in each.held() { is_asked(reads, reply.ticket, reply.query) }
-    }
-}
-
-spec fn is_covered(covers: [Cover], request: Request) -> Bool {
-  if request is :save(asked) { has_cover(covers, asked) } else { true }
-}
-
-spec fn agree_on_saves(covers: [Cover], queue: [Request], held: [Save]) -> Bool {
-  (every request in queue { is_covered(covers, request) })
-    and every asked in held { has_cover(covers, asked) }
+// Whether a node's reply is to one of the script's reads, and is for the query that it asked.
+spec fn is_reply_to_script(reply: Reply, requests: [Request]) -> Bool {
+  requests.get(reply.ticket - 1)?.subject == :read(reply.query)
 }
 
 proof fn last_fate_is_true(simulation: Simulation, number: EditNumber) {
