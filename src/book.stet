@@ -22,61 +22,71 @@ pub type Answer =
   | suggestion(Text)   // The section is missing, and this one may have been meant.
   | names(List<Text>)  // These are in order.
 
+// An edit touches its section if it writes it, even with the same text, or removes it while it's
+// there. This is what a book knows of that section as of one entry.
+data Touch {
+  earlier: Position = 0,  // Where the section was last touched before this entry.
+  came_or_went: Position = 0,  // Where it was last added or removed, which may be at this entry.
+  same_since: Position = 0,  // The earliest touch that its text is known not to have changed since.
+}
+
+// A part of the log in which no section starts or stops matching some phrase. Losing the edits
+// after `from`, up to `to`, wouldn't change a search for it.
 data Stretch { from: Position, to: Position }
 
+// Whether a section came or went is cheap to tell, so it's noted as each entry is added. Whether a
+// text or a search's matches changed takes a look at the texts, which may be long, and each new
+// leader adds its whole log again. So that waits until a read asks, and skips what's durable.
 pub type Book {
   // An entry that's none holds a place in the log, and changes nothing.
   pub readonly edits: List<Edit?> = [],
-  // How many of them are durable from the start. No read waits for one of those, so each is taken
-  // as a change, and a new leader needn't compare their texts.
-  pub readonly inherited: Position,
-  // Where each section last changed. A removed section stays here, since a reader who finds it
+  touches: List<Touch> = [],  // There's one for each entry.
+  // Where each section was last touched. A removed section stays here, since a reader who finds it
   // gone depends on its removal.
   last_touch: Map<Text, Position> = Map(),
-  // For each entry, where its section had last changed before it.
-  earlier_touch: List<Position> = [],
-  // For each entry, where its section was last added or removed, which may be at that entry.
-  came_or_went: List<Position> = [],
-  // For each phrase that has been looked for, a part of the log in which its matches don't change.
+  // For each phrase that has been searched for, the stretch that the last search went through.
   steady: Map<Text, Stretch> = Map(),
 }
+  claim @touches.size == @edits.size
+  claim every index, touch in @touches {
+    if @edits[index] is some(change) {
+      touch.earlier == find_last_touch(@edits[..index], change.section)
+        and touch.came_or_went == last_coming_or_going(@edits[..index + 1], change.section)
+        and is_same_since(@edits[..index + 1], change.section, touch.same_since)
+    }
+  }
+  claim every name: Text {
+    (@last_touch.get(name) else 0) == find_last_touch(@edits, name)
+  }
   claim every phrase, stretch in @steady {
     stretch.to <= @edits.size and every kept in stretch.from..=stretch.to {
       match_alike(@edits[..kept], @edits[..stretch.to], phrase)
     }
   }
-  claim every name: Text {
-    (@last_touch.get(name) else 0) == last_change(@edits, name, @inherited)
-  }
-  claim @earlier_touch.size == @edits.size, @came_or_went.size == @edits.size
-  claim every index in 0..@edits.size {
-    if @edits[index] is some(change) {
-      @earlier_touch[index] == last_change(@edits[..index], change.section, @inherited)
-        and @came_or_went[index] == last_coming_or_going(@edits[..index + 1], change.section)
-    }
-  }
 
-pub fn Book.new(inherited: Position = 0) -> Book {
-  claim result.edits.is_empty(), result.inherited == inherited
+pub fn Book.new() -> Book {
+  claim result.edits.is_empty()
 
-  Book { inherited }
+  Book {}
 }
 
 pub fn Book.add(edit self, take entry: Edit?) {
-  claim @edits == old @edits + [old entry], @inherited == old @inherited
+  claim @edits == old @edits + [old entry]
 
-  var earlier: Position = 0, came_or_went: Position = 0
+  var touch = Touch {}
   if entry is some(change) {
-    earlier = @touch_of(change.section)
-    comes_or_goes = (change.wording is not none) != @has_text_at(earlier)
-    came_or_went = if comes_or_goes { @edits.size + 1 } else { @came_or_went_at(earlier) }
-    if @edits.size < @inherited or change.wording?.text != @wording_at(earlier)?.text {
-      @last_touch[change.section] = @edits.size + 1
+    position = @edits.size + 1
+    earlier = @last_touch_of(change.section)
+    (was_there, is_there) = (@has_text_at(earlier), change.wording is not none)
+    touch = Touch { ..@touch_at(earlier), earlier }
+    if was_there != is_there { touch.came_or_went = position }
+    if was_there or is_there {
+      touch.same_since = position
+      @last_touch[change.section] = position
     }
   }
 
-  @earlier_touch.push(earlier)
-  @came_or_went.push(came_or_went)
+  @touches.push(touch)
   @edits.push(entry)
 }
 
@@ -85,7 +95,7 @@ pub fn Book.answer(self, query: Query) -> Answer {
 
   match query {
     :section(name) => {
-      text: Text? = @wording_at(@touch_of(name))?.text
+      text: Text? = @wording_at(@last_touch_of(name))?.text
       if text is none and @best_fit(name) is some(best) { :suggestion(best) } else { :text(text) }
     }
     :contents => :names(@names_with(""))
@@ -94,11 +104,10 @@ pub fn Book.answer(self, query: Query) -> Answer {
 }
 
 // Returns the last edit after `durable` that changed this query's answer. Once the log is durable
-// up to there, no failover can take the answer back.
+// up to there, no failover can take the answer back. It edits the book only to remember how far
+// back it has looked, so that repeated reads don't each go through the same long backlog.
 pub fn Book.dependency(edit self, query: Query, durable: Position) -> Position? {
-  proved require durable >= @inherited
-
-  claim @edits == old @edits, @inherited == old @inherited
+  claim @edits == old @edits
 
   // Whatever is lost after the dependency, the answer stays the same.
   claim every kept in (result else durable)..=@edits.size {
@@ -112,18 +121,46 @@ pub fn Book.dependency(edit self, query: Query, durable: Position) -> Position? 
 
   match query {
     :section(name) => {
-      touch = @touch_of(name)
+      touch = @last_touch_of(name)
       if not @has_text_at(touch) { return @last_change_of_suggestion(name, durable) }
-      if touch > durable { touch } else { none }
+      @last_change_of_text(touch, durable)
     }
     :contents => @last_change_of_matches("", durable)
     :search(phrase) => @last_change_of_matches(phrase, durable)
   }
 }
 
+// Goes back from a section's last touch, past any autosaves that changed nothing.
+fn Book.last_change_of_text(edit self, touch: Position, durable: Position) -> Position? {
+  proved require 1 <= touch <= @edits.size and @edits[touch - 1] is not none
+
+  spec name = (old @edits)[touch - 1]?.section else ""
+  claim @edits == old @edits
+  claim every kept in (result else durable)..=touch {
+    text_after(@edits[..kept], name) == text_after(@edits[..touch], name)
+  }
+
+  claim if result is some(needed) {
+    durable < needed <= touch
+      and text_after(@edits[..needed - 1], name) != text_after(@edits[..touch], name)
+  }
+
+  var since = @touch_at(touch).same_since
+  while since > durable {
+    invariant is_same_since(@edits[..touch], name, since)
+
+    earlier = @touch_at(since).earlier
+    if @wording_at(since)?.text != @wording_at(earlier)?.text { break }
+    since = @touch_at(earlier).same_since
+  }
+
+  @touches[touch - 1].same_since = since
+  if since > durable { since } else { none }
+}
+
 // The last edit that removed this missing section, added the one to suggest, or removed a better.
 fn Book.last_change_of_suggestion(self, asked: Text, durable: Position) -> Position? {
-  proved require not has_section(@edits, asked), durable >= @inherited
+  proved require not has_section(@edits, asked)
   claim every kept in (result else durable)..=@edits.size {
     look_alike(@edits[..kept], @edits, :section(asked))
   }
@@ -135,9 +172,9 @@ fn Book.last_change_of_suggestion(self, asked: Text, durable: Position) -> Posit
 
   best = @best_fit(asked)
   prefix = folded(asked)
-  var last = max(durable, @touch_of(asked))
+  var last = max(durable, @last_touch_of(asked))
   for name, touch in @last_touch {
-    invariant max(durable, last_change(@edits, asked, @inherited)) <= last
+    invariant max(durable, find_last_touch(@edits, asked)) <= last
     invariant last == durable
       or (0 < last <= @edits.size and not look_alike(@edits[..last - 1], @edits, :section(asked)))
     invariant every other: Text {
@@ -146,7 +183,7 @@ fn Book.last_change_of_suggestion(self, asked: Text, durable: Position) -> Posit
         or last_coming_or_going(@edits, other) <= last
     }
 
-    position = @came_or_went_at(touch)
+    position = @touch_at(touch).came_or_went
     prove position == last_coming_or_going(@edits, name)
     if position <= last or (best is some(offer) and is_better(offer, name)) { continue }
     if folded(name).starts_with(prefix) { last = position }
@@ -161,7 +198,7 @@ fn Book.last_change_of_suggestion(self, asked: Text, durable: Position) -> Posit
 
 // Only the edits since this phrase was last looked for are gone through.
 fn Book.last_change_of_matches(edit self, phrase: Text, durable: Position) -> Position? {
-  claim @edits == old @edits, @inherited == old @inherited
+  claim @edits == old @edits
   claim every kept in (result else durable)..=@edits.size {
     match_alike(@edits[..kept], @edits, phrase)
   }
@@ -193,7 +230,7 @@ fn Book.last_change_of_matches(edit self, phrase: Text, durable: Position) -> Po
 // A list of names changes only when a section starts or stops matching. Most autosaves do neither.
 fn Book.changes_matches(self, position: Position, phrase: Wording) -> Bool {
   @edits[position - 1] is not none
-    and @is_match_at(position, phrase) != @is_match_at(@earlier_touch[position - 1], phrase)
+    and @is_match_at(position, phrase) != @is_match_at(@touch_at(position).earlier, phrase)
 }
 
 // The wording that the edit at this position left in its section.
@@ -205,11 +242,11 @@ fn Book.is_match_at(self, position: Position, phrase: Wording) -> Bool {
   @wording_at(position) is some(wording) and wording.has(phrase)
 }
 
-fn Book.came_or_went_at(self, position: Position) -> Position {
-  if position == 0 { 0 } else { @came_or_went[position - 1] }
+fn Book.touch_at(self, position: Position) -> Touch {
+  if position == 0 { Touch {} } else { @touches[position - 1] }
 }
 
-fn Book.touch_of(self, name: Str) -> Position { @last_touch.get(name) else 0 }
+fn Book.last_touch_of(self, name: Str) -> Position { @last_touch.get(name) else 0 }
 
 fn Book.has_text_at(self, position: Position) -> Bool { @wording_at(position) is not none }
 

@@ -4,8 +4,8 @@ fn put(section: Str, text: Str) -> Edit? { Edit(section, text) }
 
 fn remove(section: Str) -> Edit? { Edit(section, none) }
 
-fn book_of(edits: [Edit?], inherited: Position = 0) -> Book {
-  var book = Book.new(inherited)
+fn book_of(edits: [Edit?]) -> Book {
+  var book = Book.new()
   for entry in edits { book.add(entry) }
   book
 }
@@ -138,10 +138,23 @@ test "what a search waits for is the same whatever was searched for before" (
   for (draft, topic, share) in steps {
     book.add(draft.entry())
     query: Query = if topic is some(phrase) { :search(phrase.name) } else { :contents }
-    durable = share % (book.edits.size + 1)
-    needed = needed_prefix(book.edits, query)
-    expect book.dependency(query, durable) == if needed > durable { needed } else { none }
+    expect_dependency(edit book, query, share % (book.edits.size + 1))
   }
+}
+
+test "what a section's read waits for is the same whatever was read before" (
+  steps: List<(Draft, Name, u8)>,
+) {
+  var book = Book.new()
+  for (draft, name, share) in steps {
+    book.add(draft.entry())
+    expect_dependency(edit book, :section(name.name), share % (book.edits.size + 1))
+  }
+}
+
+fn expect_dependency(edit book: Book, query: Query, durable: Position) {
+  needed = needed_prefix(book.edits, query)
+  expect book.dependency(query, durable) == if needed > durable { needed } else { none }
 }
 
 // These differ in case, tie in size, and start one another.
@@ -168,13 +181,13 @@ test "reads of sections with similar names agree with replaying every prefix" (
 }
 
 fn compare_with_model(edits: [Edit?], queries: [Query]) {
-  inherited = each(0, edits.size / 2)
-  var book = book_of(edits, inherited)
+  least_durable = each(0, edits.size / 2)
+  var book = book_of(edits)
   for query in queries {
     expect book.answer(query) == replayed(edits, query)
 
     needed = needed_prefix(edits, query)
-    for durable in inherited..=edits.size {
+    for durable in least_durable..=edits.size {
       expect book.dependency(query, durable) == if needed > durable { needed } else { none }
     }
   }

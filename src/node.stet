@@ -1,7 +1,8 @@
 // One node of the handbook. While it leads, it accepts edits into memory, copies them later, and
 // holds back each answer until the edits that it depends on are durable.
+import hint
 import ./book { Answer, Book, Edit, Position, Query, is_answer, look_alike, outlasts_losses }
-import ./messages { Message, NodeId, Time }
+import ./messages { Entry, Message, NodeId, Time }
 import ./proofs/steps { is_reply, is_request, is_step, is_timed_reply, is_timed_step }
 import ./replica { ClusterSize, Replica }
 
@@ -46,7 +47,6 @@ pub type Node {
 // A leader's log is an unbroken prefix of its book, and has all that its held answers rest on.
 spec fn Desk.matches(self, replica: Replica) -> Bool {
   replica.log.size <= @book.edits.size
-    and @book.inherited <= replica.durable
     and (every i in 0..replica.log.size { replica.log[i].change == @book.edits[i] })
     and every reply in @held {
       reply.as_of <= replica.log.size
@@ -244,8 +244,16 @@ fn match_role(edit desk: Desk?, replica: Replica) {
   if not replica.has_taken_over() {
     desk = none
   } else if desk is none {
-    var book = Book.new(inherited: replica.durable)
-    for entry in replica.log { book.add(entry.change) }
-    desk = Desk { book }
+    desk = Desk { book: book_from(replica.log) }
   }
+}
+
+fn book_from(log: [Entry]) -> Book {
+  claim result.edits.size == log.size, every i, entry in log { result.edits[i] == entry.change }
+
+  // A takeover is rare, and would slow down `match_role`, which runs at every tick.
+  hint.no_inline()
+  var book = Book.new()
+  for entry in log { book.add(entry.change) }
+  book
 }

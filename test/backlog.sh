@@ -37,3 +37,7 @@ seq 100000 | awk '{ print "edit pay " $1; print "search"; print "contents" }' |
   search_for_missing 20 | play
 [ "$(grep -c ' contents  .*ms for e1 to be copied$' out)" -eq 100000 ]
 grep -q '^Reads that had to wait: 100000 of 200000 ' out
+
+# A section that's read after each autosave of the same text waits only for the first of them.
+seq 100000 | awk '{ print "edit pay Weekly."; print "read pay" }' | play
+[ "$(grep -c ' read pay  .*ms for e1 to be copied$' out)" -eq 100000 ]

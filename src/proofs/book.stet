@@ -1,8 +1,7 @@
 part of book
 
-// The position of the last edit that changed a section's text, or 0 if none did. Each of its
-// edits among the first `inherited` counts as a change.
-spec fn last_change(edits: [Edit?], name: Text, inherited: Position) -> Int {
+// The position of the last edit that touched a section, or 0 if none did.
+spec fn find_last_touch(edits: [Edit?], name: Text) -> Int {
   claim 0 <= result <= edits.size
   claim text_after(edits, name) == if result == 0 { none } else { edits[result - 1]?.wording?.text }
   claim every kept in result..=edits.size {
@@ -12,15 +11,25 @@ spec fn last_change(edits: [Edit?], name: Text, inherited: Position) -> Int {
   claim result == 0 or edits[result - 1]?.section == name
   claim last_coming_or_going(edits[..result], name) == last_coming_or_going(edits, name)
 
-  claim if result > inherited {
-    text_after(edits[..result - 1], name) != text_after(edits, name)
+  // If the section is missing, that edit removed it.
+  claim if result > 0 {
+    has_section(edits, name) or has_section(edits[..result - 1], name)
   }
 
   if edits.size == 0 { return 0 }
   earlier = edits[..edits.size - 1]
-  if edits.size <= inherited and edits[edits.size - 1]?.section == name { return edits.size }
-  if text_after(earlier, name) != text_after(edits, name) { return edits.size }
-  last_change(earlier, name, inherited)
+  is_or_was_there = has_section(edits, name) or has_section(earlier, name)
+  if edits[edits.size - 1]?.section == name and is_or_was_there { return edits.size }
+  find_last_touch(earlier, name)
+}
+
+// Whether this position is 0 or has an edit of the section, and its text hasn't changed since.
+spec fn is_same_since(edits: [Edit?], name: Text, since: Position) -> Bool {
+  since <= edits.size
+    and (since == 0 or edits[since - 1]?.section == name)
+    and every kept in since..=edits.size {
+      text_after(edits[..kept], name) == text_after(edits, name)
+    }
 }
 
 // The position of the last edit that added or removed a section, or 0 if none did.
