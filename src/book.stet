@@ -25,9 +25,9 @@ pub type Answer =
 // An edit touches its section if it writes it, even with the same text, or removes it while it's
 // there. This is what a book knows of that section as of one entry.
 data Touch {
-  earlier: Position = 0,  // Where the section was last touched before this entry.
+  earlier: Position = 0,       // Where the section was last touched before this entry.
   came_or_went: Position = 0,  // Where it was last added or removed, which may be at this entry.
-  same_since: Position = 0,  // The earliest touch that its text is known not to have changed since.
+  same_since: Position = 0,    // How far back its text is known to have been the same.
 }
 
 // A part of the log in which no section starts or stops matching some phrase. Losing the edits
@@ -44,6 +44,7 @@ pub type Book {
   // Where each section was last touched. A removed section stays here, since a reader who finds it
   // gone depends on its removal.
   last_touch: Map<Text, Position> = Map(),
+  last_came_or_went: Position = 0,  // Where any section was last added or removed.
   // For each phrase that has been searched for, the stretch that the last search went through.
   steady: Map<Text, Stretch> = Map(),
 }
@@ -58,6 +59,7 @@ pub type Book {
   claim every name: Text {
     (@last_touch.get(name) else 0) == find_last_touch(@edits, name)
   }
+  claim @last_came_or_went == last_change_of_contents(@edits)
   claim every phrase, stretch in @steady {
     stretch.to <= @edits.size and every kept in stretch.from..=stretch.to {
       match_alike(@edits[..kept], @edits[..stretch.to], phrase)
@@ -79,7 +81,11 @@ pub fn Book.add(edit self, take entry: Edit?) {
     earlier = @last_touch_of(change.section)
     (was_there, is_there) = (@has_text_at(earlier), change.wording is not none)
     touch = Touch { ..@touch_at(earlier), earlier }
-    if was_there != is_there { touch.came_or_went = position }
+    if was_there != is_there {
+      touch.came_or_went = position
+      @last_came_or_went = position
+    }
+
     if was_there or is_there {
       touch.same_since = position
       @last_touch[change.section] = position
@@ -125,7 +131,7 @@ pub fn Book.dependency(edit self, query: Query, durable: Position) -> Position? 
       if not @has_text_at(touch) { return @last_change_of_suggestion(name, durable) }
       @last_change_of_text(touch, durable)
     }
-    :contents => @last_change_of_matches("", durable)
+    :contents => if @last_came_or_went > durable { @last_came_or_went } else { none }
     :search(phrase) => @last_change_of_matches(phrase, durable)
   }
 }
@@ -196,7 +202,7 @@ fn Book.last_change_of_suggestion(self, asked: Text, durable: Position) -> Posit
   if last > durable { last } else { none }
 }
 
-// Only the edits since this phrase was last looked for are gone through.
+// Only the edits since the last search for this phrase are gone through.
 fn Book.last_change_of_matches(edit self, phrase: Text, durable: Position) -> Position? {
   claim @edits == old @edits
   claim every kept in (result else durable)..=@edits.size {
@@ -227,7 +233,8 @@ fn Book.last_change_of_matches(edit self, phrase: Text, durable: Position) -> Po
   if from > durable { from } else { none }
 }
 
-// A list of names changes only when a section starts or stops matching. Most autosaves do neither.
+// A search's answer changes only when a section starts or stops matching. Most autosaves do
+// neither.
 fn Book.changes_matches(self, position: Position, phrase: Wording) -> Bool {
   @edits[position - 1] is not none
     and @is_match_at(position, phrase) != @is_match_at(@touch_at(position).earlier, phrase)

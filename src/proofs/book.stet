@@ -49,6 +49,22 @@ spec fn last_coming_or_going(edits: [Edit?], name: Text) -> Int {
   last_coming_or_going(earlier, name)
 }
 
+// The position of the last edit that added or removed any section, or 0 if none did.
+spec fn last_change_of_contents(edits: [Edit?]) -> Int {
+  claim 0 <= result <= edits.size
+  claim every kept in result..=edits.size { match_alike(edits[..kept], edits, "") }
+  claim if result > 0 { not match_alike(edits[..result - 1], edits, "") }
+
+  if edits.size == 0 { return 0 }
+  earlier = edits[..edits.size - 1]
+  if edits[edits.size - 1] is some(change)
+      and has_section(earlier, change.section) != has_section(edits, change.section) {
+    return edits.size
+  }
+
+  last_change_of_contents(earlier)
+}
+
 // Whether a section with this name would be suggested, if `best` were the only other.
 spec fn rivals(name: Text, best: Text?, asked: Text) -> Bool {
   offer = best else return fits(name, asked)
