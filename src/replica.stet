@@ -42,6 +42,9 @@ pub type Replica {
   pub readonly promised_until: Time = 0,
   pub readonly stand_at: Time,
   send_at: Time = 0,
+  // When another node's message last raised our term, or we restarted, if that was later. It
+  // decides which requests we vote on (`is_asked_again`), and how soon after a vote we stand
+  // (`vote`).
   heard_of_term_at: Time = 0,
 }
 
@@ -142,10 +145,8 @@ fn Replica.respond(edit self, now: Time, message: Message) -> Body? {
   match message.body {
     :poll(theirs) => if is_up_to_date(theirs, @prefix(@log.size)) { return :willing }
     :ask_vote(theirs) => {
-      // A node often hears of a term from others, before the candidate's request arrives. It then
-      // votes when it's asked again, which happens only if the candidate still needs it.
-      is_needed = is_new_term or message.asked_at > @heard_of_term_at
-      if is_needed and @voted_in < @term and is_up_to_date(theirs, @prefix(@log.size)) {
+      may_vote = @voted_in < @term and is_up_to_date(theirs, @prefix(@log.size))
+      if may_vote and (is_new_term or @is_asked_again(message)) {
         @vote(now)
         return :vote
       }
@@ -170,6 +171,17 @@ fn Replica.respond(edit self, now: Time, message: Message) -> Body? {
 
   none
 }
+
+// A node votes at once if a candidate's request is the first that it hears of the term. But it may
+// hear of the term from a neighbor while that request is on its way. It then lets the request pass,
+// and votes on one that was sent afterward. A candidate asks again at each heartbeat until it wins,
+// so it still gets every vote that it needs, as it must when only a bare majority is up.
+//
+// Voting at once would be just as safe, since `voted_in` allows one vote in a term. The node holds
+// back so that an election that doesn't need its vote is decided without it. That matters only
+// because a script and a seed have to keep their timeline: voting at once would move elections, and
+// change who wins some, such as the last in examples/split.txt.
+fn Replica.is_asked_again(self, request: Message) -> Bool { request.asked_at > @heard_of_term_at }
 
 fn Replica.request(self, to: NodeId) -> Body? {
   match @role {
@@ -218,8 +230,8 @@ fn Replica.follow(edit self, now: Time) {
   @stand_at = now + patience_ms(@id)
 }
 
-// Patience runs from the start of the term, however late the vote. So if this election ties, the
-// nodes stand well apart in the next.
+// Patience runs from when the node heard of the term, however late it votes. All hear at about the
+// same time, so if this election ties, they stand well apart in the next.
 fn Replica.vote(edit self, now: Time) {
   @voted_in = @term
   @promised_until = now + lease_ms

@@ -81,6 +81,13 @@ test "a node that heard of a term from another still has a vote in it, and only 
   expect voter.receive(1000, Message { ..ask_vote(2, 1), asked_at: 995 }) is none
 }
 
+test "a node that heard of a term from another lets pass a request that was already on its way" {
+  var voter = Replica.new(0, 3)
+  _ = voter.receive(10, Message { from: 2, to: 0, term: 1, asked_at: 5, body: :outdated })
+  expect voter.receive(12, Message { ..ask_vote(1, 1), asked_at: each(2, 10) }) is none
+  expect voter.receive(13, Message { ..ask_vote(1, 1), asked_at: 11 })?.body == :vote
+}
+
 test "a candidate doesn't vote for its rival" {
   var candidate = Replica.new(0, 3)
   candidate.tick(250)
