@@ -17,7 +17,10 @@ pub type Cluster {
   pub readonly nodes: List<Node>,
   pub readonly is_up: List<Bool>,
   pub readonly in_flight: List<Parcel> = [],
-  history: ProofOnly<History>,  // All that the nodes have done, for the proofs in guarantees.stet.
+  // All that the nodes have done, for the proofs in guarantees.stet. Each method that steps a
+  // replica records that with a line of its own. No helper method can do it, since the claims below
+  // have to hold at every call of one, and they don't until the step is recorded.
+  history: ProofOnly<History>,
 }
   claim is_explained(@history, @nodes, @in_flight)
   claim leases_hold(@history, @nodes, @in_flight, @now)
@@ -131,14 +134,12 @@ fn Cluster.wake(edit self, id: NodeId) {
   proved require id < @is_up.size and @is_up[id]
 
   @nodes[id].tick(@now)
-  @history =
-    proof_only(recorded(old @history, old @nodes, @nodes, id, none, none, @in_flight, @now))
+  @history = proof_only(recorded(old self, @nodes, id, none, none))
 }
 
 fn Cluster.post_requests(edit self, id: NodeId) {
   requests = @nodes[id].requests(@now)
-  @history =
-    proof_only(recorded(old @history, old @nodes, @nodes, id, none, none, @in_flight, @now))
+  @history = proof_only(recorded(old self, @nodes, id, none, none))
   prove every request in requests { is_true(@history, request) }
 
   for message in requests { @in_flight.push(Parcel { message, posted_at: @now }) }
@@ -149,9 +150,7 @@ pub fn Cluster.deliver(edit self, at: Size) {
   message = @in_flight[at].message
   if not @is_up[message.to] { return }
   reply = @nodes[message.to].receive(@now, message)
-  @history = proof_only(
-    recorded(old @history, old @nodes, @nodes, message.to, message, reply, @in_flight, @now)
-  )
+  @history = proof_only(recorded(old self, @nodes, message.to, message, reply))
   if reply is some(sent) { @in_flight.push(Parcel { message: sent, posted_at: @now }) }
 }
 
@@ -159,17 +158,14 @@ pub fn Cluster.deliver(edit self, at: Size) {
 pub fn Cluster.discard(edit self, at: Size) { _ = @in_flight.swap_remove(at) }
 
 pub fn Cluster.crash(edit self, id: NodeId) {
-  @nodes[id].restart(@now)
-  @history =
-    proof_only(recorded(old @history, old @nodes, @nodes, id, none, none, @in_flight, @now))
+  @nodes[id].lose_memory(@now)
+  @history = proof_only(recorded(old self, @nodes, id, none, none))
   @is_up[id] = false
 }
 
-// Starts a node that's down. One that's up loses its memory first, as in a crash.
+// A node starts as if it had crashed just now, with only its disk. That goes for one that was up.
 pub fn Cluster.restart(edit self, id: NodeId) {
-  @nodes[id].restart(@now)
-  @history =
-    proof_only(recorded(old @history, old @nodes, @nodes, id, none, none, @in_flight, @now))
+  @crash(id)
   @is_up[id] = true
 }
 
@@ -268,8 +264,7 @@ pub fn Cluster.read(edit self, id: NodeId, ticket: Ticket, take query: Query) ->
 
   proof the_leader_is_up_to_date(self, id)
   reading = @nodes[id].read(@now, ticket, query)
-  @history =
-    proof_only(recorded(old @history, old @nodes, @nodes, id, none, none, @in_flight, @now))
+  @history = proof_only(recorded(old self, @nodes, id, none, none))
   reading
 }
 
@@ -290,12 +285,10 @@ pub fn Cluster.copy_through(edit self, id: NodeId, position: Position) {
   claim @nodes[id].replica.log.size == max((old @nodes)[id].replica.log.size, position)
 
   @nodes[id].copy_through(@now, position)
-  @history =
-    proof_only(recorded(old @history, old @nodes, @nodes, id, none, none, @in_flight, @now))
+  @history = proof_only(recorded(old self, @nodes, id, none, none))
 }
 
 pub fn Cluster.copy_all(edit self, id: NodeId) {
   @nodes[id].copy_all(@now)
-  @history =
-    proof_only(recorded(old @history, old @nodes, @nodes, id, none, none, @in_flight, @now))
+  @history = proof_only(recorded(old self, @nodes, id, none, none))
 }

@@ -105,23 +105,23 @@ pub proof fn what_was_read_stays(
 pub proof fn a_durable_edit_stays(simulation: Simulation, accepted: Try) {
   require simulation.has_told(accepted, :durable)
 
-  spec nodes = simulation.cluster.nodes
-  claim 2 * nodes.count(each => accepted.is_in(each.replica.log)) > nodes.size
-  claim every each in nodes {
-    if each.replica.leads(simulation.cluster.now) { accepted.is_in(each.replica.log) }
-  }
+  claim is_safe(simulation.cluster, accepted)
 
   prove every log: List<Entry> {
     if simulation.cluster.has_made_durable(log) and is_fate(:durable, accepted, log) {
-      2 * nodes.count(each => accepted.is_in(each.replica.log)) > nodes.size
-        and every each in nodes {
-          if each.replica.leads(simulation.cluster.now) { accepted.is_in(each.replica.log) }
-        }
+      is_safe(simulation.cluster, accepted)
     }
   } by {
     what_is_durable_is_kept(simulation.cluster, log)
     earlier_edit_is_in(simulation.cluster, accepted, accepted, log)
   }
+}
+
+spec fn is_safe(cluster: Cluster, accepted: Try) -> Bool {
+  2 * cluster.nodes.count(each => accepted.is_in(each.replica.log)) > cluster.nodes.size
+    and every each in cluster.nodes {
+      if each.replica.leads(cluster.now) { accepted.is_in(each.replica.log) }
+    }
 }
 
 // An edit that was called lost isn't in the log of whoever leads, and never becomes durable.
@@ -199,13 +199,6 @@ pub proof fn a_save_is_told_the_truth(
   prove ledger.editors().is_verdict(verdict, cover)
   prove if verdict is :lost(sections) { sections.has(sections[0]) }
   if number > 0 { last_fate_is_true(simulation, number) }
-}
-
-spec fn is_safe(cluster: Cluster, accepted: Try) -> Bool {
-  2 * cluster.nodes.count(each => accepted.is_in(each.replica.log)) > cluster.nodes.size
-    and every each in cluster.nodes {
-      if each.replica.leads(cluster.now) { accepted.is_in(each.replica.log) }
-    }
 }
 
 // With resending, each edit that has a last fate was called durable. Once a run has ended, that's

@@ -159,10 +159,5 @@ pub proof fn what_is_durable_is_kept(cluster: Cluster, log: [Entry]) {
 
 // Along any log, the terms are in order.
 pub proof fn terms_never_fall(cluster: Cluster) {
-  claim every each in cluster.nodes {
-    log = each.replica.log
-    every j in 0..log.size {
-      every i in 0..j { log[i].term <= log[j].term }
-    }
-  }
+  claim every each in cluster.nodes { has_rising_terms(each.replica.log) }
 }

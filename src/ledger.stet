@@ -97,12 +97,6 @@ spec fn Ledger.accounts_for(self, index: Int) -> Bool {
     }
 }
 
-pub spec fn has_rising_terms(log: [Entry]) -> Bool {
-  every j in 0..log.size {
-    every i in 0..j { log[i].term <= log[j].term }
-  }
-}
-
 pub fn Ledger.new(resend: Bool) -> Ledger { Ledger { resend } }
 
 // Adds the script's next edit, which then waits its turn to be accepted.
@@ -152,7 +146,7 @@ pub fn Ledger.is_settled(self) -> Bool { @settled == @tries.size }
 
 // Returns the tries whose fate this durable log is the first to decide.
 pub fn Ledger.settle(edit self, durable: [Entry]) -> List<(Try, Fate)> {
-  proved require begins(@known, @known.size, durable), has_rising_terms(durable)
+  proved require begins(@known, @known.size, durable), history.has_rising_terms(durable)
 
   claim @tries == old @tries, @settled == old @settled + result.size
   claim @known == durable, @editors.edits == old @editors.edits

@@ -211,10 +211,10 @@ pub fn Node.requests(edit self, now: Time) -> List<Message> {
 }
 
 // Forgets all that isn't on the disk.
-pub fn Node.restart(edit self, now: Time) {
+pub fn Node.lose_memory(edit self, now: Time) {
   claim is_step(old @replica, @replica, none), is_timed_step(old @replica, @replica, now, none)
 
-  @replica.restart(now)
+  @replica.lose_memory(now)
   @desk = none
 }
 

@@ -107,7 +107,7 @@ test "a crash loses the provisional edits and the held reads" {
   node.put("leave", "25 days")
   expect node.ask(:contents) == :held(2)
   node.put("pay", "monthly")
-  node.restart(elected_at)
+  node.lose_memory(elected_at)
   expect node.replica.log.size == 2 and node.desk is none
   expect node.ask(:contents) fails NotLeader {}
 }

@@ -56,7 +56,7 @@ pub fn Replica.new(id: NodeId, size: ClusterSize) -> Replica {
 
 // Forgets all that isn't on the disk. The node may have made a promise just before it crashed, so
 // it keeps one from now.
-pub fn Replica.restart(edit self, now: Time) {
+pub fn Replica.lose_memory(edit self, now: Time) {
   claim is_step(old self, self, none), is_timed_step(old self, self, now, none)
   claim @role == :follower
 

@@ -68,7 +68,7 @@ test "a node that comes back doesn't depose the leader" {
 test "a node votes once in a term, even if it restarts" {
   var voter = Replica.new(0, 3)
   expect voter.receive(0, ask_vote(1, 1))?.body == :vote
-  voter.restart(10)
+  voter.lose_memory(10)
   expect voter.receive(1000, ask_vote(2, 1)) is none
   expect voter.receive(1000, ask_vote(2, 2))?.body == :vote
 }
@@ -77,7 +77,7 @@ test "a node that heard of a term from another still has a vote in it, and only 
   var voter = Replica.new(0, 3)
   _ = voter.receive(10, Message { from: 2, to: 0, term: 1, asked_at: 5, body: :outdated })
   expect voter.receive(35, Message { ..ask_vote(1, 1), asked_at: 30 })?.body == :vote
-  if each(false, true) { voter.restart(40) }
+  if each(false, true) { voter.lose_memory(40) }
   expect voter.receive(1000, Message { ..ask_vote(2, 1), asked_at: 995 }) is none
 }
 
@@ -106,7 +106,7 @@ test "a vote that comes late doesn't put off its node's turn to stand" {
 
 test "a node that has just restarted keeps the promise that it may have made" {
   var voter = Replica.new(0, 3)
-  voter.restart(1000)
+  voter.lose_memory(1000)
   expect voter.receive(1000 + lease_ms - 1, ask_vote(1, 1)) is none
   expect voter.receive(1000 + lease_ms, ask_vote(1, 1))?.body == :vote
 }

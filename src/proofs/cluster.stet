@@ -5,7 +5,7 @@ import ./agreement {
   agrees, bystander_agrees, covers, is_real_step, latest_leader_knows, leader_has_durable, move_of,
   step_is_allowed, stepper_agrees, still_true,
 }
-import ./history { Commit, Reign, Trace, last_term, later_leaders_have }
+import ./history { Commit, Reign, Trace, has_rising_terms, last_term, later_leaders_have }
 import ./leases { is_bound, is_honored, lease_rules_out, may_count_on }
 import ./moves { history_after, move_grows, move_is_sound, one_leader }
 import ./steps { is_mindful, is_timed_reply, is_timed_step }
@@ -80,27 +80,29 @@ spec fn first_history(size: Int) -> History {
   History { traces: range_list(0, max(size, 0)).map(_ => trace), reigns: SpecMap<Term, Reign>() }
 }
 
-// The history after one node's step, which explains the cluster as it then is.
+// The history after one node's step, which explains the cluster as it then is. `later` is the nodes
+// after that step, and `heard` is the message that caused it, if one did.
 spec fn recorded(
-  history: History,
-  before: [Node],
+  cluster: Cluster,
   later: [Node],
   id: NodeId,
   heard: Message?,
   reply: Message?,
-  in_flight: [Parcel],
-  now: Time,
 ) -> History {
   opaque
 
-  require is_explained(history, before, in_flight), id < before.size, later.size == before.size
+  spec history = cluster.history
+  spec before = cluster.nodes
+  spec in_flight = cluster.in_flight
+  spec now = cluster.now
+
+  require id < before.size, later.size == before.size
   require every other in 0..before.size { other == id or identical(later[other], before[other]) }
   require is_real_step(history, before[id].replica, later[id].replica, heard, reply)
   require if before[id].edits().size > 0 and later[id].replica.role == :leader {
     later[id].edits() == before[id].edits()
   }
 
-  require leases_hold(history, before, in_flight, now)
   require is_timed_step(before[id].replica, later[id].replica, now, heard)
   require if heard is some(message) {
     is_honored(history, before[message.from].replica, message, now)
@@ -118,9 +120,9 @@ spec fn recorded(
     logs_grow(history, result),
     keeps_past(history, before, result, later)
 
-  move = move_of(before[id].replica, later[id].replica, reply)
+  move = move_of(cluster.nodes[id].replica, later[id].replica, reply)
   proof step_is_allowed(history, before[id].replica, later[id].replica, heard, reply)
-  next = history_after(history, move)
+  next = history_after(cluster.history, move)
   proof {
     move_is_sound(history, move)
     move_grows(history, move)

@@ -141,3 +141,9 @@ pub proof fn later_leaders_have(history: History, commit: Commit, term: Term) {
     later_leaders_have(history, commit, earlier)
   }
 }
+
+pub spec fn has_rising_terms(log: [Entry]) -> Bool {
+  every j in 0..log.size {
+    every i in 0..j { log[i].term <= log[j].term }
+  }
+}
