@@ -74,13 +74,6 @@ pub fn Report.text(self) -> Text {
     edit_words(each.change),
   ])
 
-  widths = @delayed.map(each => columns(request_words(each.request)))
-  query_columns = widths.filter(width => width <= max_query_columns).max() else 0
-  read_rows: List<List<Text>> = @delayed.sorted_by(each => each.request.number).map(each => [
-    "  {request_name(each.request)}",
-    "{padded(request_words(each.request), query_columns)}  {each.wait_words()}",
-  ])
-
   for_copying = @delayed.count(each => each.waits.any(wait => wait.cause is :copying(_)))
   lost_count = @lost.count(each => each.id.attempt == 1)
   outcome = if @resend { "lost and sent again" } else { "lost" }
@@ -89,9 +82,20 @@ pub fn Report.text(self) -> Text {
   text.add(lined_up(lost_rows))
   text.add("Reads that had to wait: {@delayed.size} of {@read_count}")
   text.add(" ({for_copying} for copying, {@delayed.size - for_copying} only for a leader)\n")
-  text.add(lined_up(read_rows))
+  text.add(lined_up(@read_rows()))
   if @save_count > 0 { text.add(@saves_text()) }
   text
+}
+
+fn Report.read_rows(self) -> List<List<Text>> {
+  reads = @delayed.sorted_by(each => each.request.number)
+  queries = reads.map(each => request_words(each.request))
+  width =
+    queries.map(query => columns(query)).filter(each => each <= max_query_columns).max() else 0
+  List.filled_by(reads.size, at => [
+    "  {request_name(reads[at].request)}",
+    "{padded(queries[at], width)}  {reads[at].wait_words()}",
+  ])
 }
 
 fn Report.saves_text(self) -> Text {
