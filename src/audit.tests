@@ -1,4 +1,5 @@
 // Checks a run's events against its script and each other, as someone who only had those could.
+// It works out faults, turns and limits for itself, so that it doesn't share the code's mistakes.
 import ./book { Answer, Edit, Query }
 import ./editors { EditNumber, Fate, Verdict }
 import ./events { Event, Timed }

@@ -205,6 +205,8 @@ pub fn Cluster.accept(edit self, id: NodeId, take change: Edit) -> Position {
   @nodes[id].accept(@now, change)
 }
 
+// Some of these claims repeat those of `Node.read`. That states them of one node, and this of the
+// whole cluster, which is what README.md promises.
 pub fn Cluster.read(edit self, id: NodeId, ticket: Ticket, take query: Query) -> Reading {
   require id < @nodes.size
 

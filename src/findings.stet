@@ -1,4 +1,5 @@
-// What the events of a run, and so its report, mean for the nodes' logs.
+// What the events of a run, and so its report, mean for the nodes' logs. Here each try of an edit
+// counts as an edit of its own, except where a comment speaks of the script's edits or of tries.
 part of simulation
 
 // Whether what an event says of an edit or an answer is true of the cluster. It then stays true.

@@ -199,7 +199,8 @@ pub fn Ledger.try_id_at(self, log: [Entry], position: Position) -> TryId {
 }
 
 // A try that a new leader lacks isn't lost yet, since that leader may fail too, and the next may
-// have it. It's lost once a later term is durable without it.
+// have it. It's lost once a later term is durable without it. This is kept apart from `is_fate`,
+// which checks it.
 fn fate_of(accepted: Try, durable: [Entry]) -> Fate? {
   if durable.get(accepted.position - 1)?.term == accepted.term { return :durable }
   if durable.last() is some(last) and last.term > accepted.term { :lost } else { none }
