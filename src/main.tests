@@ -4,6 +4,8 @@ import server/scenarios { CommandResult, run_command }
 
 with scenarios
 
+const crash: [u8] = embed "../examples/crash.txt"
+const crash_output: [u8] = embed "../examples/crash.out"
 const failover: [u8] = embed "../examples/failover.txt"
 const failover_output: [u8] = embed "../examples/failover.out"
 const split: [u8] = embed "../examples/split.txt"
@@ -26,6 +28,10 @@ pub fn expect_mistake(command: Str, script: Str, message: Str) {
     expect run_command(command, input: script)
       == CommandResult { exit_code: 1, stderr: "handbook: {message}\n" }
   })
+}
+
+test "examples/crash.txt, which README.md begins with, prints its .out file" {
+  expect_output("run", crash.utf8_lossy(), crash_output.utf8_lossy())
 }
 
 test "examples/failover.txt prints its .out file, from a file or from standard input" {
