@@ -1,6 +1,5 @@
 // One node of the handbook. While it leads, it accepts edits into memory, copies them later, and
 // holds back each answer until the edits that it depends on are durable.
-import hint
 import ./book { Answer, Book, Edit, Position, Query, is_answer, look_alike, outlasts_losses }
 import ./messages { Entry, Message, NodeId, Time }
 import ./proofs/steps { is_reply, is_request, is_step, is_timed_reply, is_timed_step }
@@ -227,8 +226,9 @@ fn Desk.copy_through(edit self, position: Position, edit replica: Replica, now: 
   if replica.log.size == @book.edits.size { @provisional_since = none }
 }
 
-// Opens a desk if the node has just taken over, and drops it if the node no longer leads.
-fn match_role(edit desk: Desk?, replica: Replica) {
+// Opens a desk if the node has just taken over, and drops it if the node no longer leads. Every
+// node calls this at every tick, so for speed it's inline, and the rare work is in `book_from`.
+inline fn match_role(edit desk: Desk?, replica: Replica) {
   claim (desk is not none) == replica.has_taken_over()
   claim if desk is some(open) {
     if old desk is some(kept) {
@@ -251,8 +251,6 @@ fn match_role(edit desk: Desk?, replica: Replica) {
 fn book_from(log: [Entry]) -> Book {
   claim result.edits.size == log.size, every i, entry in log { result.edits[i] == entry.change }
 
-  // A takeover is rare, and would slow down `match_role`, which runs at every tick.
-  hint.no_inline()
   var book = Book.new()
   for entry in log { book.add(entry.change) }
   book
