@@ -179,7 +179,10 @@ fn Simulation.settle(edit self, id: NodeId) {
   }
 
   proof {
+    // The ledger needs a durable log that goes on from the last that it saw.
     the_leader_is_up_to_date(@cluster, id)
+
+    // It also needs that log's terms to be in order, to tell that a try has been passed by.
     terms_never_fall(@cluster)
   }
 
