@@ -104,6 +104,7 @@ pub fn Replica.requests(edit self, now: Time) -> List<Message> {
 
   if now < @send_at { return [] }
   @send_at = now + heartbeat_ms
+  if @role == :follower { return [] }  // This is for speed, since most nodes have nothing to send.
 
   var requests = List<Message>()
   for to in 0..@peers.size {
